@@ -1,0 +1,43 @@
+// What the observer writes down about one thing that she weighed.
+import json { Json }
+
+// Weights are held to the milligram, so that rounding never reaches a figure that the page shows.
+pub type Kg = Decimal(6)
+
+// The largest trawls land a few hundred tonnes at a time.
+pub const max_weight: Kg = 1_000_000
+pub const max_count = 1_000_000
+
+// A deck scale reads to ten grams.
+pub type Weight = Kg where 0.01 <= it <= max_weight
+pub type Count = Int where 1 <= it <= max_count
+
+// How something was taken from the portion that it came from.
+pub type Kind =
+  | sorted   // It was set apart and weighed whole, so it speaks only for itself.
+  | sample   // It stands for whatever else is left in the portion.
+  | species  // It's all the fish of one species that were in the portion.
+  | counted  // It's animals that were pulled out and counted in full.
+
+pub type Fate = kept | discarded | unrecorded
+
+pub data Entry {
+  id: Int,
+  kind: Kind,
+  name: Text,  // In a tally, this is the species.
+  weight: Weight,
+  count: Count? = none,
+  fate: Fate = :unrecorded,
+}
+  // Samples are pooled, so a fate on one of them would split a portion by the size of the baskets.
+  where kind != :sample or fate == :unrecorded, kind != :counted or count is not none
+
+pub Entry is Json
+
+// A tally names a species, and is the end of its branch.
+pub fn Kind.is_tally(self) -> Bool { self is :species | :counted }
+
+// An entry with no fate of its own shares that of the portion that it came from.
+pub fn Entry.fate_within(self, source_fate: Fate) -> Fate {
+  if @fate == :unrecorded { source_fate } else { @fate }
+}
