@@ -2,11 +2,18 @@
 import json { Json }
 import ./entry { Entry, Kg }
 
-pub type Portion { pub readonly entry: Entry, pub readonly parts: List<Portion> }
+pub type Portion {
+  pub readonly entry: Entry,
+  pub readonly parts: List<Portion>,
+  pub readonly counted: Kg,  // The weight of the animals counted in full here, however far down.
+}
   // What's taken from a portion never outweighs it, whether singly or all together.
   claim @parts.sum(part => part.entry.weight) <= @entry.weight
   claim every part in @parts { part.entry.weight <= @entry.weight }
   claim if @entry.kind.is_tally() { @parts.is_empty() }
+  claim @counted
+    == if @entry.kind == :counted { @entry.weight } else { @parts.sum(part => part.counted) }
+  claim 0 <= @counted <= @entry.weight
 
 pub Portion is Json
 
@@ -20,26 +27,12 @@ pub fn Portion.new(take entry: Entry, take parts: List<Portion> = []) -> Portion
   if entry.kind.is_tally() and not parts.is_empty() { fail Misfit.tally_with_parts(entry) }
   taken = parts.sum(part => part.entry.weight)
   if taken > entry.weight { fail Misfit.outweighed(entry, taken) }
-  Portion { entry, parts }
+  counted = if entry.kind == :counted { entry.weight } else { parts.sum(part => part.counted) }
+  Portion { entry, parts, counted }
 }
 
 // The weight that hasn't been taken from this portion.
 pub fn Portion.left(self) -> Kg { @entry.weight - @parts.sum(part => part.entry.weight) }
 
-// The weight of the animals counted in full that are in a portion, however far down.
-pub spec fn counted_in(portion: Portion) -> Kg {
-  claim 0 <= result <= portion.entry.weight
-
-  if portion.entry.kind == :counted { return portion.entry.weight }
-  portion.parts.sum(part => counted_in(part))
-}
-
-pub fn Portion.counted(self) -> Kg {
-  claim result == counted_in(self)
-
-  if @entry.kind == :counted { return @entry.weight }
-  @parts.sum(part => part.counted())
-}
-
 // The weight that a multiplier may apply to, which is all but the animals counted in full.
-pub fn Portion.bulk(self) -> Kg { @entry.weight - @counted() }
+pub fn Portion.bulk(self) -> Kg { @entry.weight - @counted }

@@ -1,0 +1,121 @@
+// Scales what was weighed on deck up to the whole haul.
+import ./division { can_stand_for, has_sample, sampled_weight, share_out }
+import ./entry { Count, Entry, Fate, Kg, max_weight }
+import ./portion { Portion }
+
+pub type Basis =
+  | counted  // Animals that were counted in full.
+  | weighed  // Fish that weren't in any sample, so that their weight is the real one.
+  | sampled  // Fish in a sample, which stand for others.
+
+// The end of a branch, as it was recorded. That's a tally, or else what's left of a portion that
+// has no sample, which has that portion's id and no species.
+pub data Record { id: Int, species: Text?, fate: Fate, basis: Basis, weight: Kg, count: Count? }
+
+// What a record comes to in the whole haul.
+pub type Finding { pub readonly record: Record, pub readonly weight: Kg, pub readonly number: Int? }
+  // Only a sample is ever multiplied.
+  claim @record.basis == :sampled or (@weight == @record.weight and @number == @record.count)
+  // Nobody is told of less than the observer saw for herself.
+  claim 0 < @record.weight <= @weight <= max_weight
+  // A count is scaled as its weight is, to the nearest fish.
+  claim (@number is none) == (@record.count is none)
+  claim if @number is some(number) and @record.count is some(count) {
+    2 * (number * @record.weight.units - count * @weight.units).abs() <= @record.weight.units
+  }
+
+// What a portion takes over from those that it came through.
+data Context { fate: Fate = :unrecorded, basis: Basis = :weighed }
+
+fn Context.enter(self, entry: Entry) -> Context {
+  basis = match entry.kind {
+    :sample => Basis.sampled
+    :counted => Basis.counted
+    :sorted | :species => @basis
+  }
+
+  Context { fate: entry.fate_within(@fate), basis }
+}
+
+fn Context.tally(self, entry: Entry) -> Record {
+  Record {
+    id: entry.id,
+    species: entry.name,
+    fate: @fate,
+    basis: @basis,
+    weight: entry.weight,
+    count: entry.count,
+  }
+}
+
+fn Context.unidentified(self, portion: Portion) -> Record {
+  Record {
+    id: portion.entry.id,
+    species: none,
+    fate: @fate,
+    basis: @basis,
+    weight: portion.left(),
+    count: none,
+  }
+}
+
+// Each tally once, and what's left of each portion that no sample speaks for.
+spec fn records_of(portion: Portion, outer: Context) -> [Record] {
+  context = outer.enter(portion.entry)
+  if portion.entry.kind.is_tally() { return [context.tally(portion.entry)] }
+  below = portion.parts.flat_map(part => records_of(part, context))
+  if has_sample(portion) or portion.left() == 0 {
+    below
+  } else {
+    below + [context.unidentified(portion)]
+  }
+}
+
+pub fn estimate(haul: Portion) -> List<Finding> {
+  // No fish is counted twice, and none is lost.
+  claim result.sum(finding => finding.weight) == haul.entry.weight
+  claim result.map(finding => finding.record) == records_of(haul, Context {})
+
+  findings_in(haul, haul.bulk(), Context {})
+}
+
+// `scaled` is the weight in the haul that this portion's bulk stands for.
+fn findings_in(portion: Portion, scaled: Kg, outer: Context) -> List<Finding> {
+  proved require can_stand_for(portion, scaled) and outer.basis != :counted
+  proved require outer.enter(portion.entry).basis == :sampled or scaled == portion.bulk()
+  claim result.sum(finding => finding.weight) == scaled + portion.counted
+  claim result.map(finding => finding.record) == records_of(portion, outer)
+
+  context = outer.enter(portion.entry)
+  if portion.entry.kind.is_tally() {
+    return [Finding(context.tally(portion.entry), scaled + portion.counted)]
+  }
+
+  division = share_out(portion, scaled)
+  var findings = List<Finding>()
+  for at, part in portion.parts {
+    invariant findings.sum(finding => finding.weight)
+      == division.shares[..at].sum() + portion.parts[..at].sum(done => done.counted)
+    invariant findings.map(finding => finding.record)
+      == portion.parts[..at].flat_map(done => records_of(done, context))
+
+    findings.append(findings_in(part, division.shares[at], context))
+  }
+
+  prove findings.sum(finding => finding.weight) == division.shares.sum() + portion.counted
+  if sampled_weight(portion) == 0 and portion.left() > 0 {
+    findings.push(Finding(context.unidentified(portion), division.rest))
+  }
+
+  findings
+}
+
+fn Finding.new(take record: Record, weight: Kg) -> Finding {
+  proved require 0 < record.weight <= weight <= max_weight
+  proved require record.basis == :sampled or weight == record.weight
+  claim result.record == record and result.weight == weight
+
+  seen = record.weight.units
+  number = record.count.map(count => (2 * count * weight.units + seen) / (2 * seen))
+  Finding { record, weight, number }
+}

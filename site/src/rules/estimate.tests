@@ -1,0 +1,64 @@
+import ./builders { animals, basket, fish, heap }
+
+// Each finding's species, weight and number.
+fn figures(haul: Portion) -> List<(Text, Kg, Int?)> {
+  estimate(haul).map(it => (it.record.species else "?", it.weight, it.number))
+}
+
+test "a basket is scaled up to the haul" {
+  haul = heap(1000, [basket(40, [fish("Cod", 30, 10), fish("Dab", 10, none)])])
+  expect figures(haul) == [("Cod", 750, 250), ("Dab", 250, none)]
+}
+
+test "the multipliers of a sample and its subsample compound" {
+  subsample = basket(6, [fish("Dab", 6, 50)])
+  haul = heap(1000, [basket(40, [fish("Cod", 10, 2), subsample])])
+  expect figures(haul) == [("Cod", 250, 50), ("Dab", 750, 6250)]
+}
+
+test "baskets are pooled, and one that wasn't sorted to species stays unidentified" {
+  haul = heap(1000, [basket(30, [fish("Cod", 30, 10)]), basket(20)])
+  expect figures(haul) == [("Cod", 600, 200), ("?", 400, none)]
+}
+
+test "animals counted in full come off the weight before the rest is scaled" {
+  haul = heap(1000, [animals("Shark", 100, 1), basket(30, [fish("Cod", 30, 10)])])
+  expect figures(haul) == [("Shark", 100, 1), ("Cod", 900, 300)]
+}
+
+test "an animal counted in full isn't multiplied, even if it came up in a subsample" {
+  subsample = basket(20, [animals("Skate", 10, 1), fish("Dab", 10, 40)])
+  haul = heap(1010, [basket(50, [subsample, fish("Cod", 20, 4)])])
+  expect figures(haul) == [("Skate", 10, 1), ("Dab", 500, 2000), ("Cod", 500, 100)]
+}
+
+test "a basket that held only a counted animal identifies nothing else" {
+  haul = heap(1000, [basket(40, [animals("Skate", 40, 1)])])
+  expect figures(haul) == [("Skate", 40, 1), ("?", 960, none)]
+}
+
+test "a portion with no sample borrows nothing from the one beside it or the one above" {
+  cod = basket(10, [fish("Cod", 10, 5)])
+  haul = heap(1000, [heap(300), heap(200, [cod]), basket(25, [fish("Dab", 25, 100)])])
+  expect figures(haul) == [("?", 300, none), ("Cod", 200, 100), ("Dab", 500, 2000)]
+}
+
+test "fish that were weighed outside any sample say nothing about the rest" {
+  expect figures(heap(1000, [fish("Cod", 30, 10)])) == [("Cod", 30, 10), ("?", 970, none)]
+}
+
+test "a number is rounded to the nearest fish" {
+  expect figures(heap(10, [basket(3, [fish("Cod", 3, 2)])])) == [("Cod", 10, 7)]
+  expect figures(heap(10, [basket(3, [fish("Cod", 3, 1)])])) == [("Cod", 10, 3)]
+}
+
+test "the nearest recorded fate applies" {
+  sample = basket(10, [fish("Cod", 6, 1), fish("Dab", 3, 1, fate: :discarded)])
+  haul = heap(200, [heap(100, [sample], fate: :kept)])
+  expect estimate(haul).map(it => it.record.fate) == [:kept, :discarded, :kept, :unrecorded]
+}
+
+test "the smallest sample of the largest haul doesn't overflow" {
+  haul = heap(max_weight, [basket(0.01, [fish("Krill", 0.01, 1_000_000)])])
+  expect figures(haul) == [("Krill", max_weight, 100_000_000_000_000)]
+}
