@@ -1,4 +1,5 @@
 import ./builders { animals, basket, fish, heap }
+import ./changes { Change, haul_after }
 
 // Each finding's species, weight and number.
 fn figures(haul: Portion) -> List<(Text, Kg, Int?)> {
@@ -61,4 +62,42 @@ test "the nearest recorded fate applies" {
 test "the smallest sample of the largest haul doesn't overflow" {
   haul = heap(max_weight, [basket(0.01, [fish("Krill", 0.01, 1_000_000)])])
   expect figures(haul) == [("Krill", max_weight, 100_000_000_000_000)]
+}
+
+// The textbook method, in floats: work out each multiplier, and multiply down the path. It shares
+// no arithmetic with the estimate.
+fn plain_weights(portion: Portion, multiplier: F64) -> List<F64> {
+  weight = plain(portion.entry.weight)
+  if portion.entry.kind == :counted { return [weight] }
+  if portion.entry.kind == :species { return [weight * multiplier] }
+
+  var behind = portion.entry.weight, in_baskets: Kg = 0
+  for part in portion.parts {
+    if part.entry.kind == :sample {
+      counted = part.entries().filter(it => it.kind == :counted).sum(it => it.weight)
+      behind -= counted
+      in_baskets += part.entry.weight - counted
+    } else {
+      behind -= part.entry.weight
+    }
+  }
+
+  var weights = List<F64>()
+  for part in portion.parts {
+    is_raised = part.entry.kind == :sample and in_baskets > 0
+    factor = if is_raised { plain(behind) / plain(in_baskets) } else { 1.0 }
+    weights.append(plain_weights(part, multiplier * factor))
+  }
+
+  if in_baskets == 0 and behind > 0 { weights.push(plain(behind) * multiplier) }
+  weights
+}
+
+fn plain(weight: Kg) -> F64 { F64(weight.units) / 1e6 }
+
+test "any haul's estimate is within a tenth of a gram of the textbook's" (changes: List<Change>) {
+  haul = haul_after(changes).root
+  (findings, expected) = (estimate(haul), plain_weights(haul, 1.0))
+  expect findings.size == expected.size
+  for i, finding in findings { expect (plain(finding.weight) - expected[i]).abs() < 0.0001 }
 }

@@ -15,7 +15,18 @@ pub type Portion {
     == if @entry.kind == :counted { @entry.weight } else { @parts.sum(part => part.counted) }
   claim 0 <= @counted <= @entry.weight
 
+// A saved portion is read through `Portion.new`, so a file is held to the same rules as a person.
+pub data SavedPortion { entry: Entry, parts: List<Portion> = [] }
+pub SavedPortion is Json
 pub Portion is Json
+
+pub Portion is StandIn {
+  fn stand_in(self) -> SavedPortion { SavedPortion { entry: @entry, parts: @parts } }
+
+  fn from_stand_in(take value: SavedPortion) -> Portion? {
+    Portion(value.entry, value.parts) catch _ { return none }
+  }
+}
 
 pub type Misfit = outweighed(source: Entry, taken: Kg) | tally_with_parts(tally: Entry)
 
@@ -36,3 +47,26 @@ pub fn Portion.left(self) -> Kg { @entry.weight - @parts.sum(part => part.entry.
 
 // The weight that a multiplier may apply to, which is all but the animals counted in full.
 pub fn Portion.bulk(self) -> Kg { @entry.weight - @counted }
+
+// Every entry, from this portion's own down, with each one before its parts.
+pub fn Portion.entries(self) -> List<Entry> {
+  var entries: List<Entry> = [@entry]
+  for part in @parts { entries.append(part.entries()) }
+  entries
+}
+
+// The number of steps in the longest path from this portion.
+pub fn Portion.depth(self) -> Int { @parts.map(part => part.depth() + 1).max() else 0 }
+
+// The portions from this one down to the one with this id. It's empty if there's no such id.
+pub fn Portion.path_to(self, id: Int) -> List<Portion> {
+  if @entry.id == id { return [self] }
+  for part in @parts {
+    var path = part.path_to(id)
+    if path.is_empty() { continue }
+    path.insert(0, self)
+    return path
+  }
+
+  []
+}

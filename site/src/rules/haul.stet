@@ -1,0 +1,91 @@
+// A whole haul, and the changes that can be made to it. Each gives a new haul, or fails with the
+// reason and leaves the old one as it was.
+import json { Json }
+import ./entry { Entry, Fate, Weight }
+import ./portion { Misfit, Portion }
+
+pub const haul_id = 0
+
+// A real haul has five or six steps. A limit keeps a saved one shallow enough to read back.
+pub const max_steps = 16
+
+pub type Haul { pub readonly root: Portion } where is_well_formed(root)
+pub Haul is Json
+
+pub type Refusal = misfit(Misfit) | missing | into_itself | too_deep | is_the_haul
+
+fn is_well_formed(root: Portion) -> Bool {
+  ids = root.entries().map(entry => entry.id)
+  root.entry.id == haul_id
+    and root.entry.kind == :sorted
+    and root.depth() <= max_steps
+    and Set.of(ids).size == ids.size
+}
+
+pub fn Haul.new(name: Str, weight: Weight, fate: Fate = :unrecorded) -> Haul {
+  entry = Entry { id: haul_id, kind: :sorted, name, weight, fate }
+  Haul { root: Portion(entry) catch _ { panic("a portion with no parts always fits") } }
+}
+
+pub fn Haul.name(self) -> Str { @root.entry.name }
+
+pub fn Haul.find(self, id: Int) -> Portion? { @root.path_to(id).last() }
+
+// The portion that this one was taken from.
+pub fn Haul.source_of(self, id: Int) -> Portion? {
+  path = @root.path_to(id)
+  path.get(path.size - 2)
+}
+
+// The id that the next entry to be added will get.
+pub fn Haul.next_id(self) -> Int {
+  (@root.entries().map(entry => entry.id).max() else haul_id) + 1
+}
+
+// Takes something new from a portion. The entry's own id is ignored.
+pub fn Haul.adding(self, source_id: Int, entry: Entry) -> Haul fails Refusal {
+  @attaching(source_id, fit(Entry { ..entry, id: @next_id() }, []))
+}
+
+// Puts this entry in place of the one with its id, and keeps all that was taken from that.
+pub fn Haul.correcting(self, entry: Entry) -> Haul fails Refusal {
+  if entry.id == haul_id and entry.kind != :sorted { fail Refusal.is_the_haul }
+  portion = @find(entry.id) else fail Refusal.missing
+  @replacing(fit(entry, portion.parts))
+}
+
+// Removes an entry, with all that was taken from it.
+pub fn Haul.removing(self, id: Int) -> Haul fails Refusal {
+  if id == haul_id { fail Refusal.is_the_haul }
+  source = @source_of(id) else fail Refusal.missing
+  @replacing(fit(source.entry, source.parts.filter(part => part.entry.id != id)))
+}
+
+// Wires an entry to another source. It leaves the old one first, so it's never in two places.
+pub fn Haul.moving(self, id: Int, source_id: Int) -> Haul fails Refusal {
+  rest = @removing(id)
+  if @source_of(id)?.entry.id == source_id { return self }
+  moved = @find(id) else fail Refusal.missing
+  if not moved.path_to(source_id).is_empty() { fail Refusal.into_itself }
+  rest.attaching(source_id, moved)
+}
+
+fn Haul.attaching(self, source_id: Int, part: Portion) -> Haul fails Refusal {
+  source = @find(source_id) else fail Refusal.missing
+  @replacing(fit(source.entry, source.parts + [part]))
+}
+
+fn Haul.replacing(self, changed: Portion) -> Haul fails Refusal {
+  root = replace_in(@root, changed)
+  if root.depth() > max_steps { fail Refusal.too_deep }
+  Haul { root }
+}
+
+fn replace_in(portion: Portion, changed: Portion) -> Portion fails Refusal {
+  if portion.entry.id == changed.entry.id { return changed }
+  fit(portion.entry, portion.parts.map(part => replace_in(part, changed)))
+}
+
+fn fit(take entry: Entry, take parts: List<Portion>) -> Portion fails Refusal {
+  Portion(entry, parts) catch misfit { fail Refusal.misfit(misfit) }
+}
