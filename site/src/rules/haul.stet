@@ -82,7 +82,7 @@ fn Haul.replacing(self, changed: Portion) -> Haul fails Refusal {
 }
 
 fn replace_in(portion: Portion, changed: Portion) -> Portion fails Refusal {
-  if portion.entry.id == changed.entry.id { return changed }
+  if portion.entry.id == changed.entry.id { return copy changed }
   fit(portion.entry, portion.parts.map(part => replace_in(part, changed)))
 }
 

@@ -1,0 +1,31 @@
+import ./builders { animals, basket, fish, heap }
+import ./estimate { estimate }
+
+fn mixed_findings() -> List<Finding> {
+  kept = heap(600, [basket(30, [fish("Cod", 30, 10)])], fate: :kept)
+  discards = heap(200, [basket(20, [fish("Cod", 5, 12), fish("Dab", 10, none)])], fate: :discarded)
+  estimate(heap(2000, [kept, discards, animals("Cod", 25, 1), fish("Ling", 7, 2, fate: :kept)]))
+}
+
+test "species come heaviest first, and the unidentified catch last" {
+  totals = by_species(mixed_findings())
+  expect totals.map(it => (it.species else "?", it.all.weight))
+    == [("Cod", 675), ("Dab", 100), ("Ling", 7), ("?", 1218)]
+}
+
+test "a species is split by fate" {
+  cod = by_species(mixed_findings())[0]
+  expect cod.kept == Amount { weight: 600, number: 200, uncounted: 0 }
+  expect cod.discarded == Amount { weight: 50, number: 120, uncounted: 0 }
+  expect cod.unrecorded == Amount { weight: 25, number: 1, uncounted: 0 }
+  expect cod.all == Amount { weight: 675, number: 321, uncounted: 0 }
+}
+
+test "fish that weren't counted add weight but no number" {
+  expect by_species(mixed_findings())[1].all == Amount { weight: 100, number: 0, uncounted: 100 }
+}
+
+test "the balance says how each kilogram is known" {
+  expect balance_of(mixed_findings())
+    == Balance { scaled: 750, weighed: 7, counted: 25, unidentified: 1218 }
+}
