@@ -1,0 +1,51 @@
+// How weights and multipliers are written and read.
+import ./entry { Kg }
+
+const milligrams_in_a_hundredth = 10_000
+const milligrams_in_a_tenth = 100_000
+
+// A weight from the scale, with no needless zeros, such as "1,250" or "3.05".
+pub fn recorded(weight: Kg) -> Text { trimmed(rounded(weight, milligrams_in_a_hundredth), 2) }
+
+// An estimate, always to one decimal so that a column of them lines up.
+pub fn estimated(weight: Kg) -> Text {
+  tenths = rounded(weight, milligrams_in_a_tenth)
+  if tenths == 0 and weight > 0 { "<0.1" } else { with_places(tenths, 1) }
+}
+
+// A multiplier, to at most three decimals.
+pub fn factor(value: F64) -> Text {
+  trimmed((value * 1000.0).round().to_int() else panic("a multiplier is at most 100 million"), 3)
+}
+
+// A share never rounds to nothing or to everything unless that's what it is.
+pub fn percent(part: Kg, whole: Kg) -> Text {
+  tenths = (2000 * part.units + whole.units) / (2 * whole.units)
+  if tenths == 0 and part > 0 { return "<0.1%" }
+  if tenths == 1000 and part < whole { return ">99.9%" }
+  "{trimmed(tenths, 1)}%"
+}
+
+pub fn ratio(part: Kg, whole: Kg) -> F64 { F64(part.units) / F64(whole.units) }
+
+fn rounded(weight: Kg, step: Int) -> Int { (weight.units + step / 2) / step }
+
+fn with_places(units: Int, places: Int) -> Text {
+  one = Int(10).pow(places)
+  "{(units / one).with_commas()}.{(units % one).zero_pad(places)}"
+}
+
+fn trimmed(units: Int, places: Int) -> Text {
+  if places == 0 { return units.with_commas() }
+  if units % 10 == 0 { trimmed(units / 10, places - 1) } else { with_places(units, places) }
+}
+
+expect [recorded(1250), recorded(3.05), recorded(3.5), recorded(0)] == ["1,250", "3.05", "3.5", "0"]
+
+expect [estimated(1250), estimated(3.05), estimated(0.04), estimated(0)]
+  == ["1,250.0", "3.1", "<0.1", "0.0"]
+
+expect [factor(80.0), factor(100.0 / 3.0), factor(1234.5)] == ["80", "33.333", "1,234.5"]
+
+expect [percent(1, 3), percent(1, 9000), percent(8999, 9000), percent(2, 2)]
+  == ["33.3%", "<0.1%", ">99.9%", "100%"]

@@ -1,0 +1,86 @@
+// The arithmetic along a path, as an observer would write it out. The estimate doesn't use these
+// multipliers, but they're made of the same two weights that it divides by.
+import ./division { rest_weight, sampled_weight }
+import ./entry { Entry, Kg }
+import ./figures
+import ./portion { Portion }
+
+// How a portion's samples are scaled up to the fish that they stand for.
+pub data Scaling {
+  source: Entry,
+  sample_count: Int,
+  in_samples: Kg,
+  set_apart: Kg,           // All else that was taken from the source.
+  counted_in_samples: Kg,  // This comes off both sides of the fraction.
+  rest: Kg,
+  sampled: Kg,
+}
+
+// One portion on a path. It has a scaling if it's a sample.
+pub data Step { entry: Entry, scaling: Scaling? }
+
+// Returns none if no sample speaks for the portion.
+pub fn scaling_of(portion: Portion) -> Scaling? {
+  claim if result is some(scaling) { 0 < scaling.sampled <= scaling.rest <= portion.entry.weight }
+
+  if sampled_weight(portion) == 0 { return none }
+  samples = portion.parts.filter(part => part.entry.kind == :sample)
+  Scaling {
+    source: portion.entry,
+    sample_count: samples.size,
+    in_samples: samples.sum(part => part.entry.weight),
+    set_apart: portion.parts
+      .filter(part => part.entry.kind != :sample)
+      .sum(part => part.entry.weight),
+    counted_in_samples: samples.sum(part => part.counted),
+    rest: rest_weight(portion),
+    sampled: sampled_weight(portion),
+  }
+}
+
+pub fn Scaling.factor(self) -> F64 { figures.ratio(@rest, @sampled) }
+
+// The top of the fraction, such as "2,180 − 20".
+pub fn Scaling.above(self) -> Text {
+  difference(@source.weight, [@set_apart, @counted_in_samples])
+}
+
+pub fn Scaling.below(self) -> Text { difference(@in_samples, [@counted_in_samples]) }
+
+fn difference(weight: Kg, deductions: [Kg]) -> Text {
+  ([weight] + deductions.filter(it => it > 0)).map(figures.recorded).join(" − ")
+}
+
+// The steps from the haul down to an entry. Those to animals counted in full have no scalings.
+pub fn steps_to(haul: Portion, id: Int) -> List<Step> {
+  path = haul.path_to(id)
+  is_counted = path.last()?.entry.kind == :counted
+  List.filled_by(path.size, at => {
+    is_scaled = at > 0 and path[at].entry.kind == :sample and not is_counted
+    Step { entry: path[at].entry, scaling: if is_scaled { scaling_of(path[at - 1]) } else { none } }
+  })
+}
+
+pub fn factors(steps: [Step]) -> List<F64> { steps.filter_map(step => step.scaling?.factor()) }
+
+pub fn multiplier(steps: [Step]) -> F64 {
+  var product = 1.0
+  for factor in factors(steps) { product *= factor }
+  product
+}
+
+// Writes a sum such as "5.4 kg × 40 × 5 = 1,080.0 kg". The sign is ≈ unless the figures give the
+// answer just as they're written.
+pub fn equation(start: Str, factors: [F64], answer: Str, unit: Str) -> Text {
+  var text = "{start} {unit}", product = as_written(start)
+  for factor in factors {
+    text.add(" × {figures.factor(factor)}")
+    product *= as_written(figures.factor(factor))
+  }
+
+  sign = if (product - as_written(answer)).abs() <= product * 1e-12 { "=" } else { "≈" }
+  "{text} {sign} {answer} {unit}"
+}
+
+// A figure such as "<0.1" isn't a number, and so equals no product.
+fn as_written(figure: Str) -> F64 { figure.replace(",", "").to_float() else 0.0 }

@@ -1,0 +1,34 @@
+import ./builders { animals, basket, fish, heap }
+import ./changes { Change, haul_after }
+import ./estimate { estimate }
+
+test "what was set apart comes off the top, and an animal in a basket off both sides" {
+  baskets = [basket(30, [animals("Skate", 10, 1)]), basket(20)]
+  scaling = scaling_of(heap(1000, [heap(150), animals("Shark", 40, 1)] + baskets))
+    else panic("it has samples")
+  expect (scaling.above(), scaling.below()) == ("1,000 − 190 − 10", "50 − 10")
+  expect scaling.factor() == 20.0
+}
+
+test "a portion with no sample has no multiplier" {
+  expect scaling_of(heap(1000, [fish("Cod", 30, 10)])) is none
+}
+
+test "an equation says when it's been rounded" {
+  expect equation("5.4", [40.0, 5.0], "1,080.0", "kg") == "5.4 kg × 40 × 5 = 1,080.0 kg"
+  expect equation("3", [100.0 / 3.0], "100.0", "kg") == "3 kg × 33.333 ≈ 100.0 kg"
+  expect equation("3", [2.5], "8", "fish") == "3 fish × 2.5 ≈ 8 fish"
+}
+
+test "the working for any finding gives its estimate" (changes: List<Change>) {
+  haul = haul_after(changes).root
+  for finding in estimate(haul) {
+    steps = steps_to(haul, finding.record.id)
+    worked_out = F64(finding.record.weight.units) * multiplier(steps)
+    expect (worked_out - F64(finding.weight.units)).abs() < 100.0
+    for scaling in steps.filter_map(step => step.scaling) {
+      expect scaling.source.weight - scaling.set_apart - scaling.counted_in_samples == scaling.rest
+      expect scaling.in_samples - scaling.counted_in_samples == scaling.sampled
+    }
+  }
+}
