@@ -1,0 +1,39 @@
+import ./changes { Change, haul_after }
+import ./estimate { estimate }
+import ./examples
+
+fn are_apart(a: Frame, b: Frame) -> Bool {
+  a.x + a.width <= b.x or b.x + b.width <= a.x or a.y + a.height <= b.y or b.y + b.height <= a.y
+}
+
+fn is_inside(inner: Frame, outer: Frame) -> Bool {
+  outer.x <= inner.x
+    and inner.x + inner.width <= outer.x + outer.width
+    and outer.y <= inner.y
+    and inner.y + inner.height <= outer.y + outer.height
+}
+
+test "every entry has one card, which is in the frame and clear of the others" (
+  changes: List<Change>,
+) {
+  haul = haul_after(changes).root
+  layout = lay_out(haul, estimate(haul))
+  expect layout.cards.filter(it => it.subject is :entry(_)).map(it => it.entry) == haul.entries()
+  for at, card in layout.cards {
+    expect is_inside(card.frame, layout.frame)
+    expect layout.cards[..at].all(other => are_apart(card.frame, other.frame))
+  }
+}
+
+test "a ribbon runs from its source to its card, and is as thick as its share" {
+  haul = examples.sorted_trawl().root
+  layout = lay_out(haul, estimate(haul))
+  expect layout.ribbons.size == layout.cards.size - 1
+
+  // Basket 1 stands for 36 × 80 of the 8,400 kg.
+  (hold, basket) = (layout.cards[3], layout.cards[4])
+  ribbon = layout.ribbons.first_where(it => it.subject == basket.subject) else panic("it has one")
+  expect (hold.entry.name, basket.entry.name) == ("To the hold", "Basket 1")
+  expect ribbon.start.x == hold.frame.right().x and ribbon.end == basket.frame.left()
+  expect (ribbon.thickness - 44.0 * 2880.0 / 8400.0).abs() < 1e-9
+}

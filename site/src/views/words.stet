@@ -1,0 +1,44 @@
+// The words and pictures that several views share.
+import icons
+import ../rules/entry { Entry, Fate, Kg, Kind }
+import ../rules/figures
+import ../rules/haul { haul_id }
+
+pub table fate_label(fate: Fate) -> Str {
+  :kept       => "Kept"
+  :discarded  => "Discarded"
+  :unrecorded => "Fate not recorded"
+}
+
+pub view KindIcon(kind: Kind) {
+  match kind {
+    :sorted => <icons.Icon name={icons.split} width="16" height="16"/>
+    :sample => <icons.Icon name={icons.shopping_basket} width="16" height="16"/>
+    :species => <icons.Icon name={icons.fish} width="16" height="16"/>
+    :counted => <icons.Icon name={icons.tally_5} width="16" height="16"/>
+  }
+}
+
+pub view EntryIcon(entry: Entry) {
+  if entry.id == haul_id {
+    <icons.Icon name={icons.ship} width="16" height="16"/>
+  } else {
+    <KindIcon kind={entry.kind}/>
+  }
+}
+
+pub fn kg(weight: Kg) -> Text { "{figures.recorded(weight)} kg" }
+
+pub fn estimated_kg(weight: Kg) -> Text { "{figures.estimated(weight)} kg" }
+
+// Cuts a name down to fit a card, since SVG text doesn't wrap.
+pub fn shortened(name: Str, most_chars: Int) -> Text {
+  if name.char_count() <= most_chars { return name }
+  var short = ""
+  for char in name.chars {
+    if short.char_count() == most_chars - 1 { break }
+    short.push_char(char)
+  }
+
+  "{short.trim()}…"
+}

@@ -1,0 +1,29 @@
+.stage {
+  background: radial-gradient(color-mix(in srgb, var(--ink) 12%, transparent) 1px, transparent 1.2px) 0 0 / 22px 22px var(--paper);
+}
+
+.diagram { width: 100%; height: 100%; font-variant-numeric: tabular-nums; user-select: none }
+.diagram text { fill: var(--ink) }
+.diagram .heading { font-size: 11px; font-weight: 600; letter-spacing: .08em; text-transform: uppercase; fill: var(--faint-ink) }
+.diagram .heading.last { text-anchor: end }
+
+.ribbon { fill: var(--tone); fill-opacity: .36; stroke: var(--tone); stroke-opacity: .6; stroke-width: .75 }
+.ribbon.unidentified { fill-opacity: .08; stroke-dasharray: 4 3; stroke-width: 1.1; stroke-opacity: .8 }
+
+.node .face { fill: var(--face); stroke: var(--tone); stroke-width: 1.5 }
+.node .symbol { color: var(--tone) }
+.node .name { font-size: 14px; font-weight: 600 }
+.node .weight { font-size: 15px }
+.node .fate { font-size: 12px; text-anchor: end; fill: var(--tone) }
+.node .note { font-size: 12.5px; fill: var(--faint-ink) }
+.node .estimate { font-size: 15px; font-weight: 700; text-anchor: end; fill: var(--tone) }
+.node .basis { text-anchor: end }
+.node .multiplier rect { fill: var(--tone) }
+.node .multiplier text { font-size: 13px; font-weight: 700; text-anchor: middle; fill: var(--face) }
+
+.node.end .face { stroke: color-mix(in srgb, var(--tone) 45%, var(--face)); stroke-width: 1 }
+.node.kind-counted .face { fill: color-mix(in srgb, #f2c14e 16%, var(--face)); stroke: #d9a62e }
+.node.kind-counted .symbol { color: var(--counted) }
+.node.kind-counted .basis { fill: var(--counted) }
+.node.unidentified .face { fill: var(--paper); stroke: var(--unidentified); stroke-dasharray: 4 3 }
+.node.unidentified .name { font-style: italic; fill: var(--faint-ink) }
