@@ -1,5 +1,7 @@
 @import "stet/look";
+@import "./styles/frame.css";
 @import "./styles/diagram.css";
+@import "./styles/totals.css";
 
 @palette { color: #14607f }
 
@@ -23,6 +25,3 @@
 .fate-kept { --tone: var(--kept) }
 .fate-discarded { --tone: var(--discarded) }
 .fate-unrecorded { --tone: var(--unrecorded) }
-
-.app { height: 100dvh }
-.stage { height: 100% }

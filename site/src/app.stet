@@ -1,7 +1,49 @@
+// The frame of the page: a bar along the top, the diagram, and a panel of figures beside it.
+import extra/panes { Pane, Panes }
+import ./views/balance_bar { BalanceBar }
 import ./views/diagram { Diagram }
+import ./views/totals_panel { TotalsPanel }
+
+const narrow_screen = "(max-width: 860px)"
+
+const side_by_side = [
+  Pane { label: "Diagram", least: 360 },
+  Pane { label: "Figures", size: 430, least: 320 },
+]
+
+const stacked = [Pane { label: "Diagram", least: 120 }, Pane { label: "Figures", least: 120 }]
+
+var is_narrow = Window.matches_media(narrow_screen)
+
+task follow_window_width {
+  loop {
+    await Window.wait_for(["resize"])
+    @is_narrow = Window.matches_media(narrow_screen)
+  }
+}
 
 view Page() {
-  <main class="app">
-    <section class="stage"><Diagram/></section>
-  </main>
+  <div class="app">
+    <header class="top-bar">
+      <h1><img src="/icon.svg" alt=""/><span>"Catch Sampling Tree"</span></h1>
+    </header>
+    <main>
+      <Panes
+        key={@is_narrow}
+        panes={if @is_narrow { stacked } else { side_by_side }}
+        is_stacked={@is_narrow}
+      >
+        view pane(index) {
+          if index == 0 { <Stage/> } else { <aside class="panel"><TotalsPanel/></aside> }
+        }
+      </Panes>
+    </main>
+  </div>
+}
+
+view Stage() {
+  <div class="stage">
+    <BalanceBar/>
+    <div class="canvas"><Diagram/></div>
+  </div>
 }

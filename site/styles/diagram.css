@@ -1,4 +1,7 @@
-.stage {
+.canvas {
+  flex: 1;
+  min-height: 0;
+  position: relative;
   background: radial-gradient(color-mix(in srgb, var(--ink) 12%, transparent) 1px, transparent 1.2px) 0 0 / 22px 22px var(--paper);
 }
 

@@ -1,4 +1,5 @@
 // Adds the findings up by species and fate.
+import fields
 import ./entry { Fate, Kg }
 import ./estimate { Basis, Finding }
 
@@ -7,6 +8,9 @@ pub data Amount { weight: Kg, number: Int, uncounted: Kg }
 
 // The unidentified catch has no species.
 pub data Total { species: Text?, kept: Amount, discarded: Amount, unrecorded: Amount, all: Amount }
+
+pub Amount is fields.Fields
+pub Total is fields.Fields
 
 // How the haul's weight is known.
 pub data Balance { scaled: Kg, weighed: Kg, counted: Kg, unidentified: Kg }

@@ -3,7 +3,7 @@ import icons { Icon }
 import ../rules/estimate { Finding }
 import ../rules/figures
 import ../rules/layout { Card, end_height, end_width, portion_height, portion_width }
-import ./words { EntryIcon, KindIcon, estimated_kg, kg, shortened }
+import ./words { EntryIcon, KindIcon, estimated_kg, kg, shortened, species_label }
 
 pub view PortionFace(card: Card) {
   <rect class="face" width={portion_width} height={portion_height} rx="10"/>
@@ -37,7 +37,7 @@ pub view EndFace(card: Card, finding: Finding) {
       <KindIcon kind={card.entry.kind}/>
     }
   </g>
-  <text class="name" x="36" y="20">{shortened(@record.species else "Unidentified", 18)}</text>
+  <text class="name" x="36" y="20">{shortened(species_label(@record.species), 18)}</text>
   <text class="note" x="36" y="37">
     {kg(@record.weight)}
     if @record.count is some(count) { " · {count.with_commas()} fish" }

@@ -3,6 +3,7 @@ import icons
 import ../rules/entry { Entry, Fate, Kg, Kind }
 import ../rules/figures
 import ../rules/haul { haul_id }
+import ../rules/totals { Amount }
 
 pub table fate_label(fate: Fate) -> Str {
   :kept       => "Kept"
@@ -30,6 +31,14 @@ pub view EntryIcon(entry: Entry) {
 pub fn kg(weight: Kg) -> Text { "{figures.recorded(weight)} kg" }
 
 pub fn estimated_kg(weight: Kg) -> Text { "{figures.estimated(weight)} kg" }
+
+// A number that leaves out fish that were only weighed mustn't pass for the whole number.
+pub fn number_of(amount: Amount) -> Text {
+  if amount.uncounted == 0 { return "{amount.number.with_commas()} fish" }
+  if amount.number == 0 { "not counted" } else { "over {amount.number.with_commas()} fish" }
+}
+
+pub fn species_label(species: Text?) -> Text { species else "Unidentified" }
 
 // Cuts a name down to fit a card, since SVG text doesn't wrap.
 pub fn shortened(name: Str, most_chars: Int) -> Text {

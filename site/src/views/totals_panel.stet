@@ -1,0 +1,94 @@
+// The estimated weight and number of each species, kept and discarded.
+import extra/data_table { Column }
+import ../rules/entry { Fate }
+import ../rules/figures
+import ../rules/totals { Amount, Total }
+import ../state
+import ./words { estimated_kg, fate_label, number_of, species_label }
+
+pub view TotalsPanel() {
+  live total = state.grand_total
+  live has_unrecorded = @total.unrecorded.weight > 0
+  live table =
+    data_table.table(state.species_totals, row_id, columns(@has_unrecorded), is_paged: false)
+
+  <dl class="fates">
+    <FateTotal fate={:kept} amount={@total.kept}/>
+    <FateTotal fate={:discarded} amount={@total.discarded}/>
+    if @has_unrecorded {
+      <FateTotal fate={:unrecorded} amount={@total.unrecorded}/>
+    }
+  </dl>
+  <data_table.Table table={@table} label="Totals by species" cards={false} class="totals">
+    view cell(row, field) {
+      match field {
+        "species" => <SpeciesCell total={row}/>
+        "kept.weight" => <AmountCell amount={row.kept}/>
+        "discarded.weight" => <AmountCell amount={row.discarded}/>
+        "unrecorded.weight" => <AmountCell amount={row.unrecorded}/>
+        else => <AmountCell amount={row.all}/>
+      }
+    }
+  </data_table.Table>
+}
+
+fn row_id(total: Total) -> Text {
+  if total.species is some(name) { "species {name}" } else { "unidentified" }
+}
+
+fn columns(has_unrecorded: Bool) -> List<Column> {
+  var columns: List<Column> = [
+    data_table.column("species", "Species", cell_class: "wrap"),
+    data_table.column("kept.weight", "Kept"),
+    data_table.column("discarded.weight", "Discarded"),
+    data_table.column("all.weight", "Total", cell_class: "sum"),
+  ]
+
+  if has_unrecorded {
+    columns.insert(3, data_table.column("unrecorded.weight", "No fate"))
+  }
+
+  columns
+}
+
+view FateTotal(fate: Fate, amount: Amount) {
+  <div class="fate-{fate.name}">
+    <dt>{fate_label(fate)}</dt>
+    <dd>
+      "{estimated_kg(amount.weight)} "
+      <small>{figures.percent(amount.weight, state.grand_total.all.weight)}</small>
+    </dd>
+  </div>
+}
+
+// Every bar is to the same scale, on which the heaviest row fills its cell.
+view SpeciesCell(total: Total) {
+  live heaviest = state.species_totals.map(it => it.all.weight).max() else total.all.weight
+
+  <span class="species" class.unidentified={total.species is none}>
+    {species_label(total.species)}
+  </span>
+  <span class="bar" aria-hidden="true">
+    <span
+      class="fate-kept"
+      style.width="{100.0 * figures.ratio(total.kept.weight, @heaviest)}%"
+    ></span>
+    <span
+      class="fate-discarded"
+      style.width="{100.0 * figures.ratio(total.discarded.weight, @heaviest)}%"
+    ></span>
+    <span
+      class="fate-unrecorded"
+      style.width="{100.0 * figures.ratio(total.unrecorded.weight, @heaviest)}%"
+    ></span>
+  </span>
+}
+
+view AmountCell(amount: Amount) {
+  if amount.weight == 0 {
+    <span class="muted">"–"</span>
+  } else {
+    "{estimated_kg(amount.weight)} "
+    <small>{number_of(amount)}</small>
+  }
+}

@@ -1,0 +1,23 @@
+.app { height: 100dvh; display: flex; flex-direction: column }
+.app > main { flex: 1; min-height: 0 }
+
+.top-bar { display: flex; align-items: center; gap: 8px; padding: 8px 16px; background: var(--navy); color: #eef4f7 }
+.top-bar h1 { display: flex; align-items: center; gap: 8px; margin: 0 12px 0 0; font-size: 1.25rem; font-weight: 500; white-space: nowrap }
+.top-bar h1 img { width: 34px; height: 34px }
+
+.stage { height: 100%; display: flex; flex-direction: column; background: var(--paper) }
+.panel { height: 100%; overflow: auto; padding: 14px 16px 24px; background: var(--background) }
+
+.balance { padding: 14px 22px 4px }
+.balance dl { display: flex; flex-wrap: wrap; gap: 4px 30px; margin: 0 0 8px }
+.balance dt { display: flex; align-items: center; gap: 6px; font-size: .8rem; color: var(--faint-ink) }
+.balance dd { margin: 0; font-size: 1.1rem; font-weight: 600; white-space: nowrap }
+.balance dd small { font-weight: 400; color: var(--faint-ink) }
+.balance .whole { margin-right: auto }
+.balance dl div:not(.whole) dt::before { content: ""; width: 10px; height: 10px; border-radius: 3px; background: var(--fill) }
+.balance .bar { display: flex; gap: 2px; height: 9px; border-radius: 5px; overflow: hidden }
+.balance .bar span { min-width: 2px; background: var(--fill); transition: width .25s }
+.balance .scaled { --fill: light-dark(#1d4e6b, #6fa9cc) }
+.balance .weighed { --fill: light-dark(#7fb2cf, #3d6d8a) }
+.balance .counted { --fill: #e5b13a }
+.balance .unidentified { --fill: repeating-linear-gradient(135deg, var(--unidentified) 0 1.5px, transparent 1.5px 4px) }
