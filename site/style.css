@@ -2,6 +2,7 @@
 @import "./styles/frame.css";
 @import "./styles/diagram.css";
 @import "./styles/totals.css";
+@import "./styles/details.css";
 
 @palette { color: #14607f }
 

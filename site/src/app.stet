@@ -2,7 +2,7 @@
 import extra/panes { Pane, Panes }
 import ./views/balance_bar { BalanceBar }
 import ./views/diagram { Diagram }
-import ./views/totals_panel { TotalsPanel }
+import ./views/panel { Panel }
 
 const narrow_screen = "(max-width: 860px)"
 
@@ -34,7 +34,7 @@ view Page() {
         is_stacked={@is_narrow}
       >
         view pane(index) {
-          if index == 0 { <Stage/> } else { <aside class="panel"><TotalsPanel/></aside> }
+          if index == 0 { <Stage/> } else { <Panel/> }
         }
       </Panes>
     </main>

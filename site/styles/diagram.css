@@ -30,3 +30,16 @@
 .node.kind-counted .basis { fill: var(--counted) }
 .node.unidentified .face { fill: var(--paper); stroke: var(--unidentified); stroke-dasharray: 4 3 }
 .node.unidentified .name { font-style: italic; fill: var(--faint-ink) }
+
+.ribbon { pointer-events: none }
+.ribbon, .node { transition: opacity .2s, transform .25s, d .25s }
+.ribbon.dimmed { opacity: .25 }
+.node.dimmed:not(:hover, :focus-within) { opacity: .45 }
+.node .body { cursor: pointer; outline: none }
+.node .body:hover .face { stroke-width: 2.2 }
+.node .body[aria-pressed=true] .face { stroke: var(--tone); stroke-width: 3; filter: drop-shadow(0 2px 5px #0003) }
+.node .body:focus-visible .face { stroke: var(--ink); stroke-width: 3 }
+
+@media (prefers-reduced-motion: reduce) {
+  .ribbon, .node { transition: none }
+}

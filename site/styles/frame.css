@@ -6,7 +6,10 @@
 .top-bar h1 img { width: 34px; height: 34px }
 
 .stage { height: 100%; display: flex; flex-direction: column; background: var(--paper) }
-.panel { height: 100%; overflow: auto; padding: 14px 16px 24px; background: var(--background) }
+.panel { height: 100%; display: flex; flex-direction: column; background: var(--background) }
+.panel > [role=tablist] { flex: none; margin: 4px 16px 0 }
+.panel-body { position: relative; flex: 1; min-height: 0; overflow: auto; margin: 0; padding: 14px 16px 24px }
+.footnote { margin: 10px 8px 0; font-size: .8rem; color: var(--faint-ink) }
 
 .balance { padding: 14px 22px 4px }
 .balance dl { display: flex; flex-wrap: wrap; gap: 4px 30px; margin: 0 0 8px }

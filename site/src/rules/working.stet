@@ -47,6 +47,11 @@ pub fn Scaling.above(self) -> Text {
 
 pub fn Scaling.below(self) -> Text { difference(@in_samples, [@counted_in_samples]) }
 
+// The sign between the fraction and its multiplier, which is written to three decimals.
+pub fn Scaling.sign(self) -> Str {
+  if @rest.units * 1000 % @sampled.units == 0 { "=" } else { "≈" }
+}
+
 fn difference(weight: Kg, deductions: [Kg]) -> Text {
   ([weight] + deductions.filter(it => it > 0)).map(figures.recorded).join(" − ")
 }

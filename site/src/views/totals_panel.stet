@@ -3,6 +3,7 @@ import extra/data_table { Column }
 import ../rules/entry { Fate }
 import ../rules/figures
 import ../rules/totals { Amount, Total }
+import ../selection
 import ../state
 import ./words { estimated_kg, fate_label, number_of, species_label }
 
@@ -30,6 +31,7 @@ pub view TotalsPanel() {
       }
     }
   </data_table.Table>
+  <p class="footnote">"Pick a species to see its arithmetic. Weights are rounded to 0.1 kg."</p>
 }
 
 fn row_id(total: Total) -> Text {
@@ -65,9 +67,13 @@ view FateTotal(fate: Fate, amount: Amount) {
 view SpeciesCell(total: Total) {
   live heaviest = state.species_totals.map(it => it.all.weight).max() else total.all.weight
 
-  <span class="species" class.unidentified={total.species is none}>
+  <button
+    class="species plain row-link"
+    class.unidentified={total.species is none}
+    on.click={selection.pick(:species(total.species))}
+  >
     {species_label(total.species)}
-  </span>
+  </button>
   <span class="bar" aria-hidden="true">
     <span
       class="fate-kept"

@@ -11,6 +11,13 @@ pub table fate_label(fate: Fate) -> Str {
   :unrecorded => "Fate not recorded"
 }
 
+pub table kind_label(kind: Kind) -> Str {
+  :sorted  => "Sorted portion"
+  :sample  => "Sample"
+  :species => "Species"
+  :counted => "Counted in full"
+}
+
 pub view KindIcon(kind: Kind) {
   match kind {
     :sorted => <icons.Icon name={icons.split} width="16" height="16"/>
