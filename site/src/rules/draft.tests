@@ -1,0 +1,64 @@
+fn read(draft: Draft) -> Entry { draft.read(7, "Basket 2", ["Cod"]) }
+
+fn weight_of(typed: Str) -> Kg { read(Draft { kind: :sample, weight: typed }).weight }
+
+test "a weight is read as people write it" {
+  expect ["36", " 36.5 ", "12,5", ".25", "7.", "1,250", "1,250.75"].map(it => weight_of(it))
+    == [36, 36.5, 12.5, 0.25, 7, 1250, 1250.75]
+}
+
+test "anything else is refused, and not guessed at" {
+  typed = each(
+    "",
+    ".",
+    "0",
+    "-3",
+    "+3",
+    "1e3",
+    "ten",
+    "1.250",
+    "0,250",
+    "1,2,3",
+    "1.2.3",
+    "1.250,5",
+    "1000000.01",
+    "99999999999999999999",
+  )
+  expect weight_of(typed) fails Problem { field: :weight, .. }
+}
+
+test "a portion with no name gets the usual one, but a species has to be named" {
+  expect read(Draft { kind: :sample, name: "  ", weight: "5" }).name == "Basket 2"
+  expect read(Draft { kind: :species, name: "  ", weight: "5" }) fails Problem { field: :name, .. }
+  expect read(Draft { kind: :species, name: "unidentified", weight: "5" }) fails Problem {
+    field: :name,
+    ..,
+  }
+}
+
+test "a known species keeps its spelling" {
+  expect read(Draft { kind: :species, name: " cOD ", weight: "5" }).name == "Cod"
+  expect read(Draft { kind: :species, name: "Poor   cod", weight: "5" }).name == "Poor cod"
+}
+
+test "only animals that are counted in full need a count" {
+  draft = Draft { kind: :species, name: "Cod", weight: "5" }
+  expect read(draft).count is none
+  expect read(Draft { ..draft, count: "1,200" }).count == 1200
+  expect read(Draft { ..draft, count: "2.5" }) fails Problem { field: :count, .. }
+  expect read(Draft { ..draft, kind: :counted }) fails Problem { field: :count, .. }
+}
+
+test "what was left in a hidden field is dropped" {
+  entry = read(Draft { kind: :sample, weight: "5", count: "many", fate: :kept })
+  expect entry.count is none and entry.fate == :unrecorded
+}
+
+test "a weight that the page wrote reads back the same" (hundredths: u32) {
+  weight = Kg.units((Int(hundredths) % 100_000_000 + 1) * 10_000)
+  expect weight_of(figures.recorded(weight)) == weight
+}
+
+test "no typing makes the form panic" (draft: Draft) {
+  _ = read(draft) catch _ { return }
+}

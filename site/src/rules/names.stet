@@ -1,0 +1,77 @@
+// The names that the form suggests.
+import ./entry { Fate, Kind }
+import ./haul { Haul }
+
+const common_species: List<Text> = [
+  "Anglerfish",
+  "Arrowtooth flounder",
+  "Atlantic halibut",
+  "Blue shark",
+  "Blue whiting",
+  "Chinook salmon",
+  "Cod",
+  "Dab",
+  "Flapper skate",
+  "Grey gurnard",
+  "Haddock",
+  "Hake",
+  "Herring",
+  "Horse mackerel",
+  "Jellyfish",
+  "Lemon sole",
+  "Ling",
+  "Mackerel",
+  "Megrim",
+  "Norway lobster",
+  "Norway pout",
+  "Pacific cod",
+  "Pacific halibut",
+  "Plaice",
+  "Porbeagle shark",
+  "Redfish",
+  "Rock sole",
+  "Sablefish",
+  "Saithe",
+  "Salmon shark",
+  "Sole",
+  "Sprat",
+  "Spurdog",
+  "Squid",
+  "Thornback ray",
+  "Turbot",
+  "Walleye pollock",
+  "Whiting",
+]
+
+// The haul's own species come first. The entry with `except_id` is left out, so that its spelling
+// can be corrected.
+pub fn known_species(haul: Haul, except_id: Int?) -> List<Text> {
+  tallies = haul.root.entries().filter(it => it.kind.is_tally() and it.id != except_id)
+  var known = List<Text>()
+  for name in tallies.map(it => it.name) + common_species {
+    if not known.has(name) { known.push(name) }
+  }
+
+  known
+}
+
+// The name for a portion that's left without one, which nothing else in the haul has.
+pub fn usual_name(haul: Haul, source_id: Int, kind: Kind, fate: Fate) -> Text {
+  taken = haul.root.entries().map(it => it.name)
+  is_in_sample = haul.root.path_to(source_id).any(it => it.entry.kind == :sample)
+  stem = match (kind, fate) {
+    (:sample, _) => if is_in_sample { "Subsample" } else { "Basket" }
+    (_, :kept) => "Kept"
+    (_, :discarded) => "Discards"
+    else => "Portion"
+  }
+
+  if kind != :sample and not taken.has(stem) { stem } else { numbered(stem, taken) }
+}
+
+// Such as "Basket 3", with the first number that isn't taken.
+pub fn numbered(stem: Str, taken: [Text]) -> Text {
+  var number = 1
+  while taken.has("{stem} {number}") { number += 1 }
+  "{stem} {number}"
+}

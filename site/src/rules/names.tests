@@ -1,0 +1,14 @@
+import ./examples { sorted_trawl }
+
+test "a usual name says what the portion is, and is new to the haul" {
+  (haul, hold, basket) = (sorted_trawl(), 3, 4)
+  expect usual_name(haul, hold, :sample, :unrecorded) == "Basket 4"
+  expect usual_name(haul, basket, :sample, :unrecorded) == "Subsample 1"
+  expect usual_name(haul, hold, :sorted, :discarded) == "Discards"
+}
+
+test "the haul's species are known first, and each just once" {
+  known = known_species(sorted_trawl(), 1)
+  expect known[..4] == ["Atlantic halibut", "Haddock", "Cod", "Saithe"]
+  expect known.count(it => it == "Haddock") == 1
+}
