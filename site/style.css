@@ -3,6 +3,7 @@
 @import "./styles/diagram.css";
 @import "./styles/totals.css";
 @import "./styles/details.css";
+@import "./styles/form.css";
 
 @palette { color: #14607f }
 

@@ -1,8 +1,13 @@
 // The frame of the page: a bar along the top, the diagram, and a panel of figures beside it.
 import extra/panes { Pane, Panes }
+import widgets/toasts
+import widgets/tooltips
+import ./editing
 import ./views/balance_bar { BalanceBar }
 import ./views/diagram { Diagram }
+import ./views/entry_form { EntryForm }
 import ./views/panel { Panel }
+import ./views/top_bar { TopBar }
 
 const narrow_screen = "(max-width: 860px)"
 
@@ -24,9 +29,7 @@ task follow_window_width {
 
 view Page() {
   <div class="app">
-    <header class="top-bar">
-      <h1><img src="/icon.svg" alt=""/><span>"Catch Sampling Tree"</span></h1>
-    </header>
+    <TopBar/>
     <main>
       <Panes
         key={@is_narrow}
@@ -38,6 +41,9 @@ view Page() {
         }
       </Panes>
     </main>
+    if editing.form is some(form) { <EntryForm form={form}/> }
+    <toasts.ToastList/>
+    <tooltips.Tooltips/>
   </div>
 }
 

@@ -6,3 +6,34 @@ pub fn rows(tab: BrowserTab) -> List<Text> {
   columns = tab.count(css(".totals thead th"))
   tab.texts(css(".totals tbody :is(th, td)")).chunks(columns).map(cells => cells.join(" | "))
 }
+
+// Opens the form from a portion's card, and fills it in.
+pub fn fill_in(tab: BrowserTab, source: Str, button: Str, name: Str, weight: Str, count: Str = "") {
+  tab.click(source)
+  tab.click(button)
+  tab.type(css("#field-name"), name)
+  tab.type("Weight in kg", weight)
+  if not count.is_empty() { tab.type("Number of fish", count) }
+}
+
+pub fn add(tab: BrowserTab, source: Str, button: Str, name: Str, weight: Str, count: Str = "") {
+  fill_in(tab, source, button, name, weight, count: count)
+  tab.click("Add")
+}
+
+pub fn correct_weight(tab: BrowserTab, card: Str, weight: Str) {
+  tab.click(card)
+  tab.click("Correct")
+  tab.type("Weight in kg", weight)
+  tab.click("Save")
+}
+
+pub fn multipliers(tab: BrowserTab) -> List<Text> { tab.texts(css(".node .multiplier")) }
+
+pub fn problem(tab: BrowserTab) -> List<Text> { tab.texts(css("#problem")) }
+
+// One species' row, without its name.
+pub fn total_for(tab: BrowserTab, species: Str) -> Text? {
+  tab.click("Totals")
+  rows(tab).filter_map(row => row.strip_prefix("{species} | ").map(rest => Text(rest))).first()
+}

@@ -34,3 +34,8 @@
 .routes li { margin-top: 16px }
 .routes .outcome { margin-top: 4px }
 .details .grand-total { display: flex; justify-content: space-between; gap: 12px; margin-top: 18px; padding-top: 10px; border-top: 2px solid var(--ink); font-size: 1.1rem }
+
+.entry-buttons { display: flex; flex-wrap: wrap; gap: 6px; margin-top: 8px }
+.add-buttons { display: grid; grid-template-columns: repeat(auto-fit, minmax(165px, 1fr)); gap: 6px }
+.add-buttons button { justify-content: start; padding-inline: 10px }
+.add-buttons svg { color: var(--tone) }

@@ -24,3 +24,6 @@
 .balance .weighed { --fill: light-dark(#7fb2cf, #3d6d8a) }
 .balance .counted { --fill: #e5b13a }
 .balance .unidentified { --fill: repeating-linear-gradient(135deg, var(--unidentified) 0 1.5px, transparent 1.5px 4px) }
+
+.top-bar .tools { display: flex; align-items: center; gap: 4px; margin-left: auto; background: none }
+.toasts { --toasts-inset: auto auto 3.5rem 1rem }

@@ -37,6 +37,12 @@ pub fn Haul.source_of(self, id: Int) -> Portion? {
   path.get(path.size - 2)
 }
 
+// The fate that was recorded for an entry, or else for the nearest portion that it came through.
+pub fn Haul.fate_of(self, id: Int) -> Fate {
+  @root.path_to(id).map(it => it.entry.fate).last_where(fate => fate != :unrecorded)
+    else :unrecorded
+}
+
 // The id that the next entry to be added will get.
 pub fn Haul.next_id(self) -> Int {
   (@root.entries().map(entry => entry.id).max() else haul_id) + 1

@@ -7,6 +7,7 @@ import ../rules/working
 import ../selection
 import ../state
 import ./arithmetic { Outcome, Path, ScalingSum }
+import ./card_actions { AddButtons, EntryButtons }
 import ./species_details { SpeciesDetails }
 import ./words { estimated_kg, fate_label, kg, kind_label, species_label }
 
@@ -28,6 +29,11 @@ view CardDetails(subject: Subject) {
         if card.subject is :leftover(_) { "Unidentified" } else { {card.entry.name} }
       </h2>
     </header>
+    if subject is :entry(_) { <EntryButtons entry={card.entry}/> }
+    if not card.entry.kind.is_tally() {
+      <h3>"Take from {card.entry.name}"</h3>
+      <AddButtons source_id={card.entry.id}/>
+    }
     if card.finding is some(finding) {
       <EndDetails finding={finding}/>
     } else {

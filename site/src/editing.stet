@@ -1,0 +1,76 @@
+// The form that's open, and what happens when it's sent.
+import widgets/toasts
+import ./rules/draft { Draft, Problem }
+import ./rules/entry { Entry, Kind }
+import ./rules/haul { Haul, Refusal }
+import ./rules/names
+import ./rules/refusals
+import ./selection
+import ./state
+
+pub type Job = add(source_id: Int) | correct(id: Int)
+pub data Form { job: Job, first_draft: Draft }
+
+pub var form: Form? = none
+
+// With no `kind`, the form starts on what's likeliest: species in a sample, and otherwise a sample.
+pub fn begin_adding(source_id: Int, kind: Kind? = none) {
+  source = state.haul.find(source_id) else return
+  likeliest: Kind = if source.entry.kind == :sample { :species } else { :sample }
+  @form = Form { job: :add(source_id), first_draft: Draft { kind: kind else likeliest } }
+}
+
+pub fn begin_correcting(id: Int) {
+  portion = state.haul.find(id) else return
+  @form = Form { job: :correct(id), first_draft: Draft.of(portion.entry) }
+}
+
+pub fn close() { @form = none }
+
+// The name that a portion gets if its field is left blank.
+pub fn usual_name(job: Job, draft: Draft) -> Text {
+  match job {
+    :add(source_id) => names.usual_name(state.haul, source_id, draft.kind, draft.fate)
+    :correct(id) => state.haul.find(id)?.entry.name else ""
+  }
+}
+
+pub fn known_species(job: Job) -> List<Text> { names.known_species(state.haul, entry_id(job)) }
+
+fn entry_id(job: Job) -> Int {
+  match job {
+    :add(_) => state.haul.next_id()
+    :correct(id) => id
+  }
+}
+
+// Makes the change, and returns the entry as it was recorded.
+pub fn submit(job: Job, draft: Draft) -> Entry fails Problem {
+  entry = draft.read(entry_id(job), usual_name(job, draft), known_species(job))
+  changed = changed_by(job, entry) catch refusal {
+    fail Problem { field: :weight, message: refusals.explain(refusal, entry.id) }
+  }
+
+  state.change_to(changed)
+  entry
+}
+
+fn changed_by(job: Job, entry: Entry) -> Haul fails Refusal {
+  match job {
+    :add(source_id) => state.haul.adding(source_id, entry)
+    :correct(_) => state.haul.correcting(entry)
+  }
+}
+
+pub fn remove(id: Int) {
+  portion = copy (state.haul.find(id) else return)
+  source_id = state.haul.source_of(id)?.entry.id else return
+  changed = state.haul.removing(id) catch refusal {
+    return toasts.show(refusals.explain(refusal, id), kind: :warning)
+  }
+
+  state.change_to(changed)
+  selection.pick(:card(:entry(source_id)))
+  what = if portion.parts.is_empty() { "" } else { " and all that was taken from it" }
+  toasts.show("Removed {portion.entry.name}{what}. Undo brings it back.")
+}

@@ -1,0 +1,96 @@
+import test_tabs { css, open_tab }
+import ./steps { add, correct_weight, fill_in, multipliers, problem, total_for }
+
+with test_tabs
+
+test "a sample of the unidentified portion identifies it, as far as its species go" {
+  tab = open_tab("/")
+  add(tab, "Spilled at rail, 460 kg", "Take a sample", "", "23")
+  add(tab, "Basket 4, 23 kg", "Record a species", "cod", "20", count: "11")
+  expect multipliers(tab) == ["×80", "×80", "×40", "×5", "×20"]
+  expect total_for(tab, "Cod") == "1,080.0 kg 480 fish | 400.0 kg 220 fish | 1,480.0 kg 700 fish"
+  expect total_for(tab, "Unidentified") == "– | 60.0 kg not counted | 60.0 kg not counted"
+}
+
+test "a sample that outweighs its portion is refused, and the form keeps what was typed" {
+  tab = open_tab("/")
+  add(tab, "Spilled at rail, 460 kg", "Take a sample", "Tote", "460.5")
+  expect problem(tab) == [
+    "That's 0.5 kg too much. Spilled at rail weighs 460 kg, and 460.5 kg would be taken from it.",
+  ]
+  expect tab.value("Name") == "Tote" and tab.is_focused("Weight in kg")
+
+  tab.click("Use all 460 kg that's left")
+  expect problem(tab).is_empty()
+  tab.click("Add")
+  expect multipliers(tab) == ["×80", "×80", "×40", "×5", "×1"]
+}
+
+test "a portion can't be corrected to less than was taken from it" {
+  tab = open_tab("/")
+  correct_weight(tab, "To the hold, 5,600 kg", "69")
+  expect problem(tab)
+    == ["70 kg has been taken from To the hold, so it can't weigh less than that."]
+  tab.press("escape")
+  expect tab.count(css("dialog")) == 0 and tab.is_disabled("Undo")
+}
+
+test "a correction changes its own branch, and leaves the difference unidentified" {
+  tab = open_tab("/")
+  correct_weight(tab, "To the hold, 5,600 kg", "4,900")
+  expect multipliers(tab) == ["×70", "×70", "×40", "×5"]
+  expect total_for(tab, "Unidentified")
+    == "– | 460.0 kg not counted | 700.0 kg not counted | 1,160.0 kg not counted"
+}
+
+test "a species that's changed to counted in full stops being multiplied" {
+  tab = open_tab("/")
+  tab.click("Spurdog, 9 kg")
+  tab.click("Correct")
+  tab.click(css("dialog label", text: "Counted in full"))
+  tab.click("Save")
+  expect total_for(tab, "Spurdog") == "– | 9.0 kg 4 fish | 9.0 kg 4 fish"
+
+  tab.click("Whiting, 5.4 kg")
+  expect tab.texts(css(".path .sum"))[0] == "2,180 − 20 − 9 kg ÷ 54 − 9 kg = ×47.8"
+  expect tab.texts(css(".outcome p"))
+    == ["5.4 kg × 47.8 × 5 = 1,290.6 kg", "31 fish × 47.8 × 5 = 7,409 fish"]
+}
+
+test "several species are added in a row, and a second press adds nothing twice" {
+  tab = open_tab("/")
+  fill_in(tab, "Spilled at rail, 460 kg", "Record a species", "Cod", "30")
+  tab.click(css("dialog label", text: "Kept"))
+  tab.click("Add and go on")
+  expect tab.is_visible("Added Cod, 30 kg.") and tab.is_visible("Use all 430 kg that's left")
+  tab.click("Add and go on")
+  expect problem(tab) == ["Name the species."]
+
+  tab.type("Species name", "Ling")
+  tab.type("Weight in kg", "8")
+  tab.press("shift+enter")
+  tab.click("Cancel")
+  expect total_for(tab, "Cod") == "1,110.0 kg over 480 fish | – | 1,110.0 kg over 480 fish"
+  expect total_for(tab, "Ling") == "– | 8.0 kg not counted | 8.0 kg not counted"
+}
+
+test "a form that was abandoned starts afresh" {
+  tab = open_tab("/")
+  fill_in(tab, "Spilled at rail, 460 kg", "Take a sample", "Tote", "12")
+  tab.click("Cancel")
+  tab.click("Take a sample")
+  expect tab.value("Name") == "" and tab.value("Weight in kg") == ""
+}
+
+test "removing a basket leaves the other to stand for the hold, and Undo brings it back" {
+  tab = open_tab("/")
+  tab.click("Basket 2, 34 kg")
+  tab.click("Remove")
+  expect multipliers(tab) == ["×155.556", "×40", "×5"]
+  expect total_for(tab, "Saithe") is none
+
+  tab.click("Undo")
+  expect total_for(tab, "Saithe") == "1,120.0 kg 640 fish | – | 1,120.0 kg 640 fish"
+  tab.click("Redo")
+  expect total_for(tab, "Saithe") is none
+}

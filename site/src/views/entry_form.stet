@@ -1,0 +1,110 @@
+// The dialog in which an entry is added or corrected.
+import widgets/dialog
+import ../editing { Form }
+import ../rules/draft { Draft, Problem }
+import ../rules/entry { Entry }
+import ../state
+import ./form_fields { CountField, FateField, KindField, NameField, SpeciesField, WeightField }
+import ./words { kg }
+
+pub view EntryForm(form: Form) {
+  var draft = form.first_draft
+  var problem: Problem? = none
+  var last_added: Entry? = none
+
+  live job = form.job
+  live source = match @job {
+    :add(source_id) => state.haul.find(source_id)
+    :correct(id) => state.haul.source_of(id)
+  }
+
+  live corrected = if @job is :correct(id) { state.haul.find(id) } else { none }
+  live room = @source.map(it => it.left() + (@corrected?.entry.weight else 0))
+  live title = match @job {
+    :add(_) => "Take from {@source?.entry.name else "a portion"}"
+    :correct(_) => "Correct {form.first_draft.name}"
+  }
+
+  fn submit(adds_another: Bool) {
+    @last_added = none
+    entry = editing.submit(@job, @draft) catch problem {
+      Window.focus("field-{problem.field.name}")
+      @problem = problem
+      return
+    }
+
+    if not adds_another { return editing.close() }
+    (@draft, @problem, @last_added) = (Draft { kind: @draft.kind }, none, entry)
+    Window.focus("field-name")
+  }
+
+  <dialog.AlertDialog
+    role="dialog"
+    class="entry-form"
+    aria-label={@title}
+    on.close={editing.close()}
+  >
+    <form
+      on.submit={submit(false)}
+      on.input={@problem = none}
+      on.keydown={
+        if event.key == "Enter" and event.shift and @job is :add(_) {
+          event.prevent_default()
+          submit(true)
+        }
+      }
+    >
+      <h2>{@title}</h2>
+      if @source is not none {
+        <KindField kind={edit @draft.kind} has_parts={(@corrected?.parts.size else 0) > 0}/>
+      }
+      if @draft.kind.is_tally() {
+        <SpeciesField
+          name={edit @draft.name}
+          known={editing.known_species(@job)}
+          problem={@problem}
+        />
+      } else {
+        <NameField name={edit @draft.name} usual={editing.usual_name(@job, @draft)}/>
+      }
+      <div class="pair">
+        <WeightField
+          weight={edit @draft.weight}
+          room={@room}
+          problem={@problem}
+          on.fill={@problem = none}
+        />
+        if @draft.kind.is_tally() {
+          <CountField
+            count={edit @draft.count}
+            is_optional={@draft.kind == :species}
+            problem={@problem}
+          />
+        }
+      </div>
+      if @draft.kind != :sample {
+        <FateField
+          fate={edit @draft.fate}
+          inherited={
+            if @source is some(source) { state.haul.fate_of(source.entry.id) } else { :unrecorded }
+          }
+        />
+      }
+      if @problem is some(problem) {
+        <p id="problem" class="alert danger" role="alert">{problem.message}</p>
+      }
+      if @last_added is some(entry) {
+        <p class="alert success" role="status">"Added {entry.name}, {kg(entry.weight)}."</p>
+      }
+      <footer>
+        <button type="button" class="ghost" on.click={editing.close()}>"Cancel"</button>
+        if @job is :add(_) {
+          <button type="button" on.click={submit(true)}>"Add and go on"</button>
+        }
+        <button class="primary">
+          if @job is :add(_) { "Add" } else { "Save" }
+        </button>
+      </footer>
+    </form>
+  </dialog.AlertDialog>
+}

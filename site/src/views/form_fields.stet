@@ -1,0 +1,130 @@
+// The fields of the form for an entry.
+import text_search
+import widgets/combobox
+import ../rules/draft { Field, Problem }
+import ../rules/entry { Fate, Kg, Kind }
+import ../rules/figures
+import ./words { KindIcon, fate_label, kg, kind_label }
+
+const most_suggestions = 6
+
+table kind_hint(kind: Kind) -> Str {
+  :sorted  => "Set apart and weighed whole, such as the discards. It speaks only for itself."
+  :sample  => "A basket that stands for all that's left here. Several are pooled."
+  :species => "All the fish of one species here. In a sample, they're scaled up."
+  :counted => "Large animals, pulled out and counted one by one. They're never multiplied."
+}
+
+fn is_at_fault(problem: Problem?, field: Field) -> Bool { problem?.field == field }
+
+pub view KindField(edit kind: Kind, has_parts: Bool) {
+  <fieldset class="kinds">
+    <legend class="sr-only">"What it is"</legend>
+    for choice in Kind.all {
+      <label>
+        <input
+          type="radio"
+          name="kind"
+          checked={@kind == choice}
+          disabled={has_parts and choice.is_tally()}
+          on.change={@kind = choice}
+        />
+        <KindIcon kind={choice}/>
+        {kind_label(choice)}
+      </label>
+    }
+  </fieldset>
+  <p class="hint">{kind_hint(@kind)}</p>
+}
+
+pub view NameField(edit name: Text, usual: Str) {
+  <label>
+    "Name"
+    <input id="field-name" autofocus autocomplete="off" placeholder={usual} value={edit @name}/>
+  </label>
+}
+
+pub view SpeciesField(edit name: Text, known: List<Text>, problem: Problem?) {
+  live matches = known.filter(it => it != @name and text_search.contains(it, @name))
+
+  <label for="field-name">"Species name"</label>
+  <combobox.Combobox
+    id="field-name"
+    autofocus
+    aria-invalid={is_at_fault(problem, :name)}
+    text={@name}
+    options={@matches[..min(@matches.size, most_suggestions)]}
+    on.input={@name = value}
+    on.pick={
+      @name = value
+      Window.focus("field-weight")
+    }
+  >
+    view row(species) { {species} }
+  </combobox.Combobox>
+}
+
+// `room` is the most that the source has left to give. The haul itself has no source.
+pub view WeightField(edit weight: Text, room: Kg?, problem: Problem?, on.fill) {
+  <div>
+    <label>
+      "Weight in kg"
+      <input
+        id="field-weight"
+        inputmode="decimal"
+        autocomplete="off"
+        aria-invalid={is_at_fault(problem, :weight)}
+        value={edit @weight}
+      />
+    </label>
+    if room is some(left) {
+      if left > 0 {
+        <button
+          type="button"
+          class="link"
+          tabindex="-1"
+          on.click={
+            @weight = figures.recorded(left)
+            on.fill()
+          }
+        >
+          "Use all {kg(left)} that's left"
+        </button>
+      } else {
+        <p class="hint">"There's nothing left to take."</p>
+      }
+    }
+  </div>
+}
+
+pub view CountField(edit count: Text, is_optional: Bool, problem: Problem?) {
+  <label>
+    "Number of fish"
+    <input
+      id="field-count"
+      inputmode="numeric"
+      autocomplete="off"
+      placeholder={if is_optional { "Not counted" } else { "" }}
+      aria-invalid={is_at_fault(problem, :count)}
+      value={edit @count}
+    />
+  </label>
+}
+
+pub view FateField(edit fate: Fate, inherited: Fate) {
+  <fieldset class="fate-choice">
+    <legend>"Fate"</legend>
+    for choice in Fate.all {
+      <label>
+        <input type="radio" name="fate" checked={@fate == choice} on.change={@fate = choice}/>
+        if choice != :unrecorded {
+          {fate_label(choice)}
+        } else if inherited == :unrecorded {
+          "Mixed or not known"
+        } else {
+          "As its source ({inherited.name})"
+        }
+      </label>
+    }
+  </fieldset>
+}

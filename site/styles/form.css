@@ -1,0 +1,19 @@
+dialog.entry-form { width: min(31rem, 100vw - 1rem); max-width: none; margin-top: min(10vh, 5rem) }
+.entry-form form { display: grid; gap: 14px; max-width: none }
+.entry-form h2 { margin: 0; overflow-wrap: anywhere }
+.entry-form p { margin: 0 }
+.entry-form input:not([type=radio]) { width: 100% }
+.entry-form .hint { font-size: .85rem; color: var(--faint-ink) }
+.entry-form label[for] { margin-bottom: -8px }
+.entry-form .pair { display: grid; grid-auto-flow: column; grid-auto-columns: 1fr; gap: 12px; align-items: start }
+.entry-form .pair :is(.link, .hint) { margin-top: 4px; font-size: .85rem; white-space: normal; text-align: start }
+.entry-form footer { display: flex; justify-content: end; gap: 8px }
+
+.kinds { display: grid; grid-template-columns: repeat(4, 1fr); gap: 6px; margin-bottom: -6px }
+.kinds label { position: relative; display: flex; flex-direction: column; align-items: center; gap: 4px; margin: 0; padding: 10px 4px 8px; border: 1px solid var(--border); border-radius: 8px; font-size: .85rem; line-height: 1.2; text-align: center; cursor: pointer }
+.kinds svg { width: 22px; height: 22px }
+.kinds input { position: absolute; inset: 0; width: 100%; height: 100%; margin: 0; opacity: 0; cursor: inherit }
+.kinds label:has(:checked) { border-color: var(--primary); color: var(--primary-text); font-weight: 600; background: color-mix(in srgb, var(--primary) 10%, transparent) }
+.kinds label:has(:focus-visible) { outline: 2px solid var(--ring); outline-offset: 1px }
+.kinds label:has(:disabled) { opacity: .4; cursor: not-allowed }
+.fate-choice { display: flex; flex-flow: row wrap; gap: 4px 18px }
