@@ -5,26 +5,26 @@ with test_tabs
 
 test "the first screen draws the example, with a multiplier on each sample" {
   tab = open_tab("/")
-  expect tab.texts(css(".node .multiplier")) == ["×80", "×80", "×40", "×5"]
+  expect tab.texts(css(".node .multiplier")) == ["×80", "×80", "×40", "×6"]
   expect tab.texts(css(".node .estimate")) == [
     "96.0 kg", "64.0 kg", "1,800.0 kg", "1,080.0 kg", "1,600.0 kg", "1,120.0 kg", "20.0 kg",
     "360.0 kg", "1,080.0 kg", "480.0 kg", "240.0 kg", "460.0 kg",
   ]
   expect tab.texts(css(".node .basis")) == [
     "counted in full", "counted in full", "×80", "×80", "×80", "×80", "counted in full", "×40",
-    "×200", "×200", "×200", "no sample",
+    "×240", "×240", "×240", "no sample",
   ]
 }
 
 test "the totals add each species up across its branches" {
   tab = open_tab("/")
   expect rows(tab) == [
-    "Haddock | 3,400.0 kg 6,320 fish | 480.0 kg 3,400 fish | 3,880.0 kg 9,720 fish",
+    "Haddock | 3,400.0 kg 6,320 fish | 480.0 kg 4,080 fish | 3,880.0 kg 10,400 fish",
     "Saithe | 1,120.0 kg 640 fish | – | 1,120.0 kg 640 fish",
     "Cod | 1,080.0 kg 480 fish | – | 1,080.0 kg 480 fish",
-    "Whiting | – | 1,080.0 kg 6,200 fish | 1,080.0 kg 6,200 fish",
+    "Whiting | – | 1,080.0 kg 7,440 fish | 1,080.0 kg 7,440 fish",
     "Spurdog | – | 360.0 kg 160 fish | 360.0 kg 160 fish",
-    "Dab | – | 240.0 kg 2,800 fish | 240.0 kg 2,800 fish",
+    "Dab | – | 240.0 kg 3,360 fish | 240.0 kg 3,360 fish",
     "Porbeagle shark | – | 96.0 kg 1 fish | 96.0 kg 1 fish",
     "Atlantic halibut | 64.0 kg 3 fish | – | 64.0 kg 3 fish",
     "Flapper skate | – | 20.0 kg 1 fish | 20.0 kg 1 fish",

@@ -7,7 +7,7 @@ test "a sample of the unidentified portion identifies it, as far as its species 
   tab = open_tab("/")
   add(tab, "Spilled at rail, 460 kg", "Take a sample", "", "23")
   add(tab, "Basket 4, 23 kg", "Record a species", "cod", "20", count: "11")
-  expect multipliers(tab) == ["×80", "×80", "×40", "×5", "×20"]
+  expect multipliers(tab) == ["×80", "×80", "×40", "×6", "×20"]
   expect total_for(tab, "Cod") == "1,080.0 kg 480 fish | 400.0 kg 220 fish | 1,480.0 kg 700 fish"
   expect total_for(tab, "Unidentified") == "– | 60.0 kg not counted | 60.0 kg not counted"
 }
@@ -23,7 +23,7 @@ test "a sample that outweighs its portion is refused, and the form keeps what wa
   tab.click("Use all 460 kg that's left")
   expect problem(tab).is_empty()
   tab.click("Add")
-  expect multipliers(tab) == ["×80", "×80", "×40", "×5", "×1"]
+  expect multipliers(tab) == ["×80", "×80", "×40", "×6", "×1"]
 }
 
 test "a portion can't be corrected to less than was taken from it" {
@@ -38,7 +38,7 @@ test "a portion can't be corrected to less than was taken from it" {
 test "a correction changes its own branch, and leaves the difference unidentified" {
   tab = open_tab("/")
   correct_weight(tab, "To the hold, 5,600 kg", "4,900")
-  expect multipliers(tab) == ["×70", "×70", "×40", "×5"]
+  expect multipliers(tab) == ["×70", "×70", "×40", "×6"]
   expect total_for(tab, "Unidentified")
     == "– | 460.0 kg not counted | 700.0 kg not counted | 1,160.0 kg not counted"
 }
@@ -51,10 +51,10 @@ test "a species that's changed to counted in full stops being multiplied" {
   tab.click("Save")
   expect total_for(tab, "Spurdog") == "– | 9.0 kg 4 fish | 9.0 kg 4 fish"
 
-  tab.click("Whiting, 5.4 kg")
-  expect tab.texts(css(".path .sum"))[0] == "2,180 − 20 − 9 kg ÷ 54 − 9 kg = ×47.8"
+  tab.click("Whiting, 4.5 kg")
+  expect tab.texts(css(".path .sum"))[0] == "2,180 − 20 − 9 kg over 54 − 9 kg = ×47.8"
   expect tab.texts(css(".outcome p"))
-    == ["5.4 kg × 47.8 × 5 = 1,290.6 kg", "31 fish × 47.8 × 5 = 7,409 fish"]
+    == ["4.5 kg × 47.8 × 6 = 1,290.6 kg", "31 fish × 47.8 × 6 ≈ 8,891 fish"]
 }
 
 test "several species are added in a row, and a second press adds nothing twice" {
@@ -69,7 +69,7 @@ test "several species are added in a row, and a second press adds nothing twice"
   tab.type("Species name", "Ling")
   tab.type("Weight in kg", "8")
   tab.press("shift+enter")
-  tab.click("Cancel")
+  tab.click("Close")
   expect total_for(tab, "Cod") == "1,110.0 kg over 480 fish | – | 1,110.0 kg over 480 fish"
   expect total_for(tab, "Ling") == "– | 8.0 kg not counted | 8.0 kg not counted"
 }
@@ -86,7 +86,7 @@ test "removing a basket leaves the other to stand for the hold, and Undo brings 
   tab = open_tab("/")
   tab.click("Basket 2, 34 kg")
   tab.click("Remove")
-  expect multipliers(tab) == ["×155.556", "×40", "×5"]
+  expect multipliers(tab) == ["×155.556", "×40", "×6"]
   expect total_for(tab, "Saithe") is none
 
   tab.click("Undo")

@@ -20,10 +20,10 @@ pub fn sorted_trawl() -> Haul {
   _ = note(edit haul, chute, :counted, "Flapper skate", 20, count: 1)
   third = note(edit haul, chute, :sample, "Basket 3", 54)
   _ = note(edit haul, third, :species, "Spurdog", 9, count: 4)
-  small = note(edit haul, third, :sample, "Small fish", 9)
-  _ = note(edit haul, small, :species, "Whiting", 5.4, count: 31)
-  _ = note(edit haul, small, :species, "Haddock", 2.4, count: 17)
-  _ = note(edit haul, small, :species, "Dab", 1.2, count: 14)
+  small = note(edit haul, third, :sample, "Small fish", 7.5)
+  _ = note(edit haul, small, :species, "Whiting", 4.5, count: 31)
+  _ = note(edit haul, small, :species, "Haddock", 2, count: 17)
+  _ = note(edit haul, small, :species, "Dab", 1, count: 14)
 
   _ = note(edit haul, haul_id, :sorted, "Spilled at rail", 460, fate: :discarded)
   haul

@@ -31,7 +31,7 @@ pub view ScalingSum(scaling: Scaling) {
     <div class="sum">
       <span class="fraction">
         <span>"{scaling.above()} kg"</span>
-        <span class="sr-only">" ÷ "</span>
+        <span class="sr-only">" over "</span>
         <span>"{scaling.below()} kg"</span>
       </span>
       " {scaling.sign()} "

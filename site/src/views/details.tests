@@ -4,17 +4,18 @@ with test_tabs
 
 test "a tally shows each multiplier on its path, and what they come to" {
   tab = open_tab("/")
-  tab.click("Whiting, 5.4 kg")
+  tab.click("Whiting, 4.5 kg")
   expect tab.texts(css(".path .line")) == [
     "North Sea trawl 8,400 kg",
     "Discard chute 2,180 kg",
     "Basket 3 54 kg",
-    "Small fish 9 kg",
-    "Whiting 5.4 kg",
+    "Small fish 7.5 kg",
+    "Whiting 4.5 kg",
   ]
-  expect tab.texts(css(".path .sum")) == ["2,180 − 20 kg ÷ 54 kg = ×40", "54 − 9 kg ÷ 9 kg = ×5"]
+  expect tab.texts(css(".path .sum"))
+    == ["2,180 − 20 kg over 54 kg = ×40", "54 − 9 kg over 7.5 kg = ×6"]
   expect tab.texts(css(".outcome p"))
-    == ["5.4 kg × 40 × 5 = 1,080.0 kg", "31 fish × 40 × 5 = 6,200 fish"]
+    == ["4.5 kg × 40 × 6 = 1,080.0 kg", "31 fish × 40 × 6 = 7,440 fish"]
 }
 
 test "an animal counted in full shows no multiplier" {
@@ -28,7 +29,7 @@ test "a portion shows where its weight went, and pools its samples" {
   tab.click("To the hold, 5,600 kg")
   expect tab.texts(css(".ledger li"))
     == ["Weighed 5,600 kg", "Basket 1 − 36 kg", "Basket 2 − 34 kg", "Left 5,530 kg"]
-  expect tab.texts(css(".scaling .sum")) == ["5,600 kg ÷ 70 kg = ×80"]
+  expect tab.texts(css(".scaling .sum")) == ["5,600 kg over 70 kg = ×80"]
   tab.click("Basket 2, 34 kg")
   expect tab.is_visible("It stands for 2,720.0 kg of the haul.")
 }
@@ -37,8 +38,8 @@ test "a species lists every path to it, and lights just those" {
   tab = open_tab("/")
   tab.click(css(".totals button", text: "Haddock"))
   expect tab.texts(css(".routes .outcome p:first-child"))
-    == ["22.5 kg × 80 = 1,800.0 kg", "20 kg × 80 = 1,600.0 kg", "2.4 kg × 40 × 5 = 480.0 kg"]
-  expect tab.texts(css(".grand-total b")) == ["3,880.0 kg · 9,720 fish"]
+    == ["22.5 kg × 80 = 1,800.0 kg", "20 kg × 80 = 1,600.0 kg", "2 kg × 40 × 6 = 480.0 kg"]
+  expect tab.texts(css(".grand-total b")) == ["3,880.0 kg · 10,400 fish"]
   expect tab.texts(css(".node:not(.dimmed) .name")) == [
     "North Sea trawl", "To the hold", "Basket 1", "Haddock", "Basket 2", "Haddock", "Discard chute",
     "Basket 3", "Small fish", "Haddock",

@@ -26,7 +26,6 @@ pub view EntryForm(form: Form) {
   }
 
   fn submit(adds_another: Bool) {
-    @last_added = none
     entry = editing.submit(@job, @draft) catch problem {
       Window.focus("field-{problem.field.name}")
       @problem = problem
@@ -93,11 +92,13 @@ pub view EntryForm(form: Form) {
       if @problem is some(problem) {
         <p id="problem" class="alert danger" role="alert">{problem.message}</p>
       }
-      if @last_added is some(entry) {
+      if @problem is none and @last_added is some(entry) {
         <p class="alert success" role="status">"Added {entry.name}, {kg(entry.weight)}."</p>
       }
       <footer>
-        <button type="button" class="ghost" on.click={editing.close()}>"Cancel"</button>
+        <button type="button" class="ghost" on.click={editing.close()}>
+          if @last_added is none { "Cancel" } else { "Close" }
+        </button>
         if @job is :add(_) {
           <button type="button" on.click={submit(true)}>"Add and go on"</button>
         }
