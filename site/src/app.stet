@@ -6,8 +6,10 @@ import ./editing
 import ./views/balance_bar { BalanceBar }
 import ./views/diagram { Diagram }
 import ./views/entry_form { EntryForm }
+import ./views/legend { Legend }
 import ./views/panel { Panel }
 import ./views/top_bar { TopBar }
+import ./wiring
 
 const narrow_screen = "(max-width: 860px)"
 
@@ -28,7 +30,7 @@ task follow_window_width {
 }
 
 view Page() {
-  <div class="app">
+  <div class="app" on.keydown.escape={wiring.cancel()}>
     <TopBar/>
     <main>
       <Panes
@@ -51,5 +53,6 @@ view Stage() {
   <div class="stage">
     <BalanceBar/>
     <div class="canvas"><Diagram/></div>
+    <Legend/>
   </div>
 }

@@ -62,6 +62,15 @@ fn changed_by(job: Job, entry: Entry) -> Haul fails Refusal {
   }
 }
 
+pub fn move(id: Int, source_id: Int) {
+  changed = state.haul.moving(id, source_id) catch refusal {
+    return toasts.show(refusals.explain(refusal, id), kind: :warning)
+  }
+
+  state.change_to(changed)
+  selection.pick(:card(:entry(id)))
+}
+
 pub fn remove(id: Int) {
   portion = copy (state.haul.find(id) else return)
   source_id = state.haul.source_of(id)?.entry.id else return

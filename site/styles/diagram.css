@@ -40,6 +40,30 @@
 .node .body[aria-pressed=true] .face { stroke: var(--tone); stroke-width: 3; filter: drop-shadow(0 2px 5px #0003) }
 .node .body:focus-visible .face { stroke: var(--ink); stroke-width: 3 }
 
+.port { cursor: crosshair; outline: none }
+.port .reach { fill: transparent }
+.port .knob { fill: var(--face); stroke: var(--tone); stroke-width: 1.5 }
+.port path { stroke: var(--tone); stroke-width: 2; stroke-linecap: round }
+.port:is(:hover, :focus-visible) .knob { fill: var(--tone) }
+.port:is(:hover, :focus-visible) path { stroke: var(--face) }
+.port:focus-visible .knob { stroke: var(--ink); stroke-width: 3 }
+
+.is-wiring, .is-wiring .node .body { cursor: grabbing }
+.node.hovered .body .face { stroke: var(--ink); stroke-width: 3.5 }
+.loose-wire { fill: none; stroke: var(--ink); stroke-width: 2.5; stroke-dasharray: 7 5; pointer-events: none }
+.loose-end { fill: var(--ink); pointer-events: none }
+
+.legend { display: flex; justify-content: space-between; align-items: center; gap: 4px 20px; height: 3rem; padding: 0 22px; font-size: .85rem; line-height: 1.25; color: var(--faint-ink) }
+.legend p { margin: 0 }
+.legend b { color: var(--ink) }
+.legend ul { display: flex; gap: 14px; margin: 0; padding: 0; list-style: none; white-space: nowrap }
+.legend li { display: flex; align-items: center; gap: 6px; margin: 0 }
+.legend li::before { content: ""; width: 18px; height: 7px; background: var(--tone); opacity: .65 }
+
+@media (hover: none) {
+  .mouse-only { display: none }
+}
+
 @media (prefers-reduced-motion: reduce) {
   .ribbon, .node { transition: none }
 }

@@ -1,9 +1,12 @@
 // The buttons that change what a card shows.
 import icons { Icon }
+import widgets/menus
 import ../editing
 import ../rules/entry { Entry, Kind }
 import ../rules/haul { haul_id }
-import ./words { KindIcon }
+import ../rules/wires { Wire }
+import ../state
+import ./words { KindIcon, kg }
 
 table adding_label(kind: Kind) -> Str {
   :sorted  => "Sort out a portion"
@@ -18,11 +21,32 @@ pub view EntryButtons(entry: Entry) {
       <Icon name={icons.pencil}/>"Correct"
     </button>
     if entry.id != haul_id {
+      <MoveMenu id={entry.id}/>
       <button class="small" on.click={editing.remove(entry.id)}>
         <Icon name={icons.trash_2}/>"Remove"
       </button>
     }
   </div>
+}
+
+// This rewires an entry without a drag.
+view MoveMenu(id: Int) {
+  live sources = Wire.to(id).targets(state.haul).filter_map(source_id => state.haul.find(source_id))
+
+  <menus.Menu class="small" popup_label="Portions with room for it">
+    view label() {
+      <Icon name={icons.spline}/>
+      "Rewire"
+    }
+    for source in @sources key source.entry.id {
+      <menus.MenuItem on.click={editing.move(id, source.entry.id)}>
+        "From {source.entry.name} ({kg(source.left())} left)"
+      </menus.MenuItem>
+    }
+    if @sources.is_empty() {
+      <menus.MenuItem disabled on.click={}>"No other portion has room for it"</menus.MenuItem>
+    }
+  </menus.Menu>
 }
 
 pub view AddButtons(source_id: Int) {

@@ -20,7 +20,7 @@ pub view PortionFace(card: Card) {
 view Multiplier(label: Str) {
   live width = 14.0 + 8.0 * F64(label.char_count())
 
-  <g class="multiplier" transform="translate({portion_width - 12.0 - @width} 31)">
+  <g class="multiplier" transform="translate({portion_width - 14.0 - @width} 31)">
     <rect width={@width} height="20" rx="10"/>
     <text x={@width / 2.0} y="14.5">{label}</text>
   </g>
