@@ -3,6 +3,7 @@ import extra/panes { Pane, Panes }
 import widgets/toasts
 import widgets/tooltips
 import ./editing
+import ./state
 import ./views/balance_bar { BalanceBar }
 import ./views/diagram { Diagram }
 import ./views/entry_form { EntryForm }
@@ -32,6 +33,11 @@ task follow_window_width {
 view Page() {
   <div class="app" on.keydown.escape={wiring.cancel()}>
     <TopBar/>
+    if state.is_unreadable {
+      <p class="alert warning" role="alert">
+        "The hauls that were saved in this browser couldn't be read, so these are the examples."
+      </p>
+    }
     <main>
       <Panes
         key={@is_narrow}
@@ -52,7 +58,7 @@ view Page() {
 view Stage() {
   <div class="stage">
     <BalanceBar/>
-    <div class="canvas"><Diagram/></div>
+    <div class="canvas"><Diagram key={state.sheet_id}/></div>
     <Legend/>
   </div>
 }

@@ -2,16 +2,27 @@
 import widgets/toasts
 import ./rules/draft { Draft, Problem }
 import ./rules/entry { Entry, Kind }
-import ./rules/haul { Haul, Refusal }
+import ./rules/haul { Haul, Refusal, haul_id }
 import ./rules/names
 import ./rules/refusals
 import ./selection
 import ./state
 
-pub type Job = add(source_id: Int) | correct(id: Int)
+pub type Job = new_haul | add(source_id: Int) | correct(id: Int)
 pub data Form { job: Job, first_draft: Draft }
 
 pub var form: Form? = none
+
+// A form's ids would mean other things in another haul, as when another tab deletes this one.
+task close_with_haul {
+  restart on state.sheet_id
+
+  close()
+}
+
+pub fn begin_haul() {
+  @form = Form { job: :new_haul, first_draft: Draft { kind: :sorted } }
+}
 
 // With no `kind`, the form starts on what's likeliest: species in a sample, and otherwise a sample.
 pub fn begin_adding(source_id: Int, kind: Kind? = none) {
@@ -30,6 +41,7 @@ pub fn close() { @form = none }
 // The name that a portion gets if its field is left blank.
 pub fn usual_name(job: Job, draft: Draft) -> Text {
   match job {
+    :new_haul => names.numbered("Haul", state.sheets.map(sheet => sheet.haul.root.entry.name))
     :add(source_id) => names.usual_name(state.haul, source_id, draft.kind, draft.fate)
     :correct(id) => state.haul.find(id)?.entry.name else ""
   }
@@ -39,6 +51,7 @@ pub fn known_species(job: Job) -> List<Text> { names.known_species(state.haul, e
 
 fn entry_id(job: Job) -> Int {
   match job {
+    :new_haul => haul_id
     :add(_) => state.haul.next_id()
     :correct(id) => id
   }
@@ -51,12 +64,13 @@ pub fn submit(job: Job, draft: Draft) -> Entry fails Problem {
     fail Problem { field: :weight, message: refusals.explain(refusal, entry.id) }
   }
 
-  state.change_to(changed)
+  if job is :new_haul { state.add_haul(changed) } else { state.change_to(changed) }
   entry
 }
 
 fn changed_by(job: Job, entry: Entry) -> Haul fails Refusal {
   match job {
+    :new_haul => Haul(entry.name, entry.weight, fate: entry.fate)
     :add(source_id) => state.haul.adding(source_id, entry)
     :correct(_) => state.haul.correcting(entry)
   }
@@ -82,4 +96,9 @@ pub fn remove(id: Int) {
   selection.pick(:card(:entry(source_id)))
   what = if portion.parts.is_empty() { "" } else { " and all that was taken from it" }
   toasts.show("Removed {portion.entry.name}{what}. Undo brings it back.")
+}
+
+pub fn delete_haul() {
+  toasts.show("Deleted {state.haul.name()}. Undo brings it back.")
+  state.delete_open_haul()
 }

@@ -20,6 +20,13 @@ pub live lit = if @picked is some(focus) {
 // A change or an Undo can take away what was picked.
 pub live focus = if @lit.is_empty() { none } else { @picked }
 
+// What was picked has an id, which would mean something else in another haul.
+task clear_with_haul {
+  restart on state.sheet_id
+
+  clear()
+}
+
 pub fn pick(focus: Focus) {
   @picked = focus
   @tab = :details

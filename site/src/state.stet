@@ -1,25 +1,77 @@
-// The haul that's open, and all that follows from it.
+// The logbook, the haul that's open in it, and all that follows from that.
+import storage
 import extra/undo
 import ./rules/estimate { estimate }
-import ./rules/examples
 import ./rules/haul { Haul }
 import ./rules/layout { lay_out }
+import ./rules/logbook { Logbook }
 import ./rules/totals { balance_of, by_species, total_of }
 
-pub var haul = examples.sorted_trawl()
-var history = undo.History<Haul>.new()
+var history = undo.History<Logbook>.new(max_steps: 200)
 
+// An Undo from before another tab's change would erase that change.
+live saved = storage.slot(
+  "logbook",
+  Logbook.of_examples(),
+  to_text: logbook.to_text,
+  on.outside_change: @history.clear(),
+)
+
+// Each tab has its own open haul, and starts on the one that was opened last.
+live last_opened = storage.slot("last-opened", 1, shows_notice: false)
+var open_id = @last_opened.value
+
+live sheet = @saved.value.sheet(@open_id)
+
+pub live sheets = @saved.value.sheets
+pub live sheet_id = @sheet.id
+pub live is_unreadable = @saved.is_unreadable
 pub live can_undo = @history.can_undo()
 pub live can_redo = @history.can_redo()
 
+pub live haul = @sheet.haul
 pub live findings = estimate(@haul.root)
 pub live layout = lay_out(@haul.root, @findings)
 pub live species_totals = by_species(@findings)
 pub live grand_total = total_of(none, @findings)
 pub live balance = balance_of(@findings)
 
-pub fn change_to(changed: Haul) { @history.change(edit @haul, it => it = changed) }
+pub fn open(id: Int) {
+  @open_id = id
+  @last_opened.set(id)
+}
 
-pub fn step_back() { @history.undo(edit @haul) }
+pub fn change_to(changed: Haul) {
+  if changed == @haul { return }
+  id = copy @sheet_id
+  @history.record(@saved.value)
+  @saved.change(it => it.put(id, changed))
+}
 
-pub fn step_forward() { @history.redo(edit @haul) }
+pub fn add_haul(haul: Haul) {
+  @history.record(@saved.value)
+  open(@saved.change(it => it.add(haul)))
+}
+
+pub fn delete_open_haul() {
+  id = copy @sheet_id
+  @history.record(@saved.value)
+  @saved.change(it => it.remove(id))
+}
+
+pub fn step_back() {
+  var book = copy @saved.value
+  if @history.undo(edit book) { restore(book) }
+}
+
+pub fn step_forward() {
+  var book = copy @saved.value
+  if @history.redo(edit book) { restore(book) }
+}
+
+// The haul that changes is opened, so that nothing is undone out of sight.
+fn restore(book: Logbook) {
+  changed_id = book.changed_since(@saved.value)
+  @saved.set(book)
+  if changed_id is some(id) { open(id) }
+}

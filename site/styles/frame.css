@@ -27,3 +27,8 @@
 
 .top-bar .tools { display: flex; align-items: center; gap: 4px; margin-left: auto; background: none }
 .toasts { --toasts-inset: auto auto 3.5rem 1rem }
+.top-bar .haul-menu { min-width: 0; max-width: 18rem; flex-shrink: 1; background: #ffffff1c; color: inherit }
+.top-bar .haul-menu span { overflow: hidden; text-overflow: ellipsis; white-space: nowrap }
+.top-bar .new-haul { flex: none; background: #f2c14e; color: var(--navy); font-weight: 600 }
+.top-bar :is(.haul-menu, .new-haul):hover { filter: brightness(1.1) }
+.top-bar > button:focus-visible { outline-color: #fff }

@@ -14,6 +14,7 @@ pub view EntryForm(form: Form) {
 
   live job = form.job
   live source = match @job {
+    :new_haul => none
     :add(source_id) => state.haul.find(source_id)
     :correct(id) => state.haul.source_of(id)
   }
@@ -21,6 +22,7 @@ pub view EntryForm(form: Form) {
   live corrected = if @job is :correct(id) { state.haul.find(id) } else { none }
   live room = @source.map(it => it.left() + (@corrected?.entry.weight else 0))
   live title = match @job {
+    :new_haul => "New haul"
     :add(_) => "Take from {@source?.entry.name else "a portion"}"
     :correct(_) => "Correct {form.first_draft.name}"
   }
@@ -103,7 +105,7 @@ pub view EntryForm(form: Form) {
           <button type="button" on.click={submit(true)}>"Add and go on"</button>
         }
         <button class="primary">
-          if @job is :add(_) { "Add" } else { "Save" }
+          if @job is :correct(_) { "Save" } else { "Add" }
         </button>
       </footer>
     </form>

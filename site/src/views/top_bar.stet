@@ -1,10 +1,16 @@
 // The bar along the top of the page.
 import icons { Icon }
+import ../editing
 import ../state
+import ./haul_menu { HaulMenu }
 
 pub view TopBar() {
   <header class="top-bar">
     <h1><img src="/icon.svg" alt=""/><span>"Catch Sampling Tree"</span></h1>
+    <HaulMenu/>
+    <button class="new-haul" aria-label="New haul" on.click={editing.begin_haul()}>
+      <Icon name={icons.plus}/><span>"New haul"</span>
+    </button>
     <div class="tools dark">
       <button
         class="ghost icon"

@@ -1,0 +1,91 @@
+import test_tabs { BrowserTab, css, open_tab, wait }
+import ./steps { add, correct_weight, fill_in, multipliers, rows, total_for }
+
+with test_tabs
+
+fn open_haul(tab: BrowserTab, label: Str) {
+  tab.click("Hauls")
+  tab.click(label)
+}
+
+fn haul_name(tab: BrowserTab) -> Text { tab.texts(css(".haul-menu")).join("") }
+
+test "a haul is drawn from nothing, and is still there after a reload" {
+  tab = open_tab("/")
+  tab.click("New haul")
+  tab.type("Weight in kg", "1,000")
+  tab.click(css("dialog label", text: "Kept"))
+  tab.click("Add")
+  expect rows(tab) == ["Unidentified | 1,000.0 kg not counted | – | 1,000.0 kg not counted"]
+
+  add(tab, "Haul 1, 1,000 kg", "Count animals in full", "Blue shark", "100", count: "2")
+  add(tab, "Haul 1, 1,000 kg", "Take a sample", "", "30")
+  add(tab, "Basket 1, 30 kg", "Record a species", "Hake", "30", count: "45")
+  tab.reload()
+  expect rows(tab) == [
+    "Hake | 900.0 kg 1,350 fish | – | 900.0 kg 1,350 fish",
+    "Blue shark | 100.0 kg 2 fish | – | 100.0 kg 2 fish",
+  ]
+}
+
+test "in the second example, the skate from a basket comes off both sides of the fraction" {
+  tab = open_tab("/")
+  tab.click("Cod, 13.5 kg")
+  open_haul(tab, "Bering Sea tow (42,000 kg)")
+  expect tab.count(css(".node.dimmed")) == 0
+  expect total_for(tab, "Alaska skate") == "– | 12.0 kg 1 fish | 12.0 kg 1 fish"
+  expect total_for(tab, "Walleye pollock")
+    == "38,330.6 kg 54,758 fish | – | 38,330.6 kg 54,758 fish"
+  expect total_for(tab, "Unidentified") == "209.0 kg not counted | – | 209.0 kg not counted"
+
+  tab.click("Late basket, 60 kg")
+  expect tab.texts(css(".path .sum")) == ["42,000 − 188 − 12 kg over 112 − 12 kg = ×418"]
+}
+
+test "Undo opens the haul that it changes" {
+  tab = open_tab("/")
+  correct_weight(tab, "To the hold, 5,600 kg", "4900")
+  open_haul(tab, "Bering Sea tow (42,000 kg)")
+  tab.click("Undo")
+  expect haul_name(tab) == "North Sea trawl" and multipliers(tab)[0] == "×80"
+}
+
+test "a deleted haul comes back with Undo, and the last one can't be deleted" {
+  tab = open_tab("/")
+  open_haul(tab, "Delete this haul")
+  expect haul_name(tab) == "Bering Sea tow"
+  tab.click("Hauls")
+  expect tab.is_disabled("Delete this haul")
+  tab.press("escape")
+  tab.click("Undo")
+  expect haul_name(tab) == "North Sea trawl"
+}
+
+test "two tabs share their work, and neither can undo or overfill the other's" {
+  (first, second) = (open_tab("/"), open_tab("/"))
+  correct_weight(first, "To the hold, 5,600 kg", "4900")
+  fill_in(first, "Spilled at rail, 460 kg", "Take a sample", "Tote", "300")
+  add(second, "Spilled at rail, 460 kg", "Take a sample", "Bin", "200")
+  first.click("Add")
+  expect first.has_text(css("#problem"), "That's 40 kg too much.")
+  first.click("Cancel")
+  expect multipliers(first) == ["×70", "×70", "×40", "×6", "×2.3"] and first.is_disabled("Undo")
+}
+
+test "a form closes if another tab deletes its haul" {
+  (first, second) = (open_tab("/"), open_tab("/"))
+  first.click("Take from North Sea trawl")
+  open_haul(second, "Delete this haul")
+  wait(1s)
+  expect first.count(css("dialog")) == 0 and haul_name(first) == "Bering Sea tow"
+}
+
+test "a saved logbook that breaks a rule isn't shown, and the page says so" {
+  tab = open_tab("/")
+  correct_weight(tab, "To the hold, 5,600 kg", "4900")
+  text = tab.stored(:local, "logbook") else panic("the change was saved")
+  tab.store(:local, "logbook", text.replace("4900", "49"))
+  tab.reload()
+  expect tab.has_text(css("[role=alert].warning"), "couldn't be read")
+    and multipliers(tab)[0] == "×80"
+}
