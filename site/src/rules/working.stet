@@ -66,6 +66,11 @@ pub fn steps_to(haul: Portion, id: Int) -> List<Step> {
   })
 }
 
+// The portions that a path goes through, such as "Haul 1 → Discards → Basket 2".
+pub fn route(steps: [Step]) -> Text {
+  steps.filter(step => not step.entry.kind.is_tally()).map(step => step.entry.name).join(" → ")
+}
+
 pub fn factors(steps: [Step]) -> List<F64> { steps.filter_map(step => step.scaling?.factor()) }
 
 pub fn multiplier(steps: [Step]) -> F64 {

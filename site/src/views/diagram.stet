@@ -16,6 +16,7 @@ pub view Diagram() {
     <svg
       id="diagram"
       class="diagram"
+      role="presentation"
       class.is-wiring={wiring.wire is not none}
       viewBox="{@frame.x} {@frame.y} {@frame.width} {@frame.height}"
       on.click={if event.target_is_self { selection.clear() }}

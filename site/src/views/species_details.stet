@@ -29,7 +29,6 @@ pub view SpeciesDetails(species: Text?) {
 
 view Route(finding: Finding) {
   live steps = working.steps_to(state.haul.root, finding.record.id)
-  live portions = @steps.filter(step => not step.entry.kind.is_tally())
 
   <li class="fate-{finding.record.fate.name}">
     <p class="kind">
@@ -37,7 +36,7 @@ view Route(finding: Finding) {
       if finding.record.basis == :counted { " · Counted in full" }
     </p>
     <button class="link" on.click={selection.pick(:card(subject_of(finding)))}>
-      {@portions.map(step => step.entry.name).join(" → ")}
+      {working.route(@steps)}
     </button>
     <Outcome finding={finding} steps={@steps}/>
   </li>

@@ -2,6 +2,7 @@
 import icons { Icon }
 import ../editing
 import ../state
+import ./file_menu { FileButtons }
 import ./haul_menu { HaulMenu }
 
 pub view TopBar() {
@@ -30,6 +31,7 @@ pub view TopBar() {
       >
         <Icon name={icons.redo_2}/>
       </button>
+      <FileButtons/>
     </div>
   </header>
 }

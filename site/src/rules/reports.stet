@@ -1,0 +1,89 @@
+// The files that a haul is written to, and read from.
+import csv
+import json
+import ./entry { Entry, Fate }
+import ./estimate { estimate }
+import ./figures
+import ./haul { Haul }
+import ./totals { by_species }
+import ./working
+
+const byte_order_mark = "\u{feff}"  // Excel needs this to read accents.
+const largest_id = 1_000_000_000
+
+// A row for each species and fate.
+pub fn totals_csv(haul: Haul) -> Text {
+  var sheet = csv.Writer.for_people(',', [:words, :words, :words])
+  sheet.write_row([
+    "Haul",
+    "Species",
+    "Fate",
+    "Estimated kg",
+    "Estimated number",
+    "Kg not in that number",
+  ])
+  for total in by_species(estimate(haul.root)) {
+    for (fate, amount) in [
+      (Fate.kept, total.kept),
+      (Fate.discarded, total.discarded),
+      (Fate.unrecorded, total.unrecorded),
+    ] {
+      if amount.weight == 0 { continue }
+      sheet.write_row([
+        haul.name(),
+        total.species else "Unidentified",
+        fate.name,
+        plain(figures.recorded(amount.weight)),
+        if amount.number == 0 { "" } else { "{amount.number}" },
+        plain(figures.recorded(amount.uncounted)),
+      ])
+    }
+  }
+
+  byte_order_mark + sheet.take_text()
+}
+
+// A row for each path, with its arithmetic.
+pub fn paths_csv(haul: Haul) -> Text {
+  var sheet = csv.Writer.for_people(',', [:words, :words, :words, :words])
+  sheet.write_row([
+    "Path", "Species", "Fate", "Basis", "Kg on deck", "Number on deck", "Multiplier",
+    "Estimated kg", "Estimated number",
+  ])
+  for finding in estimate(haul.root) {
+    record = finding.record
+    steps = working.steps_to(haul.root, record.id)
+    sheet.write_row([
+      working.route(steps),
+      record.species else "Unidentified",
+      record.fate.name,
+      record.basis.name,
+      plain(figures.recorded(record.weight)),
+      record.count.map(count => "{count}") else "",
+      working.multiplier(steps).to_fixed(6),
+      plain(figures.recorded(finding.weight)),
+      finding.number.map(number => "{number}") else "",
+    ])
+  }
+
+  byte_order_mark + sheet.take_text()
+}
+
+fn plain(figure: Str) -> Text { figure.replace(",", "") }
+
+pub fn write_haul(haul: Haul) -> Text {
+  json.encode_deep(haul) catch _ { panic("a haul's depth is limited") }
+}
+
+// Returns none unless the text is a haul that keeps every rule.
+pub fn read_haul(text: Str) -> Haul? {
+  haul = try json.try_decode<Haul>(text)
+  if haul.root.entries().all(could_be_typed) { haul } else { none }
+}
+
+// A weight with more decimals than the page shows would make its arithmetic look wrong.
+fn could_be_typed(entry: Entry) -> Bool {
+  0 <= entry.id <= largest_id
+    and not entry.name.is_blank()
+    and entry.weight.round(2, :down) == entry.weight
+}
