@@ -4,6 +4,7 @@
 @import "./styles/totals.css";
 @import "./styles/details.css";
 @import "./styles/form.css";
+@import "./styles/help.css";
 
 @palette { color: #14607f }
 

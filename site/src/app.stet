@@ -1,16 +1,18 @@
 // The frame of the page: a bar along the top, the diagram, and a panel of figures beside it.
 import extra/panes { Pane, Panes }
+import widgets/shortcuts
 import widgets/toasts
 import widgets/tooltips
+import ./commands
 import ./editing
 import ./state
 import ./views/balance_bar { BalanceBar }
 import ./views/diagram { Diagram }
 import ./views/entry_form { EntryForm }
+import ./views/help { Help }
 import ./views/legend { Legend }
 import ./views/panel { Panel }
 import ./views/top_bar { TopBar }
-import ./wiring
 
 const narrow_screen = "(max-width: 860px)"
 
@@ -31,7 +33,12 @@ task follow_window_width {
 }
 
 view Page() {
-  <div class="app" on.keydown.escape={wiring.cancel()}>
+  var listener = shortcuts.Listener()
+
+  <div
+    class="app"
+    on.keydown={if @listener.press(event, commands.all) is some(action) { commands.run(action) }}
+  >
     <TopBar/>
     if state.is_unreadable {
       <p class="alert warning" role="alert">
@@ -50,6 +57,7 @@ view Page() {
       </Panes>
     </main>
     if editing.form is some(form) { <EntryForm form={form}/> }
+    if commands.shows_help { <Help/> }
     <toasts.ToastList/>
     <tooltips.Tooltips/>
   </div>

@@ -87,13 +87,12 @@ pub fn move(id: Int, source_id: Int) {
 
 pub fn remove(id: Int) {
   portion = copy (state.haul.find(id) else return)
-  source_id = state.haul.source_of(id)?.entry.id else return
   changed = state.haul.removing(id) catch refusal {
     return toasts.show(refusals.explain(refusal, id), kind: :warning)
   }
 
   state.change_to(changed)
-  selection.pick(:card(:entry(source_id)))
+  selection.clear()
   what = if portion.parts.is_empty() { "" } else { " and all that was taken from it" }
   toasts.show("Removed {portion.entry.name}{what}. Undo brings it back.")
 }

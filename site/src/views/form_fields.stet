@@ -4,16 +4,9 @@ import widgets/combobox
 import ../rules/draft { Field, Problem }
 import ../rules/entry { Fate, Kg, Kind }
 import ../rules/figures
-import ./words { KindIcon, fate_label, kg, kind_label }
+import ./words { KindIcon, fate_label, kg, kind_hint, kind_label }
 
 const most_suggestions = 6
-
-table kind_hint(kind: Kind) -> Str {
-  :sorted  => "Set apart and weighed whole, such as the discards. It speaks only for itself."
-  :sample  => "A basket that stands for all that's left here. Several are pooled."
-  :species => "All the fish of one species here. In a sample, they're scaled up."
-  :counted => "Large animals, pulled out and counted one by one. They're never multiplied."
-}
 
 fn is_at_fault(problem: Problem?, field: Field) -> Bool { problem?.field == field }
 

@@ -1,5 +1,6 @@
 // The bar along the top of the page.
 import icons { Icon }
+import ../commands
 import ../editing
 import ../state
 import ./file_menu { FileButtons }
@@ -32,6 +33,14 @@ pub view TopBar() {
         <Icon name={icons.redo_2}/>
       </button>
       <FileButtons/>
+      <button
+        class="ghost icon"
+        aria-label="How it works"
+        data-tip="How it works"
+        on.click={commands.set_help(true)}
+      >
+        <Icon name={icons.circle_question_mark}/>
+      </button>
     </div>
   </header>
 }

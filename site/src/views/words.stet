@@ -18,6 +18,13 @@ pub table kind_label(kind: Kind) -> Str {
   :counted => "Counted in full"
 }
 
+pub table kind_hint(kind: Kind) -> Str {
+  :sorted  => "Set apart and weighed whole, such as the discards. It speaks only for itself."
+  :sample  => "A basket that stands for all that's left here. Several are pooled."
+  :species => "All the fish of one species here. In a sample, they're scaled up."
+  :counted => "Large animals, pulled out and counted one by one. They're never multiplied."
+}
+
 pub view KindIcon(kind: Kind) {
   match kind {
     :sorted => <icons.Icon name={icons.split} width="16" height="16"/>
