@@ -5,6 +5,7 @@
 @import "./styles/details.css";
 @import "./styles/form.css";
 @import "./styles/help.css";
+@import "./styles/narrow.css";
 
 @palette { color: #14607f }
 

@@ -5,6 +5,7 @@ import widgets/toasts
 import widgets/tooltips
 import ./commands
 import ./editing
+import ./screen
 import ./state
 import ./views/balance_bar { BalanceBar }
 import ./views/diagram { Diagram }
@@ -14,23 +15,12 @@ import ./views/legend { Legend }
 import ./views/panel { Panel }
 import ./views/top_bar { TopBar }
 
-const narrow_screen = "(max-width: 860px)"
-
 const side_by_side = [
   Pane { label: "Diagram", least: 360 },
   Pane { label: "Figures", size: 430, least: 320 },
 ]
 
 const stacked = [Pane { label: "Diagram", least: 120 }, Pane { label: "Figures", least: 120 }]
-
-var is_narrow = Window.matches_media(narrow_screen)
-
-task follow_window_width {
-  loop {
-    await Window.wait_for(["resize"])
-    @is_narrow = Window.matches_media(narrow_screen)
-  }
-}
 
 view Page() {
   var listener = shortcuts.Listener()
@@ -47,9 +37,9 @@ view Page() {
     }
     <main>
       <Panes
-        key={@is_narrow}
-        panes={if @is_narrow { stacked } else { side_by_side }}
-        is_stacked={@is_narrow}
+        key={screen.is_narrow}
+        panes={if screen.is_narrow { stacked } else { side_by_side }}
+        is_stacked={screen.is_narrow}
       >
         view pane(index) {
           if index == 0 { <Stage/> } else { <Panel/> }

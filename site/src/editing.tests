@@ -39,8 +39,10 @@ test "a correction changes its own branch, and leaves the difference unidentifie
   tab = open_tab("/")
   correct_weight(tab, "To the hold, 5,600 kg", "4,900")
   expect multipliers(tab) == ["×70", "×70", "×40", "×6"]
-  expect total_for(tab, "Unidentified")
-    == "– | 460.0 kg not counted | 700.0 kg not counted | 1,160.0 kg not counted"
+  expect total_for(tab, "Unidentified 700.0 kg has no fate")
+    == "– | 460.0 kg not counted | 1,160.0 kg not counted"
+  expect tab.texts(css(".fates div"))
+    == ["Kept 4,964.0 kg 59.1%", "Discarded 2,736.0 kg 32.6%", "Fate not recorded 700.0 kg 8.3%"]
 }
 
 test "a species that's changed to counted in full stops being multiplied" {

@@ -6,6 +6,7 @@ import ./state
 pub table Tab | label: Str {
   totals      | "Totals"
   details     | "Details"
+  outline     | "Outline"
 }
 
 var picked: Focus? = none

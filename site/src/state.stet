@@ -6,6 +6,7 @@ import ./rules/haul { Haul }
 import ./rules/layout { lay_out }
 import ./rules/logbook { Logbook }
 import ./rules/totals { balance_of, by_species, total_of }
+import ./screen
 
 var history = undo.History<Logbook>.new(max_steps: 200)
 
@@ -31,7 +32,10 @@ pub live can_redo = @history.can_redo()
 
 pub live haul = @sheet.haul
 pub live findings = estimate(@haul.root)
-pub live layout = lay_out(@haul.root, @findings)
+
+pub live layout =
+  lay_out(@haul.root, @findings, least_width: if screen.is_narrow { 0.0 } else { 900.0 })
+
 pub live species_totals = by_species(@findings)
 pub live grand_total = total_of(none, @findings)
 pub live balance = balance_of(@findings)

@@ -39,3 +39,5 @@
 .add-buttons { display: grid; grid-template-columns: repeat(auto-fit, minmax(165px, 1fr)); gap: 6px }
 .add-buttons button { justify-content: start; padding-inline: 10px }
 .add-buttons svg { color: var(--tone) }
+
+.outline .symbol { display: flex; color: var(--tone) }

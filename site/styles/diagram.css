@@ -5,6 +5,9 @@
   background: radial-gradient(color-mix(in srgb, var(--ink) 12%, transparent) 1px, transparent 1.2px) 0 0 / 22px 22px var(--paper);
 }
 
+/* The zoom buttons would cover the last row on the right, and the left corner is usually empty. */
+.canvas :has(> button[aria-label="Zoom in"]) { inset: auto auto 4px 10px; flex-direction: column }
+
 .diagram { width: 100%; height: 100%; font-variant-numeric: tabular-nums; user-select: none }
 .diagram text { fill: var(--ink) }
 .diagram .heading { font-size: 11px; font-weight: 600; letter-spacing: .08em; text-transform: uppercase; fill: var(--faint-ink) }
@@ -16,7 +19,6 @@
 .node .face { fill: var(--face); stroke: var(--tone); stroke-width: 1.5 }
 .node .symbol { color: var(--tone) }
 .node .name { font-size: 14px; font-weight: 600 }
-.node .weight { font-size: 15px }
 .node .fate { font-size: 12px; text-anchor: end; fill: var(--tone) }
 .node .note { font-size: 12.5px; fill: var(--faint-ink) }
 .node .estimate { font-size: 15px; font-weight: 700; text-anchor: end; fill: var(--tone) }

@@ -6,7 +6,7 @@
 .top-bar h1 img { width: 34px; height: 34px }
 
 .stage { height: 100%; display: flex; flex-direction: column; background: var(--paper) }
-.panel { height: 100%; display: flex; flex-direction: column; background: var(--background) }
+.panel { height: 100%; display: flex; flex-direction: column; background: var(--background); --background: light-dark(#fff, #10212d) }
 .panel > [role=tablist] { flex: none; margin: 4px 16px 0 }
 .panel-body { position: relative; flex: 1; min-height: 0; overflow: auto; margin: 0; padding: 14px 16px 24px }
 .footnote { margin: 10px 8px 0; font-size: .8rem; color: var(--faint-ink) }
@@ -26,7 +26,6 @@
 .balance .unidentified { --fill: repeating-linear-gradient(135deg, var(--unidentified) 0 1.5px, transparent 1.5px 4px) }
 
 .top-bar .tools { display: flex; align-items: center; gap: 4px; margin-left: auto; background: none }
-.toasts { --toasts-inset: auto auto 3.5rem 1rem }
 .top-bar .haul-menu { min-width: 0; max-width: 18rem; flex-shrink: 1; background: #ffffff1c; color: inherit }
 .top-bar .haul-menu span { overflow: hidden; text-overflow: ellipsis; white-space: nowrap }
 .top-bar .new-haul { flex: none; background: #f2c14e; color: var(--navy); font-weight: 600 }

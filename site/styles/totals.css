@@ -5,7 +5,8 @@
 .fates small { font-size: .8rem; font-weight: 400; color: var(--faint-ink) }
 
 .totals :is(th, td) { padding: 6px 8px; line-height: 1.3 }
-.totals td small { display: block; font-weight: 400; color: var(--faint-ink) }
+.totals .wrap { min-width: 0 }
+.totals :is(th, td) small { display: block; font-weight: 400; color: var(--faint-ink) }
 .totals td.sum { font-weight: 600 }
 .totals .species { font-weight: 600; overflow-wrap: anywhere }
 .totals .species.unidentified { font-style: italic; color: var(--faint-ink) }
@@ -14,4 +15,4 @@
 
 /* The columns take only the room that their figures need, so that all of them fit the panel. */
 .totals table { table-layout: auto; min-width: 0 !important; font-variant-numeric: tabular-nums }
-.totals :is(col, th) { width: auto !important }
+.totals :is(col, th) { width: auto !important; min-width: 0 }

@@ -18,10 +18,6 @@ const heading_height = 22.0
 const widest_ribbon = 44.0
 const thinnest_ribbon = 1.5
 
-// A small haul is drawn in a frame of at least this size, so that its cards aren't enormous.
-const least_width = 900.0
-const least_height = 420.0
-
 pub data Point { x: F64, y: F64 }
 pub data Frame { x: F64, y: F64, width: F64, height: F64 }
 
@@ -52,7 +48,8 @@ type Planner {
   ribbons: List<Ribbon> = [],
 }
 
-pub fn lay_out(haul: Portion, findings: [Finding]) -> Layout {
+// The frame is at least `least_width` wide, so that a small haul's cards aren't drawn enormous.
+pub fn lay_out(haul: Portion, findings: [Finding], least_width: F64 = 0.0) -> Layout {
   end_x = column_x(portion_columns(haul))
   var planner = Planner { findings: Map.of(findings, it => (it.record.id, it)), end_x }
   _ = planner.place(haul, haul, 0, :unrecorded)
@@ -68,7 +65,7 @@ pub fn lay_out(haul: Portion, findings: [Finding]) -> Layout {
     cards: planner.cards,
     ribbons: planner.ribbons,
     ends_at: Point { x: end_x, y: 0.0 },
-    frame: padded(content),
+    frame: padded(content, least_width),
   }
 }
 
@@ -79,15 +76,10 @@ fn portion_columns(portion: Portion) -> Int {
   1 + (portion.parts.map(portion_columns).max() else 0)
 }
 
-fn padded(content: Frame) -> Frame {
+fn padded(content: Frame, least_width: F64) -> Frame {
   width = max(content.width + 2.0 * margin, least_width)
-  height = max(content.height + 2.0 * margin, least_height)
-  Frame {
-    x: content.x - (width - content.width) / 2.0,
-    y: content.y - (height - content.height) / 2.0,
-    width,
-    height,
-  }
+  height = content.height + 2.0 * margin
+  Frame { x: content.x - (width - content.width) / 2.0, y: content.y - margin, width, height }
 }
 
 // Places a portion and all that was taken from it, and returns its card.

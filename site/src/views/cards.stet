@@ -6,25 +6,36 @@ import ../rules/layout { Card, end_height, end_width, portion_height, portion_wi
 import ./words { EntryIcon, KindIcon, estimated_kg, kg, shortened, species_label }
 
 pub view PortionFace(card: Card) {
+  live is_sample = card.entry.kind == :sample
+  live tag = match card.entry.fate {
+    _ if @is_sample => "×{figures.factor(card.multiplier)}"
+    :unrecorded => ""
+    else => card.entry.fate.name
+  }
+
+  live tag_width = if @is_sample { 15.0 + text_width(@tag, 13.0) } else { text_width(@tag, 11.0) }
+  live tag_x = portion_width - 14.0 - @tag_width
+
+  // A long weight is set smaller, so that it stops short of the tag.
+  live weight = kg(card.entry.weight)
+  live weight_size = min(15.0, (@tag_x - 14.0) / text_width(@weight, 1.0))
+
   <rect class="face" width={portion_width} height={portion_height} rx="10"/>
   <g class="symbol" transform="translate(12 11)"><EntryIcon entry={card.entry}/></g>
   <text class="name" x="34" y="24">{shortened(card.entry.name, 15)}</text>
-  <text class="weight" x="12" y="46">{kg(card.entry.weight)}</text>
-  if card.entry.kind == :sample {
-    <Multiplier label="×{figures.factor(card.multiplier)}"/>
-  } else if card.entry.fate != :unrecorded {
-    <text class="fate" x={portion_width - 14.0} y="46">{card.entry.fate.name}</text>
+  <text x="12" y="46" font-size={@weight_size}>{@weight}</text>
+  if @is_sample {
+    <g class="multiplier" transform="translate({@tag_x} 31)">
+      <rect width={@tag_width} height="20" rx="10"/>
+      <text x={@tag_width / 2.0} y="14.5">{@tag}</text>
+    </g>
+  } else {
+    <text class="fate" x={portion_width - 14.0} y="46">{@tag}</text>
   }
 }
 
-view Multiplier(label: Str) {
-  live width = 14.0 + 8.0 * F64(label.char_count())
-
-  <g class="multiplier" transform="translate({portion_width - 14.0 - @width} 31)">
-    <rect width={@width} height="20" rx="10"/>
-    <text x={@width / 2.0} y="14.5">{label}</text>
-  </g>
-}
+// This is a guess from the width of a digit, since nothing is measured.
+fn text_width(text: Str, font_size: F64) -> F64 { 0.52 * font_size * F64(text.char_count()) }
 
 pub view EndFace(card: Card, finding: Finding) {
   live record = finding.record

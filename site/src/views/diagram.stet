@@ -99,6 +99,7 @@ view CardBody(card: Card) {
     }
     on.pointermove={}
   >
+    <title>{label_of(card)}</title>
     if card.finding is some(finding) {
       <EndFace card={card} finding={finding}/>
     } else {

@@ -2,6 +2,7 @@
 import widgets/tabs
 import ../selection { Tab }
 import ./details { Details }
+import ./outline { Outline }
 import ./totals_panel { TotalsPanel }
 
 pub view Panel() {
@@ -19,6 +20,7 @@ pub view Panel() {
       match selection.tab {
         :totals => <TotalsPanel/>
         :details => <Details/>
+        :outline => <Outline/>
       }
     </tabs.Panel>
   </aside>

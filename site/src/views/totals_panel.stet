@@ -7,16 +7,21 @@ import ../selection
 import ../state
 import ./words { estimated_kg, fate_label, number_of, species_label }
 
+const columns: List<Column> = [
+  data_table.column("species", "Species", cell_class: "wrap"),
+  data_table.column("kept.weight", "Kept"),
+  data_table.column("discarded.weight", "Discarded"),
+  data_table.column("all.weight", "Total", cell_class: "sum"),
+]
+
 pub view TotalsPanel() {
   live total = state.grand_total
-  live has_unrecorded = @total.unrecorded.weight > 0
-  live table =
-    data_table.table(state.species_totals, row_id, columns(@has_unrecorded), is_paged: false)
+  live table = data_table.table(state.species_totals, row_id, columns, is_paged: false)
 
   <dl class="fates">
     <FateTotal fate={:kept} amount={@total.kept}/>
     <FateTotal fate={:discarded} amount={@total.discarded}/>
-    if @has_unrecorded {
+    if @total.unrecorded.weight > 0 {
       <FateTotal fate={:unrecorded} amount={@total.unrecorded}/>
     }
   </dl>
@@ -26,7 +31,6 @@ pub view TotalsPanel() {
         "species" => <SpeciesCell total={row}/>
         "kept.weight" => <AmountCell amount={row.kept}/>
         "discarded.weight" => <AmountCell amount={row.discarded}/>
-        "unrecorded.weight" => <AmountCell amount={row.unrecorded}/>
         else => <AmountCell amount={row.all}/>
       }
     }
@@ -36,21 +40,6 @@ pub view TotalsPanel() {
 
 fn row_id(total: Total) -> Text {
   if total.species is some(name) { "species {name}" } else { "unidentified" }
-}
-
-fn columns(has_unrecorded: Bool) -> List<Column> {
-  var columns: List<Column> = [
-    data_table.column("species", "Species", cell_class: "wrap"),
-    data_table.column("kept.weight", "Kept"),
-    data_table.column("discarded.weight", "Discarded"),
-    data_table.column("all.weight", "Total", cell_class: "sum"),
-  ]
-
-  if has_unrecorded {
-    columns.insert(3, data_table.column("unrecorded.weight", "No fate"))
-  }
-
-  columns
 }
 
 view FateTotal(fate: Fate, amount: Amount) {
@@ -88,6 +77,9 @@ view SpeciesCell(total: Total) {
       style.width="{100.0 * figures.ratio(total.unrecorded.weight, @heaviest)}%"
     ></span>
   </span>
+  if total.unrecorded.weight > 0 {
+    <small>"{estimated_kg(total.unrecorded.weight)} has no fate"</small>
+  }
 }
 
 view AmountCell(amount: Amount) {
