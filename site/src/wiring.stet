@@ -1,4 +1,5 @@
 // The drag that draws a wire, from the press to the drop.
+import page
 import ./editing
 import ./rules/layout { Point }
 import ./rules/wires { Wire, entry_at, point_under }
@@ -38,12 +39,18 @@ pub fn follow(event: PointerEvent) {
     @was_dragged = true
   }
 
-  is_inside = 0.0 <= event.x <= event.width and 0.0 <= event.y <= event.height
-  @loose_end = if @was_dragged and is_inside {
+  @loose_end = if @was_dragged and is_over_canvas(event) {
     point_under(state.layout.frame, Point { x: event.x, y: event.y }, event.width, event.height)
   } else {
     none
   }
+}
+
+// A diagram that's zoomed in reaches beyond the canvas, where its cards can't be seen.
+fn is_over_canvas(event: PointerEvent) -> Bool {
+  canvas = page.rect(".canvas") else return false
+  0.0 <= event.client_x - canvas.x <= canvas.width
+    and 0.0 <= event.client_y - canvas.y <= canvas.height
 }
 
 pub fn drop(event: PointerEvent) {

@@ -85,6 +85,11 @@ test "a wire still finds its card when the diagram is zoomed in" {
   wait(1s)
   pull(tab, "Basket 2, 34 kg", "Basket 3, 54 kg")
   expect advice(tab) == "Let go to take Basket 2 from Basket 3."
+
+  // The species are now out of sight behind the panel.
+  tab.hover(css(".totals button", text: "Cod"))
+  expect advice(tab) == "Drop this on the portion that Basket 2 came from."
+  expect tab.count(css(".loose-wire")) == 0
 }
 
 test "the Rewire menu offers just the portions that have room" {
@@ -105,4 +110,15 @@ test "a finger picks a card, and presses a +" {
   expect tab.texts(css(".details h2")) == ["Basket 3"]
   tab.tap("Take from Basket 1")
   expect tab.texts(css("dialog h2")) == ["Take from Basket 1"]
+}
+
+test "a wire that a finger was pulling is let go if the touch is interrupted" {
+  tab = open_blank_tab()
+  tab.add_touch_screen()
+  tab.visit("/")
+  tab.finger_down("Take from Spilled at rail", 15, 15)
+  tab.finger_move("Basket 2, 34 kg", 30, 20)
+  expect advice(tab) == "Let go to take Basket 2 from Spilled at rail."
+  tab.cancel_touch()
+  expect tab.count(css(".loose-wire")) == 0 and multipliers(tab) == untouched
 }

@@ -1,14 +1,14 @@
 .canvas {
   flex: 1;
   min-height: 0;
-  position: relative;
+  container-type: size;
   background: radial-gradient(color-mix(in srgb, var(--ink) 12%, transparent) 1px, transparent 1.2px) 0 0 / 22px 22px var(--paper);
 }
 
 /* The zoom buttons would cover the last row on the right, and the left corner is usually empty. */
 .canvas :has(> button[aria-label="Zoom in"]) { inset: auto auto 4px 10px; flex-direction: column }
 
-.diagram { width: 100%; height: 100%; font-variant-numeric: tabular-nums; user-select: none }
+.diagram { width: 100cqw; height: 100cqh; font-variant-numeric: tabular-nums; user-select: none; touch-action: none }
 .diagram text { fill: var(--ink) }
 .diagram .heading { font-size: 11px; font-weight: 600; letter-spacing: .08em; text-transform: uppercase; fill: var(--faint-ink) }
 .diagram .heading.last { text-anchor: end }

@@ -1,18 +1,35 @@
 // The tree itself: a card for everything that was weighed, joined by ribbons.
-import extra/zoomable { Zoomable }
-import ../editing
-import ../rules/haul { haul_id }
-import ../rules/layout { Card, Point, Ribbon, end_width }
+import extra/zoomable { Zoom, Zoomable }
+import ../rules/layout { Point, Ribbon, end_width }
 import ../selection
 import ../state
 import ../wiring
-import ./cards { EndFace, PortionFace }
-import ./words { kg }
+import ./card_view { CardView }
+
+// A diagram that's taller than this is too small to read when all of it shows.
+const legible_height = 850.0
 
 pub view Diagram() {
-  live frame = state.layout.frame
+  var zoom = Zoom.new()
+  var last_height = 0.0
 
-  <Zoomable label="Sampling tree" fills={true}>
+  live frame = state.layout.frame
+  live legible_scale = max(1.0, @frame.height / legible_height)
+
+  // A tall diagram is zoomed in on its newest card, and stays where it is when it gets shorter.
+  task keep_legible {
+    restart on @frame.height
+
+    if max(@frame.height, @last_height) > legible_height {
+      y = if @frame.height > @last_height { state.layout.newest_position() } else { @zoom.y }
+      edge = 0.5 / @legible_scale
+      @zoom = Zoom.new(scale: @legible_scale, y: y.clamp(edge, 1.0 - edge))
+    }
+
+    @last_height = @frame.height
+  }
+
+  <Zoomable label="Sampling tree" fills={true} zoom={edit @zoom} most={8.0 * @legible_scale}>
     <svg
       id="diagram"
       class="diagram"
@@ -50,87 +67,5 @@ view LooseWire() {
   if wiring.wire is some(wire) and wiring.loose_end is some(point) {
     <path class="loose-wire" d={wire.curve(state.layout, point)}/>
     <circle class="loose-end" cx={point.x} cy={point.y} r="6"/>
-  }
-}
-
-view CardView(card: Card) {
-  live is_entry = card.subject is :entry(_)
-  live is_target = @is_entry and wiring.targets.has(card.entry.id)
-  live is_held = @is_entry and wiring.wire?.held_id() == card.entry.id
-
-  <g
-    class="node fate-{card.fate.name} kind-{card.entry.kind.name}"
-    class.end={card.finding is not none}
-    class.unidentified={not @is_entry}
-    class.dimmed={
-      if wiring.wire is none {
-        selection.is_dimmed(card.subject)
-      } else {
-        not @is_target and not @is_held
-      }
-    }
-    class.hovered={@is_target and wiring.hovered_id == card.entry.id}
-    transform="translate({card.frame.x} {card.frame.y})"
-  >
-    <CardBody card={card}/>
-    if card.finding is none { <Port card={card}/> }
-  </g>
-}
-
-view CardBody(card: Card) {
-  live can_move = card.subject is :entry(id) and id != haul_id
-
-  <g
-    class="body"
-    role="button"
-    tabindex="0"
-    aria-label={label_of(card)}
-    aria-pressed={selection.focus == :card(card.subject)}
-    on.click={if wiring.take_click() { selection.pick(:card(card.subject)) }}
-    on.keydown.enter={selection.pick(:card(card.subject))}
-    on.keydown.space.prevent={selection.pick(:card(card.subject))}
-    // A finger on a card pans the diagram, since there's little else to hold on a phone.
-    on.pointerdown={
-      if @can_move and not event.touch {
-        wiring.begin(:to(card.entry.id), event)
-      } else {
-        wiring.forget()
-      }
-    }
-    on.pointermove={}
-  >
-    <title>{label_of(card)}</title>
-    if card.finding is some(finding) {
-      <EndFace card={card} finding={finding}/>
-    } else {
-      <PortionFace card={card}/>
-    }
-  </g>
-}
-
-// The + on a portion's edge, which is pressed or pulled to take something from it.
-view Port(card: Card) {
-  <g
-    class="port"
-    role="button"
-    tabindex="0"
-    aria-label="Take from {card.entry.name}"
-    transform="translate({card.frame.width} {card.frame.height / 2.0})"
-    on.click={if wiring.take_click() { editing.begin_adding(card.entry.id) }}
-    on.keydown.enter.prevent={editing.begin_adding(card.entry.id)}
-    on.keydown.space.prevent={editing.begin_adding(card.entry.id)}
-    on.pointerdown={wiring.begin(:from(card.entry.id), event)}
-    on.pointermove={}
-  >
-    <circle class="reach" r="20"/>
-    <circle class="knob" r="10"/>
-    <path d="M -5 0 H 5 M 0 -5 V 5"/>
-  </g>
-}
-
-fn label_of(card: Card) -> Text {
-  match card.subject {
-    :entry(_) => "{card.entry.name}, {kg(card.entry.weight)}"
-    :leftover(_) => "Unidentified in {card.entry.name}"
   }
 }

@@ -1,0 +1,90 @@
+// One card of the diagram, which can be picked, dragged or taken from.
+import ../editing
+import ../rules/haul { haul_id }
+import ../rules/layout { Card }
+import ../selection
+import ../wiring
+import ./card_faces { EndFace, PortionFace }
+import ./words { kg }
+
+pub view CardView(card: Card) {
+  live is_entry = card.subject is :entry(_)
+  live is_target = @is_entry and wiring.targets.has(card.entry.id)
+  live is_held = @is_entry and wiring.wire?.held_id() == card.entry.id
+
+  <g
+    class="node fate-{card.fate.name} kind-{card.entry.kind.name}"
+    class.end={card.finding is not none}
+    class.unidentified={not @is_entry}
+    class.dimmed={
+      if wiring.wire is none {
+        selection.is_dimmed(card.subject)
+      } else {
+        not @is_target and not @is_held
+      }
+    }
+    class.hovered={@is_target and wiring.hovered_id == card.entry.id}
+    transform="translate({card.frame.x} {card.frame.y})"
+  >
+    <CardBody card={card}/>
+    if card.finding is none { <Port card={card}/> }
+  </g>
+}
+
+view CardBody(card: Card) {
+  live can_move = card.subject is :entry(id) and id != haul_id
+
+  <g
+    class="body"
+    role="button"
+    tabindex="0"
+    aria-label={label_of(card)}
+    aria-pressed={selection.focus == :card(card.subject)}
+    on.click={if wiring.take_click() { selection.pick(:card(card.subject)) }}
+    on.keydown.enter={selection.pick(:card(card.subject))}
+    on.keydown.space.prevent={selection.pick(:card(card.subject))}
+    // A finger on a card pans the diagram, since there's little else to hold on a phone.
+    on.pointerdown={
+      if @can_move and not event.touch {
+        wiring.begin(:to(card.entry.id), event)
+      } else {
+        wiring.forget()
+      }
+    }
+    on.pointermove={}
+  >
+    <title>{label_of(card)}</title>
+    if card.finding is some(finding) {
+      <EndFace card={card} finding={finding}/>
+    } else {
+      <PortionFace card={card}/>
+    }
+  </g>
+}
+
+// The + on a portion's edge, which is pressed or pulled to take something from it.
+view Port(card: Card) {
+  <g
+    class="port"
+    role="button"
+    tabindex="0"
+    aria-label="Take from {card.entry.name}"
+    transform="translate({card.frame.width} {card.frame.height / 2.0})"
+    on.click={if wiring.take_click() { editing.begin_adding(card.entry.id) }}
+    on.keydown.enter.prevent={editing.begin_adding(card.entry.id)}
+    on.keydown.space.prevent={editing.begin_adding(card.entry.id)}
+    on.pointerdown={wiring.begin(:from(card.entry.id), event)}
+    on.pointermove={}
+  >
+    <circle class="reach" r="20"/>
+    <circle class="knob" r="10"/>
+    <path d="M -5 0 H 5 M 0 -5 V 5"/>
+  </g>
+}
+
+fn label_of(card: Card) -> Text {
+  match card.subject {
+    :entry(_) => "{card.entry.name}, {kg(card.entry.weight)}"
+    :leftover(_) => "Unidentified in {card.entry.name}"
+  }
+}
