@@ -28,6 +28,10 @@ pub type Finding { pub readonly record: Record, pub readonly weight: Kg, pub rea
 data Context { fate: Fate = :unrecorded, basis: Basis = :weighed }
 
 fn Context.enter(self, entry: Entry) -> Context {
+  claim if entry.kind != :counted {
+    (result.basis == :sampled) == (entry.kind == :sample or @basis == :sampled)
+  }
+
   basis = match entry.kind {
     :sample => Basis.sampled
     :counted => Basis.counted
@@ -71,10 +75,42 @@ spec fn records_of(portion: Portion, outer: Context) -> [Record] {
   }
 }
 
+// These two read the tree directly, so that they share no slip with the records above.
+spec fn animals_in(portion: Portion) -> [(Text?, Kg, Int?)] {
+  entry = portion.entry
+  if entry.kind == :counted { return [(entry.name, entry.weight, entry.count)] }
+  portion.parts.flat_map(part => animals_in(part))
+}
+
+spec fn unsampled_in(portion: Portion) -> Kg {
+  if portion.entry.kind.is_tally() { return 0 }
+  is_sampled = portion.parts.any(part => part.entry.kind == :sample)
+  own: Kg = if is_sampled { 0 } else { portion.left() }
+  own + portion.parts.sum(part => unsampled_in(part))
+}
+
+spec fn animals_found(findings: [Finding]) -> [(Text?, Kg, Int?)] {
+  findings.flat_map(it => if it.record.basis == :counted {
+    [(it.record.species, it.weight, it.number)]
+  } else {
+    []
+  })
+}
+
+spec fn unidentified_weight(findings: [Finding]) -> Kg {
+  findings.sum(it => if it.record.species is none { it.weight } else { 0 })
+}
+
 pub fn estimate(haul: Portion) -> List<Finding> {
   // No fish is counted twice, and none is lost.
   claim result.sum(finding => finding.weight) == haul.entry.weight
   claim result.map(finding => finding.record) == records_of(haul, Context {})
+
+  // Each animal that was counted in full is there once, with just its own weight and count.
+  claim animals_found(result) == animals_in(haul)
+
+  // Fish that nobody sampled are never given a species.
+  claim unidentified_weight(result) >= unsampled_in(haul)
 
   findings_in(haul, haul.bulk(), Context {})
 }
@@ -85,6 +121,8 @@ fn findings_in(portion: Portion, scaled: Kg, outer: Context) -> List<Finding> {
   proved require outer.enter(portion.entry).basis == :sampled or scaled == portion.bulk()
   claim result.sum(finding => finding.weight) == scaled + portion.counted
   claim result.map(finding => finding.record) == records_of(portion, outer)
+  claim animals_found(result) == animals_in(portion)
+  claim unidentified_weight(result) >= unsampled_in(portion)
 
   context = outer.enter(portion.entry)
   if portion.entry.kind.is_tally() {
@@ -98,6 +136,8 @@ fn findings_in(portion: Portion, scaled: Kg, outer: Context) -> List<Finding> {
       == division.shares[..at].sum() + portion.parts[..at].sum(done => done.counted)
     invariant findings.map(finding => finding.record)
       == portion.parts[..at].flat_map(done => records_of(done, context))
+    invariant animals_found(findings) == portion.parts[..at].flat_map(done => animals_in(done))
+    invariant unidentified_weight(findings) >= portion.parts[..at].sum(done => unsampled_in(done))
 
     findings.append(findings_in(part, division.shares[at], context))
   }
