@@ -48,3 +48,33 @@ test "the totals can be sorted by what was discarded" {
   tab.click(css("th button", text: "Discarded"))
   expect tab.texts(css(".totals .species"))[..3] == ["Whiting", "Haddock", "Unidentified"]
 }
+
+test "the cards show what was recorded, in the color of its fate" {
+  tab = open_tab("/")
+  expect tab.texts(css(".node.fate-kept .name")) == [
+    "Atlantic halibut", "To the hold", "Basket 1", "Haddock", "Cod", "Basket 2", "Haddock",
+    "Saithe",
+  ]
+  expect tab.texts(css(".node.fate-kept .note:not(.basis)")) == [
+    "64 kg · 3 fish", "22.5 kg · 41 fish", "13.5 kg · 6 fish", "20 kg · 38 fish", "14 kg · 8 fish",
+  ]
+  expect tab.texts(css(".node .weight"))
+    == ["8,400 kg", "5,600 kg", "36 kg", "34 kg", "2,180 kg", "54 kg", "7.5 kg", "460 kg"]
+  expect (tab.count(css(".ribbon.fate-kept")), tab.count(css(".ribbon.fate-discarded"))) == (8, 11)
+}
+
+test "the bars are in proportion to the weights" {
+  tab = open_tab("/")
+  for (part, whole, share) in [
+    (".balance .bar .unidentified", ".balance .bar", 460.0 / 8400.0),
+    (".balance .bar .counted", ".balance .bar", 180.0 / 8400.0),
+    (
+      ".totals tr:has(.unidentified) .fate-discarded",
+      ".totals tr:has(.unidentified) .bar",
+      460.0 / 3880.0,
+    ),
+  ] {
+    expect (tab.bounding_box(css(part)).width / tab.bounding_box(css(whole)).width - share).abs()
+      < 0.001
+  }
+}

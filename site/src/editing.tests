@@ -96,3 +96,22 @@ test "removing a basket leaves the other to stand for the hold, and Undo brings 
   tab.click("Redo")
   expect total_for(tab, "Saithe") is none
 }
+
+test "the form for a correction offers the weight that it has now as well as what's left" {
+  tab = open_tab("/")
+  tab.click("Small fish, 7.5 kg")
+  tab.click("Correct")
+  expect tab.value("Weight in kg") == "7.5" and tab.is_visible("Use all 45 kg that's left")
+  expect tab.is_disabled("Species") and not tab.is_disabled("Sorted portion")
+  tab.click(css("dialog label", text: "Sorted portion"))
+  expect tab.is_checked("As its source (discarded)")
+}
+
+test "a species is picked from the suggestions" {
+  tab = open_tab("/")
+  tab.click("Take from Basket 3")
+  tab.type("Species name", "gurn")
+  tab.press("down")
+  tab.press("enter")
+  expect tab.value("Species name") == "Grey gurnard" and tab.is_focused("Weight in kg")
+}

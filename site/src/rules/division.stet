@@ -60,6 +60,15 @@ pub fn share_out(portion: Portion, scaled: Kg) -> Division {
   rest = direct[parts.size]
   prove is_share(rest, scaled, weights[parts.size], weights.sum())
   pooled = divide(rest, parts.map(bulk_if_sample))
+  prove parts.map(bulk_if_sample).sum() == sampled_weight(portion)
+  prove every i, part in parts {
+    is_share(pooled[i], rest, bulk_if_sample(part), sampled_weight(portion))
+  }
+
+  prove every i, part in parts {
+    is_share(direct[i], scaled, bulk_unless_sample(part), portion.bulk())
+  }
+
   var shares = List<Kg>()
   for at in 0..parts.size {
     invariant shares.sum() == direct[..at].sum() + pooled[..at].sum()

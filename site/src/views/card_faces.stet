@@ -23,7 +23,7 @@ pub view PortionFace(card: Card) {
   <rect class="face" width={portion_width} height={portion_height} rx="10"/>
   <g class="symbol" transform="translate(12 11)"><EntryIcon entry={card.entry}/></g>
   <text class="name" x="34" y="24">{shortened(card.entry.name, 15)}</text>
-  <text x="12" y="46" font-size={@weight_size}>{@weight}</text>
+  <text class="weight" x="12" y="46" font-size={@weight_size}>{@weight}</text>
   if @is_sample {
     <g class="multiplier" transform="translate({@tag_x} 31)">
       <rect width={@tag_width} height="20" rx="10"/>

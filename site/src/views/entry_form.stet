@@ -1,6 +1,6 @@
 // The dialog in which an entry is added or corrected.
 import widgets/dialog
-import ../editing { Form }
+import ../editing { Form, Job }
 import ../rules/draft { Draft, Problem }
 import ../rules/entry { Entry }
 import ../state
@@ -13,17 +13,9 @@ pub view EntryForm(form: Form) {
   var last_added: Entry? = none
 
   live job = form.job
-  live source = match @job {
-    :new_haul => none
-    :add(source_id) => state.haul.find(source_id)
-    :correct(id) => state.haul.source_of(id)
-  }
-
-  live corrected = if @job is :correct(id) { state.haul.find(id) } else { none }
-  live room = @source.map(it => it.left() + (@corrected?.entry.weight else 0))
   live title = match @job {
     :new_haul => "New haul"
-    :add(_) => "Take from {@source?.entry.name else "a portion"}"
+    :add(source_id) => "Take from {state.haul.find(source_id)?.entry.name else "a portion"}"
     :correct(_) => "Correct {form.first_draft.name}"
   }
 
@@ -56,41 +48,7 @@ pub view EntryForm(form: Form) {
       }
     >
       <h2>{@title}</h2>
-      if @source is not none {
-        <KindField kind={edit @draft.kind} has_parts={(@corrected?.parts.size else 0) > 0}/>
-      }
-      if @draft.kind.is_tally() {
-        <SpeciesField
-          name={edit @draft.name}
-          known={editing.known_species(@job)}
-          problem={@problem}
-        />
-      } else {
-        <NameField name={edit @draft.name} usual={editing.usual_name(@job, @draft)}/>
-      }
-      <div class="pair">
-        <WeightField
-          weight={edit @draft.weight}
-          room={@room}
-          problem={@problem}
-          on.fill={@problem = none}
-        />
-        if @draft.kind.is_tally() {
-          <CountField
-            count={edit @draft.count}
-            is_optional={@draft.kind == :species}
-            problem={@problem}
-          />
-        }
-      </div>
-      if @draft.kind != :sample {
-        <FateField
-          fate={edit @draft.fate}
-          inherited={
-            if @source is some(source) { state.haul.fate_of(source.entry.id) } else { :unrecorded }
-          }
-        />
-      }
+      <Fields job={@job} draft={edit @draft} problem={edit @problem}/>
       if @problem is some(problem) {
         <p id="problem" class="alert danger" role="alert">{problem.message}</p>
       }
@@ -110,4 +68,44 @@ pub view EntryForm(form: Form) {
       </footer>
     </form>
   </dialog.AlertDialog>
+}
+
+// The fields that apply to the kind of entry that's chosen.
+view Fields(job: Job, edit draft: Draft, edit problem: Problem?) {
+  live source = match job {
+    :new_haul => none
+    :add(source_id) => state.haul.find(source_id)
+    :correct(id) => state.haul.source_of(id)
+  }
+
+  live corrected = if job is :correct(id) { state.haul.find(id) } else { none }
+  live room = @source.map(it => it.left() + (@corrected?.entry.weight else 0))
+  live source_fate = @source.map(it => state.haul.fate_of(it.entry.id)) else :unrecorded
+
+  if @source is not none {
+    <KindField kind={edit @draft.kind} has_parts={(@corrected?.parts.size else 0) > 0}/>
+  }
+  if @draft.kind.is_tally() {
+    <SpeciesField name={edit @draft.name} known={editing.known_species(job)} problem={@problem}/>
+  } else {
+    <NameField name={edit @draft.name} usual={editing.usual_name(job, @draft)}/>
+  }
+  <div class="pair">
+    <WeightField
+      weight={edit @draft.weight}
+      room={@room}
+      problem={@problem}
+      on.fill={@problem = none}
+    />
+    if @draft.kind.is_tally() {
+      <CountField
+        count={edit @draft.count}
+        is_optional={@draft.kind == :species}
+        problem={@problem}
+      />
+    }
+  </div>
+  if @draft.kind != :sample {
+    <FateField fate={edit @draft.fate} inherited={@source_fate}/>
+  }
 }
