@@ -1,4 +1,5 @@
 import test_tabs { css, open_tab }
+import ../steps { correct_weight }
 
 with test_tabs
 
@@ -56,4 +57,15 @@ test "a card can be picked with the keys, and a click on the paper lets it go" {
   tab.pointer_down()
   tab.pointer_up()
   expect tab.count(css(".node.dimmed")) == 0 and tab.is_visible(css(".totals"))
+}
+
+test "a fraction is explained, and says when its multiplier is rounded" {
+  tab = open_tab("/")
+  correct_weight(tab, "Basket 3, 54 kg", "57")
+  expect tab.texts(css(".scaling .sum"))
+    == ["57 − 9 kg over 7.5 kg = ×6.4", "2,180 − 20 kg over 57 kg ≈ ×37.895"]
+  expect tab.texts(css(".scaling p")) == [
+    "Basket 3, less 9 kg set apart, over its sample.",
+    "Discard chute, less 20 kg set apart, over its sample.",
+  ]
 }
