@@ -1,6 +1,9 @@
 // The names that the form suggests.
+import text_search
 import ./entry { Fate, Kind }
 import ./haul { Haul }
+
+const most_suggestions = 6
 
 const common_species: List<Text> = [
   "Anglerfish",
@@ -53,6 +56,14 @@ pub fn known_species(haul: Haul, except_id: Int?) -> List<Text> {
   }
 
   known
+}
+
+// The known species that have what's been typed in them, with those that begin with it first.
+pub fn suggestions(known: [Text], typed: Str) -> List<Text> {
+  var matches = known.filter(name => name != typed and text_search.contains(name, typed))
+  matches.sort_by(name => not text_search.fold(name).starts_with(text_search.fold(typed)))
+  matches.truncate(most_suggestions)
+  matches
 }
 
 // The name for a portion that's left without one, which nothing else in the haul has.

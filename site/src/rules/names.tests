@@ -12,3 +12,8 @@ test "the haul's species are known first, and each just once" {
   expect known[..4] == ["Atlantic halibut", "Haddock", "Cod", "Saithe"]
   expect known.count(it => it == "Haddock") == 1
 }
+
+test "species that begin with what's typed are suggested first" {
+  expect suggestions(["Blue shark", "Cod", "Hake", "Haddock"], "ha")
+    == ["Hake", "Haddock", "Blue shark"]
+}

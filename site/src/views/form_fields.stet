@@ -1,12 +1,10 @@
 // The fields of the form for an entry.
-import text_search
 import widgets/combobox
 import ../rules/draft { Field, Problem }
 import ../rules/entry { Fate, Kg, Kind }
 import ../rules/figures
+import ../rules/names
 import ./words { KindIcon, fate_label, kg, kind_hint, kind_label }
-
-const most_suggestions = 6
 
 fn is_at_fault(problem: Problem?, field: Field) -> Bool { problem?.field == field }
 
@@ -38,15 +36,13 @@ pub view NameField(edit name: Text, usual: Str) {
 }
 
 pub view SpeciesField(edit name: Text, known: List<Text>, problem: Problem?) {
-  live matches = known.filter(it => it != @name and text_search.contains(it, @name))
-
   <label for="field-name">"Species name"</label>
   <combobox.Combobox
     id="field-name"
     autofocus
     aria-invalid={is_at_fault(problem, :name)}
     text={@name}
-    options={@matches[..min(@matches.size, most_suggestions)]}
+    options={names.suggestions(known, @name)}
     on.input={@name = value}
     on.pick={
       @name = value
