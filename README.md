@@ -19,8 +19,9 @@ It opens with two made-up hauls. **New haul** starts your own.
 - **Pick a card, or a species in the totals,** to light up its paths and see their arithmetic.
 - **Drag a card onto another portion** to rewire it, or pull a wire from a + to a card. The Rewire
   button does the same without a drag.
-- Hauls are kept in the browser, and any change can be undone until the page is reloaded. You can
-  download the totals and the paths as CSV, or a haul as a file to open elsewhere. Press ? for the keys.
+- Hauls are kept in the browser. Undo lasts until the page is reloaded or another tab makes a change.
+  You can download the totals and the paths as CSV, or a haul as a file to open elsewhere.
+- Press ? for the keys.
 
 ## The rules
 
@@ -53,7 +54,8 @@ samples. Multipliers compound down a path. Where the brief was silent, the page 
   wherever it is in the tree. Nothing outside a sample is multiplied (estimate.stet).
 - What's left of a portion with no sample is among the estimates with no species (estimate.stet).
 - At each step, a portion's samples share only what's left of it, in proportion to their weights and
-  to the milligram (division.stet). A count is scaled as its weight is, to the nearest fish.
+  to the milligram (division.stet).
+- A count is scaled as its weight is, to the nearest fish (estimate.stet).
 - The totals add up to the estimates, and a species' total has just that species' estimates, each
   under one fate (totals.stet).
 
