@@ -29,3 +29,17 @@ test "the balance says how each kilogram is known" {
   expect balance_of(mixed_findings())
     == Balance { scaled: 750, weighed: 7, counted: 25, unidentified: 1218 }
 }
+
+test "weight that wasn't counted stays under its own fate" {
+  tallies = [
+    fish("Cod", 1, 3, fate: :kept),
+    fish("Cod", 2, none, fate: :kept),
+    fish("Cod", 4, 5, fate: :discarded),
+    fish("Cod", 8, none),
+  ]
+  [cod] = by_species(estimate(heap(150, [basket(15, tallies)]))) else panic("it's all cod")
+  expect cod.kept == Amount { weight: 30, number: 30, uncounted: 20 }
+  expect cod.discarded == Amount { weight: 40, number: 50, uncounted: 0 }
+  expect cod.unrecorded == Amount { weight: 80, number: 0, uncounted: 80 }
+  expect cod.all == Amount { weight: 150, number: 80, uncounted: 100 }
+}
