@@ -95,8 +95,11 @@ fn plain_weights(portion: Portion, multiplier: F64) -> List<F64> {
 
 fn plain(weight: Kg) -> F64 { F64(weight.units) / 1e6 }
 
-test "any haul's estimate is within a tenth of a gram of the textbook's" (changes: List<Change>) {
-  haul = haul_after(changes).root
+test "any haul's estimate is within a tenth of a gram of the textbook's" (
+  changes: List<Change>,
+  seed: u32?,
+) {
+  haul = haul_after(changes, seed).root
   (findings, expected) = (estimate(haul), plain_weights(haul, 1.0))
   expect findings.size == expected.size
   for i, finding in findings { expect (plain(finding.weight) - expected[i]).abs() < 0.0001 }

@@ -64,16 +64,17 @@ test "a saved haul that has an id twice isn't read" {
 
 test "rewiring never loses, repeats or alters an entry" (
   changes: List<Change>,
+  seed: u32?,
   from: Pick,
   to: Pick,
 ) {
-  haul = haul_after(changes)
+  haul = haul_after(changes, seed)
   moved = attempt(haul, :move(from, to)) else return
   expect moved.root.entries().sorted_by(it => it.id) == haul.root.entries().sorted_by(it => it.id)
   expect moved.source_of(id_at(haul, from))?.entry.id == id_at(haul, to)
 }
 
-test "any haul reads back as it was saved" (changes: List<Change>) {
-  haul = haul_after(changes)
+test "any haul reads back as it was saved" (changes: List<Change>, seed: u32?) {
+  haul = haul_after(changes, seed)
   expect json.try_decode<Haul>(json.encode_deep(haul)) == haul
 }

@@ -15,8 +15,9 @@ fn is_inside(inner: Frame, outer: Frame) -> Bool {
 
 test "every entry has one card, which is in the frame and clear of the others" (
   changes: List<Change>,
+  seed: u32?,
 ) {
-  haul = haul_after(changes).root
+  haul = haul_after(changes, seed).root
   layout = lay_out(haul, estimate(haul))
   expect layout.cards.filter(it => it.subject is :entry(_)).map(it => it.entry) == haul.entries()
   for at, card in layout.cards {

@@ -20,8 +20,8 @@ test "an equation says when it's been rounded" {
   expect equation("3", [2.5], "8", "fish") == "3 fish × 2.5 ≈ 8 fish"
 }
 
-test "the working for any finding gives its estimate" (changes: List<Change>) {
-  haul = haul_after(changes).root
+test "the working for any finding gives its estimate" (changes: List<Change>, seed: u32?) {
+  haul = haul_after(changes, seed).root
   for finding in estimate(haul) {
     steps = steps_to(haul, finding.record.id)
     worked_out = F64(finding.record.weight.units) * multiplier(steps)
