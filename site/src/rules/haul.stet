@@ -2,6 +2,7 @@
 // reason and leaves the old one as it was.
 import json { Json }
 import ./entry { Entry, Fate, Weight }
+import ./paths { nearest_fate, path_of, times_in }
 import ./portion { Misfit, Portion }
 
 pub const haul_id = 0
@@ -22,6 +23,23 @@ fn is_well_formed(root: Portion) -> Bool {
     and Set.of(ids).size == ids.size
 }
 
+// No two entries of a haul have the same id.
+pub proof fn id_is_unique(haul: Haul, id: Int) {
+  claim times_in(haul.root, id) <= 1
+
+  spec entries = haul.root.entries()
+  prove entries.map(entry => entry.id).all_distinct(it => it)
+  distinct_ids_count_once(entries, id)
+  paths.entries_have_each_id(haul.root, id)
+}
+
+proof fn distinct_ids_count_once(entries: [Entry], id: Int) {
+  require entries.all_distinct(entry => entry.id)
+  claim entries.count(entry => entry.id == id) <= 1
+
+  if entries.size > 0 { distinct_ids_count_once(entries[..entries.size - 1], id) }
+}
+
 pub fn Haul.new(name: Str, weight: Weight, fate: Fate = :unrecorded) -> Haul {
   entry = Entry { id: haul_id, kind: :sorted, name, weight, fate }
   Haul { root: Portion(entry) catch _ { panic("a portion with no parts always fits") } }
@@ -39,6 +57,8 @@ pub fn Haul.source_of(self, id: Int) -> Portion? {
 
 // The fate that was recorded for an entry, or else for the nearest portion that it came through.
 pub fn Haul.fate_of(self, id: Int) -> Fate {
+  claim result == nearest_fate(path_of(@root, id))
+
   @root.path_to(id).map(it => it.entry.fate).last_where(fate => fate != :unrecorded)
     else :unrecorded
 }

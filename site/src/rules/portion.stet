@@ -1,6 +1,7 @@
 // A portion of the catch, with all that was taken from it. The haul itself is the first portion.
 import json { Json }
 import ./entry { Entry, Kg }
+import ./paths { entries_in, path_of }
 
 pub type Portion {
   pub readonly entry: Entry,
@@ -50,8 +51,17 @@ pub fn Portion.bulk(self) -> Kg { @entry.weight - @counted }
 
 // Every entry, from this portion's own down, with each one before its parts.
 pub fn Portion.entries(self) -> List<Entry> {
+  claim result == entries_in(self)
+
   var entries: List<Entry> = [@entry]
-  for part in @parts { entries.append(part.entries()) }
+  spec var done = 0
+  for part in @parts {
+    invariant entries == [@entry] + @parts[..done].flat_map(it => entries_in(it))
+
+    entries.append(part.entries())
+    spec done += 1
+  }
+
   entries
 }
 
@@ -60,6 +70,8 @@ pub fn Portion.depth(self) -> Int { @parts.map(part => part.depth() + 1).max() e
 
 // The portions from this one down to the one with this id. It's empty if there's no such id.
 pub fn Portion.path_to(self, id: Int) -> List<Portion> {
+  claim result == path_of(self, id)
+
   if @entry.id == id { return [self] }
   for part in @parts {
     var path = part.path_to(id)
