@@ -115,3 +115,21 @@ test "a species is picked from the suggestions" {
   tab.press("enter")
   expect tab.value("Species name") == "Grey gurnard" and tab.is_focused("Weight in kg")
 }
+
+test "the form names the fate that an entry would take from its source, and the totals agree" {
+  tab = open_tab("/")
+  fill_in(tab, "Basket 3, 54 kg", "Sort out a portion", "For the galley", "2")
+  tab.click(css("dialog label", text: "Kept"))
+  tab.click("Add")
+  fill_in(tab, "For the galley, 2 kg", "Record a species", "Ling", "2", count: "1")
+  expect tab.is_checked("As its source (kept)")
+  tab.click("Add")
+  expect total_for(tab, "Ling") == "80.0 kg 40 fish | – | 80.0 kg 40 fish"
+
+  tab.click("For the galley, 2 kg")
+  tab.click("Correct")
+  expect tab.is_checked("Kept")
+  tab.click(css("dialog label", text: "As its source (discarded)"))
+  tab.click("Save")
+  expect total_for(tab, "Ling") == "– | 80.0 kg 40 fish | 80.0 kg 40 fish"
+}

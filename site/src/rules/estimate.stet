@@ -1,6 +1,7 @@
 // Scales what was weighed on deck up to the whole haul.
 import ./division { can_stand_for, has_sample, sampled_weight, share_out }
 import ./entry { Count, Entry, Fate, Kg, max_weight }
+import ./paths { nearest_fate, one_if, path_of, times_in }
 import ./portion { Portion }
 
 pub type Basis =
@@ -101,6 +102,48 @@ spec fn unidentified_weight(findings: [Finding]) -> Kg {
   findings.sum(it => if it.record.species is none { it.weight } else { 0 })
 }
 
+// A branch ends in a tally, or in what's left of a portion that has no sample.
+pub spec fn is_end(portion: Portion) -> Bool {
+  portion.entry.kind.is_tally() or (portion.left() > 0 and not has_sample(portion))
+}
+
+// How many branches end at an entry with this id.
+pub spec fn ends_in(portion: Portion, id: Int) -> Int {
+  one_if(portion.entry.id == id and is_end(portion)) + portion.parts.sum(part => ends_in(part, id))
+}
+
+// Whether this is the record for the end of a path. It shares nothing with `Context`.
+pub spec fn is_record_of(record: Record, path: [Portion]) -> Bool {
+  end = path.last() else return false
+  is_as_weighed(record, end)
+    and record.fate == nearest_fate(path)
+    and record.basis == basis_of(path)
+}
+
+pub spec fn is_as_weighed(record: Record, end: Portion) -> Bool {
+  entry = end.entry
+  record.id == entry.id
+    and is_end(end)
+    and if entry.kind is :species | :counted {
+      record.species == entry.name and record.weight == entry.weight and record.count == entry.count
+    } else {
+      record.species is none and record.weight == end.left() and record.count is none
+    }
+}
+
+pub spec fn basis_of(path: [Portion]) -> Basis {
+  if path.last()?.entry.kind == :counted { return :counted }
+  if path.any(it => it.entry.kind == :sample) { :sampled } else { :weighed }
+}
+
+// The same, for the lower part of a path whose upper part gave this context.
+spec fn Context.explains(self, record: Record, path: [Portion]) -> Bool {
+  end = path.last() else return false
+  is_as_weighed(record, end)
+    and record.fate == (if nearest_fate(path) == :unrecorded { @fate } else { nearest_fate(path) })
+    and record.basis == (if basis_of(path) == :weighed { @basis } else { basis_of(path) })
+}
+
 pub fn estimate(haul: Portion) -> List<Finding> {
   // No fish is counted twice, and none is lost.
   claim result.sum(finding => finding.weight) == haul.entry.weight
@@ -111,6 +154,16 @@ pub fn estimate(haul: Portion) -> List<Finding> {
 
   // Fish that nobody sampled are never given a species.
   claim unidentified_weight(result) >= unsampled_in(haul)
+
+  // Each end of a branch has one estimate, with what was weighed there and the nearest fate above.
+  claim every id: Int {
+    result.count(finding => finding.record.id == id) == ends_in(haul, id)
+  }
+
+  claim every finding in result {
+    id = finding.record.id
+    if times_in(haul, id) <= 1 { is_record_of(finding.record, path_of(haul, id)) }
+  }
 
   findings_in(haul, haul.bulk(), Context {})
 }
@@ -123,6 +176,11 @@ fn findings_in(portion: Portion, scaled: Kg, outer: Context) -> List<Finding> {
   claim result.map(finding => finding.record) == records_of(portion, outer)
   claim animals_found(result) == animals_in(portion)
   claim unidentified_weight(result) >= unsampled_in(portion)
+  claim every id: Int {
+    result.count(finding => finding.record.id == id) == ends_in(portion, id)
+  }
+
+  claim every finding in result { is_traced(finding, portion, outer) }
 
   context = outer.enter(portion.entry)
   if portion.entry.kind.is_tally() {
@@ -138,8 +196,19 @@ fn findings_in(portion: Portion, scaled: Kg, outer: Context) -> List<Finding> {
       == portion.parts[..at].flat_map(done => records_of(done, context))
     invariant animals_found(findings) == portion.parts[..at].flat_map(done => animals_in(done))
     invariant unidentified_weight(findings) >= portion.parts[..at].sum(done => unsampled_in(done))
+    invariant every id: Int {
+      findings.count(finding => finding.record.id == id)
+        == portion.parts[..at].sum(done => ends_in(done, id))
+    }
 
-    findings.append(findings_in(part, division.shares[at], context))
+    invariant every finding in findings { is_traced(finding, portion, outer) }
+
+    found = findings_in(part, division.shares[at], context)
+    prove every finding in found { is_traced(finding, portion, outer) } by {
+      traced_from_source(finding, portion, at, outer)
+    }
+
+    findings.append(found)
   }
 
   prove findings.sum(finding => finding.weight) == division.shares.sum() + portion.counted
@@ -148,6 +217,25 @@ fn findings_in(portion: Portion, scaled: Kg, outer: Context) -> List<Finding> {
   }
 
   findings
+}
+
+// Whether a finding is what the path from this portion to its entry makes it.
+spec fn is_traced(finding: Finding, portion: Portion, outer: Context) -> Bool {
+  id = finding.record.id
+  times_in(portion, id) > 1 or outer.explains(finding.record, path_of(portion, id))
+}
+
+proof fn traced_from_source(finding: Finding, portion: Portion, at: Int, outer: Context) {
+  require 0 <= at < portion.parts.size
+  require is_traced(finding, portion.parts[at], outer.enter(portion.entry))
+  claim is_traced(finding, portion, outer)
+
+  spec id = finding.record.id
+  if times_in(portion, id) <= 1 {
+    paths.only_way(portion, at, id)
+    spec below = path_of(portion.parts[at], id)
+    prove ([portion] + below)[1..] == below
+  }
 }
 
 fn Finding.new(take record: Record, weight: Kg) -> Finding {

@@ -38,3 +38,15 @@ test "a ribbon runs from its source to its card, and is as thick as its share" {
   expect ribbon.start.x == hold.frame.right().x and ribbon.end == basket.frame.left()
   expect (ribbon.thickness - 44.0 * 2880.0 / 8400.0).abs() < 1e-9
 }
+
+test "every card and ribbon has the fate that the form and the totals go by" (
+  changes: List<Change>,
+  seed: u32?,
+) {
+  haul = haul_after(changes, seed)
+  layout = lay_out(haul.root, estimate(haul.root))
+  for card in layout.cards { expect card.fate == haul.fate_of(card.entry.id) }
+  for ribbon in layout.ribbons {
+    expect layout.cards.first_where(card => card.subject == ribbon.subject)?.fate == ribbon.fate
+  }
+}

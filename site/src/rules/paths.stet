@@ -87,3 +87,32 @@ proof fn parts_have_each_id(parts: [Portion], id: Int) {
 
   if parts.size > 0 { parts_have_each_id(parts[..parts.size - 1], id) }
 }
+
+// The path to a portion that another path goes through is the top of that path.
+pub proof fn path_to_stop(portion: Portion, id: Int, stop: Int) {
+  spec path = path_of(portion, id)
+
+  require 0 <= stop < path.size, times_in(portion, path[stop].entry.id) <= 1
+
+  claim path_of(portion, path[stop].entry.id) == path[..stop + 1]
+
+  if stop > 0 and way_to(portion, id) is some(at) {
+    spec stop_id = path[stop].entry.id
+    prove times_in(portion.parts[at], stop_id) <= 1
+    path_to_stop(portion.parts[at], id, stop - 1)
+    only_way(portion, at, stop_id)
+  }
+}
+
+pub proof fn fate_of_longer_path(path: [Portion]) {
+  require path.size > 0
+
+  spec own = path[path.size - 1].entry.fate
+  claim nearest_fate(path)
+    == if own == :unrecorded { nearest_fate(path[..path.size - 1]) } else { own }
+
+  if path.size > 1 {
+    fate_of_longer_path(path[1..])
+    prove path[..path.size - 1][1..] == path[1..][..path.size - 2]
+  }
+}
