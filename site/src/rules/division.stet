@@ -1,7 +1,7 @@
 // One step of the estimate: how the weight that a portion stands for is handed on to its parts.
 import ./entry { Kg, max_weight }
 import ./portion { Portion }
-import ./shares { divide, is_share }
+import ./shares { divide, is_share, nth_share }
 
 // `shares` has what each part's bulk stands for. `rest` is what's behind the portion's samples.
 // It's part of their shares if there are any, and otherwise nobody's.
@@ -20,15 +20,39 @@ pub spec fn has_sample(portion: Portion) -> Bool {
   portion.parts.any(part => part.entry.kind == :sample and part.bulk() > 0)
 }
 
+// The two weights of a portion's multiplier, as README.md defines it. Above is its own weight, less
+// all that was set apart and any animals counted in full that came up in a basket.
+pub spec fn weight_above(portion: Portion) -> Kg {
+  portion.entry.weight - portion.parts.sum(part => if part.entry.kind == :sample {
+    part.counted
+  } else {
+    part.entry.weight
+  })
+}
+
+// Below is the weight of its samples, less those same animals.
+pub spec fn weight_below(portion: Portion) -> Kg {
+  portion.parts.sum(part => if part.entry.kind == :sample {
+    part.entry.weight - part.counted
+  } else {
+    0
+  })
+}
+
 // The pooled weight of a portion's samples, without any animals that were counted in full.
 pub fn sampled_weight(portion: Portion) -> Kg {
   claim result >= 0 and (result > 0) == has_sample(portion)
+  claim result == weight_below(portion)
 
   portion.parts.sum(bulk_if_sample)
 }
 
 // The weight that a portion's samples stand for, which is their own and all that wasn't taken.
-pub fn rest_weight(portion: Portion) -> Kg { portion.left() + sampled_weight(portion) }
+pub fn rest_weight(portion: Portion) -> Kg {
+  claim result == weight_above(portion)
+
+  portion.left() + sampled_weight(portion)
+}
 
 // Scaling never shrinks a portion, and never makes something out of nothing.
 pub spec fn can_stand_for(portion: Portion, scaled: Kg) -> Bool {
@@ -52,10 +76,14 @@ pub fn share_out(portion: Portion, scaled: Kg) -> Division {
     }
   }
 
+  claim result.rest == rest_of(portion, scaled)
+  claim every i in 0..portion.parts.size { result.shares[i] == share_of(portion, scaled, i) }
+
   parts = portion.parts
   proof bulk_adds_up(parts)
   weights = parts.map(bulk_unless_sample) + [rest_weight(portion)]
   prove weights.sum() == portion.bulk()
+  prove weights == direct_weights(portion) and parts.map(bulk_if_sample) == pooled_weights(portion)
   direct = divide(scaled, weights)
   rest = direct[parts.size]
   prove is_share(rest, scaled, weights[parts.size], weights.sum())
@@ -78,6 +106,65 @@ pub fn share_out(portion: Portion, scaled: Kg) -> Division {
   }
 
   Division { shares, rest }
+}
+
+// The very weights that `share_out` hands on, so that a proof can follow them down a path.
+pub spec fn rest_of(portion: Portion, scaled: Kg) -> Kg {
+  nth_share(scaled, direct_weights(portion), portion.parts.size)
+}
+
+pub spec fn share_of(portion: Portion, scaled: Kg, at: Int) -> Kg {
+  require 0 <= at < portion.parts.size
+
+  nth_share(scaled, direct_weights(portion), at)
+    + nth_share(rest_of(portion, scaled), pooled_weights(portion), at)
+}
+
+pub spec fn direct_weights(portion: Portion) -> [Kg] {
+  portion.parts.map(part => if part.entry.kind == :sample {
+    0
+  } else {
+    part.entry.weight - part.counted
+  }) + [weight_above(portion)]
+}
+
+pub spec fn pooled_weights(portion: Portion) -> [Kg] {
+  portion.parts.map(part => if part.entry.kind == :sample {
+    part.entry.weight - part.counted
+  } else {
+    0
+  })
+}
+
+pub proof fn rest_is_fair(portion: Portion, scaled: Kg) {
+  require can_stand_for(portion, scaled), not portion.entry.kind.is_tally()
+  claim is_share(rest_of(portion, scaled), scaled, weight_above(portion), portion.bulk())
+  claim direct_weights(portion).sum() == portion.bulk()
+  claim weight_above(portion) == weight_below(portion) + portion.left()
+  claim 0 <= weight_below(portion) and (weight_below(portion) > 0) == has_sample(portion)
+
+  prove weight_above(portion) == weight_below(portion) + portion.left()
+  prove direct_weights(portion).sum() == portion.bulk()
+
+  shares.nth_share_is_fair(scaled, direct_weights(portion), portion.parts.size)
+}
+
+pub proof fn share_is_fair(portion: Portion, scaled: Kg, at: Int) {
+  require can_stand_for(portion, scaled), 0 <= at < portion.parts.size
+
+  spec part = portion.parts[at]
+  spec share = share_of(portion, scaled, at)
+  claim can_stand_for(part, share)
+  claim if part.entry.kind == :sample {
+    is_share(share, rest_of(portion, scaled), part.bulk(), weight_below(portion))
+  } else {
+    is_share(share, scaled, part.bulk(), portion.bulk())
+  }
+
+  rest_is_fair(portion, scaled)
+  prove pooled_weights(portion).sum() == weight_below(portion)
+  shares.nth_share_is_fair(scaled, direct_weights(portion), at)
+  shares.nth_share_is_fair(rest_of(portion, scaled), pooled_weights(portion), at)
 }
 
 // All of the parts' weight is in a sample, outside one, or counted in full.

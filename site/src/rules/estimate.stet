@@ -1,7 +1,7 @@
 // Scales what was weighed on deck up to the whole haul.
-import ./division { can_stand_for, has_sample, sampled_weight, share_out }
+import ./division { can_stand_for, has_sample, rest_of, sampled_weight, share_of, share_out }
 import ./entry { Count, Entry, Fate, Kg, max_weight }
-import ./paths { nearest_fate, one_if, path_of, times_in }
+import ./paths { nearest_fate, one_if, path_of, times_in, way_to }
 import ./portion { Portion }
 
 pub type Basis =
@@ -144,6 +144,20 @@ spec fn Context.explains(self, record: Record, path: [Portion]) -> Bool {
     and record.basis == (if basis_of(path) == :weighed { @basis } else { basis_of(path) })
 }
 
+// The weight that's handed down a path to its end, if this portion's bulk stands for `scaled`.
+pub spec fn handed_to(portion: Portion, scaled: Kg, id: Int) -> Kg {
+  if portion.entry.id == id {
+    return if portion.entry.kind.is_tally() {
+      scaled + portion.counted
+    } else {
+      rest_of(portion, scaled)
+    }
+  }
+
+  at = way_to(portion, id) else return 0
+  handed_to(portion.parts[at], share_of(portion, scaled, at), id)
+}
+
 pub fn estimate(haul: Portion) -> List<Finding> {
   // No fish is counted twice, and none is lost.
   claim result.sum(finding => finding.weight) == haul.entry.weight
@@ -165,6 +179,12 @@ pub fn estimate(haul: Portion) -> List<Finding> {
     if times_in(haul, id) <= 1 { is_record_of(finding.record, path_of(haul, id)) }
   }
 
+  // An estimate depends only on its path. promises.stet says what follows from that.
+  claim every finding in result {
+    id = finding.record.id
+    if times_in(haul, id) <= 1 { finding.weight == handed_to(haul, haul.bulk(), id) }
+  }
+
   findings_in(haul, haul.bulk(), Context {})
 }
 
@@ -180,7 +200,7 @@ fn findings_in(portion: Portion, scaled: Kg, outer: Context) -> List<Finding> {
     result.count(finding => finding.record.id == id) == ends_in(portion, id)
   }
 
-  claim every finding in result { is_traced(finding, portion, outer) }
+  claim every finding in result { is_traced(finding, portion, scaled, outer) }
 
   context = outer.enter(portion.entry)
   if portion.entry.kind.is_tally() {
@@ -201,11 +221,11 @@ fn findings_in(portion: Portion, scaled: Kg, outer: Context) -> List<Finding> {
         == portion.parts[..at].sum(done => ends_in(done, id))
     }
 
-    invariant every finding in findings { is_traced(finding, portion, outer) }
+    invariant every finding in findings { is_traced(finding, portion, scaled, outer) }
 
     found = findings_in(part, division.shares[at], context)
-    prove every finding in found { is_traced(finding, portion, outer) } by {
-      traced_from_source(finding, portion, at, outer)
+    prove every finding in found { is_traced(finding, portion, scaled, outer) } by {
+      traced_from_source(finding, portion, scaled, at, outer)
     }
 
     findings.append(found)
@@ -220,15 +240,28 @@ fn findings_in(portion: Portion, scaled: Kg, outer: Context) -> List<Finding> {
 }
 
 // Whether a finding is what the path from this portion to its entry makes it.
-spec fn is_traced(finding: Finding, portion: Portion, outer: Context) -> Bool {
+spec fn is_traced(finding: Finding, portion: Portion, scaled: Kg, outer: Context) -> Bool {
   id = finding.record.id
-  times_in(portion, id) > 1 or outer.explains(finding.record, path_of(portion, id))
+  if times_in(portion, id) > 1 { return true }
+  outer.explains(finding.record, path_of(portion, id))
+    and finding.weight == handed_to(portion, scaled, id)
 }
 
-proof fn traced_from_source(finding: Finding, portion: Portion, at: Int, outer: Context) {
+proof fn traced_from_source(
+  finding: Finding,
+  portion: Portion,
+  scaled: Kg,
+  at: Int,
+  outer: Context,
+) {
   require 0 <= at < portion.parts.size
-  require is_traced(finding, portion.parts[at], outer.enter(portion.entry))
-  claim is_traced(finding, portion, outer)
+  require is_traced(
+    finding,
+    portion.parts[at],
+    share_of(portion, scaled, at),
+    outer.enter(portion.entry),
+  )
+  claim is_traced(finding, portion, scaled, outer)
 
   spec id = finding.record.id
   if times_in(portion, id) <= 1 {

@@ -7,6 +7,7 @@ pub fn divide(total: Kg, weights: [Kg]) -> List<Kg> {
   claim result.size == weights.size
   claim result.sum() == if weights.sum() > 0 { total } else { 0 }
   claim every i in 0..weights.size { is_share(result[i], total, weights[i], weights.sum()) }
+  claim every i in 0..weights.size { result[i] == nth_share(total, weights, i) }
 
   whole = weights.sum()
   if whole == 0 { return weights.map(weight => weight) }
@@ -16,10 +17,13 @@ pub fn divide(total: Kg, weights: [Kg]) -> List<Kg> {
   for at, weight in weights {
     invariant 0 <= carry < whole.units
     invariant shares.sum().units * whole.units + carry == total.units * weights[..at].sum().units
+    invariant shares.size == at and every i in 0..at { shares[i] == nth_share(total, weights, i) }
 
     due = i128(total.units) * weight.units + carry
+    proof whole_part(shares.sum(), carry, total, weights[..at].sum(), whole)
     shares.push(Kg.units(Int(due / whole.units)))
     carry = due % whole.units
+    proof whole_part(shares.sum(), carry, total, weights[..at + 1].sum(), whole)
   }
 
   shares
@@ -30,4 +34,44 @@ pub spec fn is_share(share: Kg, total: Kg, weight: Kg, whole: Kg) -> Bool {
   if weight == 0 or total == whole { return share == weight }
   weight <= share <= total
     and (share.units * whole.units - total.units * weight.units).abs() < whole.units
+}
+
+// The very share that `divide` gives, so that a proof can follow it or compare two hauls' shares.
+pub spec fn nth_share(total: Kg, weights: [Kg], at: Int) -> Kg {
+  opaque
+
+  require 0 <= at < weights.size
+
+  whole = weights.sum()
+  rounded_down(total, weights[..at + 1].sum(), whole)
+    - rounded_down(total, weights[..at].sum(), whole)
+}
+
+spec fn rounded_down(total: Kg, weight: Kg, whole: Kg) -> Kg {
+  if whole > 0 { Kg.units(total.units * weight.units / whole.units) } else { 0 }
+}
+
+proof fn whole_part(given: Kg, carry: Int, total: Kg, weight: Kg, whole: Kg) {
+  require 0 <= carry < whole.units, total >= 0, weight >= 0
+  require given.units * whole.units + carry == total.units * weight.units
+  claim given == rounded_down(total, weight, whole)
+}
+
+pub proof fn nth_share_is_fair(total: Kg, weights: [Kg], at: Int) {
+  require 0 <= at < weights.size, weights.sum() <= total
+  require every weight in weights { weight >= 0 }
+  claim is_share(nth_share(total, weights, at), total, weights[at], weights.sum())
+
+  unfold nth_share(total, weights, at)
+  spec before = weights[..at].sum()
+  prove weights[..at + 1].sum() == before + weights[at]
+  prove 0 <= before and before + weights[at] <= weights.sum()
+  rounding_is_fair(total, before, weights[at], weights.sum())
+}
+
+proof fn rounding_is_fair(total: Kg, before: Kg, weight: Kg, whole: Kg) {
+  require 0 <= before, 0 <= weight, before + weight <= whole <= total
+
+  spec share = rounded_down(total, before + weight, whole) - rounded_down(total, before, whole)
+  claim is_share(share, total, weight, whole)
 }
