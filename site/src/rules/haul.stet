@@ -2,7 +2,7 @@
 // reason and leaves the old one as it was.
 import json { Json }
 import ./entry { Entry, Fate, Weight }
-import ./paths { nearest_fate, path_of, times_in }
+import ./paths { is_within, nearest_fate, path_of, times_in }
 import ./portion { Misfit, Portion }
 
 pub const haul_id = 0
@@ -32,6 +32,8 @@ pub proof fn id_is_unique(haul: Haul, id: Int) {
   distinct_ids_count_once(entries, id)
   paths.entries_have_each_id(haul.root, id)
 }
+
+pub proof fn depth_is_limited(haul: Haul) { claim is_within(haul.root, max_steps) }
 
 proof fn distinct_ids_count_once(entries: [Entry], id: Int) {
   require entries.all_distinct(entry => entry.id)

@@ -40,6 +40,11 @@ pub spec fn path_of(portion: Portion, id: Int) -> [Portion] {
   [portion] + path_of(portion.parts[at], id)
 }
 
+// Whether no path from this portion has more than this many steps.
+pub spec fn is_within(portion: Portion, steps: Int) -> Bool {
+  steps >= 0 and every part in portion.parts { is_within(part, steps - 1) }
+}
+
 // The fate that was recorded furthest down a path.
 pub spec fn nearest_fate(path: [Portion]) -> Fate {
   claim (result == :unrecorded) == path.all(it => it.entry.fate == :unrecorded)
@@ -115,4 +120,11 @@ pub proof fn fate_of_longer_path(path: [Portion]) {
     fate_of_longer_path(path[1..])
     prove path[..path.size - 1][1..] == path[1..][..path.size - 2]
   }
+}
+
+pub proof fn path_is_within(portion: Portion, id: Int, steps: Int) {
+  require is_within(portion, steps)
+  claim path_of(portion, id).size <= steps + 1
+
+  if way_to(portion, id) is some(at) { path_is_within(portion.parts[at], id, steps - 1) }
 }

@@ -1,7 +1,7 @@
 // A portion of the catch, with all that was taken from it. The haul itself is the first portion.
 import json { Json }
 import ./entry { Entry, Kg }
-import ./paths { entries_in, path_of }
+import ./paths { entries_in, is_within, path_of }
 
 pub type Portion {
   pub readonly entry: Entry,
@@ -66,7 +66,12 @@ pub fn Portion.entries(self) -> List<Entry> {
 }
 
 // The number of steps in the longest path from this portion.
-pub fn Portion.depth(self) -> Int { @parts.map(part => part.depth() + 1).max() else 0 }
+pub fn Portion.depth(self) -> Int {
+  claim result >= 0
+  claim every steps: Int { (result <= steps) == is_within(self, steps) }
+
+  @parts.map(part => part.depth() + 1).max() else 0
+}
 
 // The portions from this one down to the one with this id. It's empty if there's no such id.
 pub fn Portion.path_to(self, id: Int) -> List<Portion> {

@@ -1,8 +1,10 @@
 // What holds for every haul, across the functions that the page puts together. None of this runs.
-import ./estimate { ends_in, estimate, is_end, is_record_of }
-import ./haul { Haul, id_is_unique }
+import ./estimate { Finding, ends_in, estimate, is_end, is_record_of }
+import ./haul { Haul, depth_is_limited, id_is_unique, max_steps }
+import ./multipliers { is_product, one, shown_multiplier }
 import ./paths { nearest_fate, one_if, path_of, times_in, way_to }
 import ./portion { Portion }
+import ./working { steps_to }
 
 // Each tally has exactly one estimate, and so has what's left of each portion with no sample. The
 // second kind has no species. Nothing else has an estimate.
@@ -16,6 +18,30 @@ pub proof fn each_end_has_one_estimate(haul: Haul, id: Int) {
 
   id_is_unique(haul, id)
   end_is_on_path(haul.root, id)
+}
+
+// Each estimate is its recorded weight times the multipliers that are shown on its path. It's off
+// by 34 mg at most, which is two for each portion on the longest path.
+pub proof fn multipliers_give_the_estimate(haul: Haul, finding: Finding) {
+  require estimate(haul.root).has(finding)
+
+  spec steps = steps_to(haul.root, finding.record.id)
+  claim is_product(finding.weight, finding.record.weight, shown_multiplier(steps), 34)
+
+  spec id = finding.record.id
+  spec path = path_of(haul.root, id)
+  id_is_unique(haul, id)
+  prove is_record_of(finding.record, path)
+  if finding.record.basis == :counted {
+    multipliers.plain_steps_show_one(steps)
+  } else {
+    depth_is_limited(haul)
+    paths.path_is_within(haul.root, id, max_steps)
+    multipliers.path_keeps_to_multiplier(haul.root, haul.root.bulk(), id, one(), 0)
+    multipliers.steps_show_multiplier(steps, path)
+    prove shown_multiplier(steps) == multipliers.path_multiplier(path)
+    mul_monotonic(2 * path.size, 34, shown_multiplier(steps).below)
+  }
 }
 
 // An estimate is reported under the nearest fate on its path, which is also the one that the form

@@ -1,8 +1,9 @@
 // The arithmetic along a path, as an observer would write it out. The estimate doesn't use these
-// multipliers, but they're made of the same two weights that it divides by.
-import ./division { rest_weight, sampled_weight }
+// multipliers, but promises.stet proves that it comes to their product.
+import ./division { rest_weight, sampled_weight, weight_above, weight_below }
 import ./entry { Entry, Kg }
 import ./figures
+import ./paths { path_of }
 import ./portion { Portion }
 
 // How a portion's samples are scaled up to the fish that they stand for.
@@ -19,9 +20,31 @@ pub data Scaling {
 // One portion on a path. It has a scaling if it's a sample.
 pub data Step { entry: Entry, scaling: Scaling? }
 
+spec fn is_scaling_of(shown: Scaling?, portion: Portion) -> Bool {
+  scaling = shown else return weight_below(portion) == 0
+  scaling.rest == weight_above(portion) and scaling.sampled == weight_below(portion)
+}
+
+// Whether the step to a part has its source's multiplier if the part is a sample, and else none.
+pub spec fn is_step_to(step: Step, source: Portion, part: Portion) -> Bool {
+  if part.entry.kind == :sample {
+    is_scaling_of(step.scaling, source)
+  } else {
+    step.scaling is none
+  }
+}
+
 // Returns none if no sample speaks for the portion.
 pub fn scaling_of(portion: Portion) -> Scaling? {
   claim if result is some(scaling) { 0 < scaling.sampled <= scaling.rest <= portion.entry.weight }
+  claim is_scaling_of(result, portion)
+
+  // The differences that are written above and below the line come to the multiplier's weights.
+  claim if result is some(scaling) {
+    scaling.source == portion.entry
+      and scaling.source.weight - scaling.set_apart - scaling.counted_in_samples == scaling.rest
+      and scaling.in_samples - scaling.counted_in_samples == scaling.sampled
+  }
 
   if sampled_weight(portion) == 0 { return none }
   samples = portion.parts.filter(part => part.entry.kind == :sample)
@@ -58,6 +81,17 @@ fn difference(weight: Kg, deductions: [Kg]) -> Text {
 
 // The steps from the haul down to an entry. Those to animals counted in full have no scalings.
 pub fn steps_to(haul: Portion, id: Int) -> List<Step> {
+  spec stops = path_of(haul, id)
+  claim result.size == stops.size
+  claim every i in 0..stops.size { result[i].entry == stops[i].entry }
+  claim every i in 0..stops.size {
+    if i == 0 or stops[stops.size - 1].entry.kind == :counted {
+      result[i].scaling is none
+    } else {
+      is_step_to(result[i], stops[i - 1], stops[i])
+    }
+  }
+
   path = haul.path_to(id)
   is_counted = path.last()?.entry.kind == :counted
   List.filled_by(path.size, at => {
