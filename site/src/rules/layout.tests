@@ -50,3 +50,34 @@ test "every card and ribbon has the fate that the form and the totals go by" (
     expect layout.cards.first_where(card => card.subject == ribbon.subject)?.fate == ribbon.fate
   }
 }
+
+test "the multipliers on the cards of a path give what each card stands for" (
+  changes: List<Change>,
+  seed: u32?,
+) {
+  haul = haul_after(changes, seed).root
+  cards = lay_out(haul, estimate(haul)).cards
+  for card in cards {
+    path = haul.path_to(card.entry.id)
+    var product = 1.0
+    for sample in path.filter(it => it.entry.kind == :sample) {
+      product *= cards.first_where(it => it.subject == :entry(sample.entry.id))?.multiplier
+        else panic("every entry has a card")
+    }
+
+    if card.finding is some(finding) {
+      expect card.stands_for == finding.weight
+      expected = if card.entry.kind == :counted { 1.0 } else { product }
+      expect (card.multiplier - expected).abs() <= expected * 1e-12
+      expect is_close(card.stands_for, finding.record.weight, card.multiplier)
+    } else {
+      portion = path[path.size - 1]
+      expect is_close(card.stands_for - portion.counted, portion.bulk(), product)
+    }
+  }
+}
+
+// Whether an estimate is a weight times a multiplier, to a tenth of a gram.
+fn is_close(estimated: Kg, weight: Kg, multiplier: F64) -> Bool {
+  (F64(estimated.units) - F64(weight.units) * multiplier).abs() < 100.0
+}

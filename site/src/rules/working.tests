@@ -32,3 +32,44 @@ test "the working for any finding gives its estimate" (changes: List<Change>, se
     }
   }
 }
+
+// Works out a difference such as "2,180 − 20", as a reader would.
+fn read_difference(text: Str) -> F64 {
+  var left = 0.0
+  for at, term in text.split_text(" − ") {
+    value = term.replace(",", "").to_float() else panic("{term} isn't a number")
+    left += if at == 0 { value } else { -value }
+  }
+
+  left
+}
+
+test "any fraction, as it's written, gives the multiplier that's written beside it" (
+  changes: List<Change>,
+  seed: u32?,
+) {
+  haul = haul_after(changes, seed)
+  for entry in haul.root.entries() {
+    scaling = steps_to(haul.root, entry.id).last()?.scaling else continue
+    quotient = read_difference(scaling.above()) / read_difference(scaling.below())
+    shown = read_difference(figures.factor(scaling.factor()))
+    rounding = if scaling.sign() == "=" { 0.0 } else { 0.0005 }
+    expect (quotient - shown).abs() <= rounding + quotient * 1e-7
+  }
+}
+
+test "any count, times the multipliers on its path, gives its number" (
+  changes: List<Change>,
+  seed: u32?,
+) {
+  haul = haul_after(changes, seed).root
+  for finding in estimate(haul) {
+    count = finding.record.count else continue
+    number = finding.number else panic("a count gives a number")
+    worked_out = F64(count) * multiplier(steps_to(haul, finding.record.id))
+
+    // The number follows the weight, which may be off by 34 mg.
+    fish_in_34_mg = 34.0 * F64(count) / F64(finding.record.weight.units)
+    expect (worked_out - F64(number)).abs() <= 0.5 + fish_in_34_mg
+  }
+}
