@@ -2,7 +2,8 @@
 // reason and leaves the old one as it was.
 import json { Json }
 import ./entry { Entry, Fate, Weight }
-import ./paths { is_within, nearest_fate, path_of, times_in }
+import ./lines { Line, copies, is_replaced, source_on }
+import ./paths { is_within, nearest_fate, one_if, path_of, times_in }
 import ./portion { Misfit, Portion }
 
 pub const haul_id = 0
@@ -47,6 +48,24 @@ pub fn Haul.new(name: Str, weight: Weight, fate: Fate = :unrecorded) -> Haul {
   Haul { root: Portion(entry) catch _ { panic("a portion with no parts always fits") } }
 }
 
+// How often the haul has this line.
+pub spec fn Haul.copies_of(self, line: Line) -> Int { copies(@root, none, line) }
+
+// The line that an entry is on.
+pub spec fn Haul.line_of(self, id: Int) -> Line {
+  require times_in(@root, id) > 0
+
+  path = path_of(@root, id)
+  Line { source_id: source_on(path, none), entry: path[path.size - 1].entry }
+}
+
+// Whether the haul is `before` with one line struck out and another written, and no other change.
+spec fn Haul.is_rewritten(self, before: Haul, struck: Line, written: Line) -> Bool {
+  every line: Line {
+    @copies_of(line) == before.copies_of(line) - one_if(line == struck) + one_if(line == written)
+  }
+}
+
 pub fn Haul.name(self) -> Str { @root.entry.name }
 
 pub fn Haul.find(self, id: Int) -> Portion? { @root.path_to(id).last() }
@@ -67,16 +86,37 @@ pub fn Haul.fate_of(self, id: Int) -> Fate {
 
 // The id that the next entry to be added will get.
 pub fn Haul.next_id(self) -> Int {
+  claim times_in(@root, result) == 0
+
+  prove every id: Int {
+    @root.entries().count(entry => entry.id == id) == times_in(@root, id)
+  } by {
+    paths.entries_have_each_id(@root, id)
+  }
+
   (@root.entries().map(entry => entry.id).max() else haul_id) + 1
 }
 
 // Takes something new from a portion. The entry's own id is ignored.
 pub fn Haul.adding(self, source_id: Int, entry: Entry) -> Haul fails Refusal {
+  // There's one new line, with an id of its own, and every other is as it was.
+  spec added = Line { source_id, entry: Entry { ..entry, id: @next_id() } }
+  claim if succeeds {
+    every line: Line {
+      result.copies_of(line) == @copies_of(line) + one_if(line == added)
+    }
+  }
+
   @attaching(source_id, fit(Entry { ..entry, id: @next_id() }, []))
 }
 
 // Puts this entry in place of the one with its id, and keeps all that was taken from that.
 pub fn Haul.correcting(self, entry: Entry) -> Haul fails Refusal {
+  claim if succeeds {
+    was = @line_of(entry.id)
+    result.is_rewritten(self, was, Line { ..was, entry })
+  }
+
   if entry.id == haul_id and entry.kind != :sorted { fail Refusal.is_the_haul }
   portion = @find(entry.id) else fail Refusal.missing
   @replacing(fit(entry, portion.parts))
@@ -84,13 +124,41 @@ pub fn Haul.correcting(self, entry: Entry) -> Haul fails Refusal {
 
 // Removes an entry, with all that was taken from it.
 pub fn Haul.removing(self, id: Int) -> Haul fails Refusal {
+  // The lines of that portion go, and every other is as it was.
+  claim if succeeds {
+    @find(id) is some(removed) and every line: Line {
+      result.copies_of(line) == @copies_of(line) - copies(removed, @line_of(id).source_id, line)
+    }
+  }
+
   if id == haul_id { fail Refusal.is_the_haul }
   source = @source_of(id) else fail Refusal.missing
+  proof {
+    id_is_unique(self, id)
+    id_is_unique(self, source.entry.id)
+    paths.path_to_stop(@root, id, path_of(@root, id).size - 2)
+    paths.end_is_a_part(@root, id)
+  }
+
+  prove every line: Line {
+    source.parts
+        .filter(part => part.entry.id != id)
+        .sum(part => copies(part, source.entry.id, line))
+      == source.parts.sum(part => copies(part, source.entry.id, line))
+        - copies(path_of(@root, id)[path_of(@root, id).size - 1], source.entry.id, line)
+  }
+
   @replacing(fit(source.entry, source.parts.filter(part => part.entry.id != id)))
 }
 
 // Wires an entry to another source. It leaves the old one first, so it's never in two places.
 pub fn Haul.moving(self, id: Int, source_id: Int) -> Haul fails Refusal {
+  // Only that entry's source changes, so no entry is lost, repeated or altered.
+  claim if succeeds {
+    was = @line_of(id)
+    result.is_rewritten(self, was, Line { ..was, source_id })
+  }
+
   rest = @removing(id)
   if @source_of(id)?.entry.id == source_id { return self }
   moved = @find(id) else fail Refusal.missing
@@ -99,17 +167,43 @@ pub fn Haul.moving(self, id: Int, source_id: Int) -> Haul fails Refusal {
 }
 
 fn Haul.attaching(self, source_id: Int, part: Portion) -> Haul fails Refusal {
+  claim if succeeds {
+    every line: Line {
+      result.copies_of(line) == @copies_of(line) + copies(part, source_id, line)
+    }
+  }
+
   source = @find(source_id) else fail Refusal.missing
   @replacing(fit(source.entry, source.parts + [part]))
 }
 
 fn Haul.replacing(self, changed: Portion) -> Haul fails Refusal {
+  proved require times_in(@root, changed.entry.id) > 0
+  spec path = path_of(@root, changed.entry.id)
+  spec source_id = source_on(path, none)
+  claim if succeeds {
+    every line: Line {
+      result.copies_of(line) - @copies_of(line)
+        == copies(changed, source_id, line) - copies(path[path.size - 1], source_id, line)
+    }
+  }
+
   root = replace_in(@root, changed)
+  proof id_is_unique(self, changed.entry.id)
+  prove every line: Line {
+    copies(root, none, line) - @copies_of(line)
+      == copies(changed, source_id, line) - copies(path[path.size - 1], source_id, line)
+  } by {
+    lines.replacing_swaps_lines(@root, changed, root, none, line)
+  }
+
   if root.depth() > max_steps { fail Refusal.too_deep }
   Haul { root }
 }
 
 fn replace_in(portion: Portion, changed: Portion) -> Portion fails Refusal {
+  claim if succeeds { is_replaced(portion, changed, result) }
+
   if portion.entry.id == changed.entry.id { return copy changed }
   fit(portion.entry, portion.parts.map(part => replace_in(part, changed)))
 }

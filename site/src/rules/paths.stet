@@ -128,3 +128,34 @@ pub proof fn path_is_within(portion: Portion, id: Int, steps: Int) {
 
   if way_to(portion, id) is some(at) { path_is_within(portion.parts[at], id, steps - 1) }
 }
+
+// The end of a path is the only part of its source that has its id.
+pub proof fn end_is_a_part(portion: Portion, id: Int) {
+  spec path = path_of(portion, id)
+
+  require path.size >= 2, times_in(portion, id) <= 1
+
+  spec source = path[path.size - 2]
+  claim way_to(source, id) is some(at)
+    and source.parts[at] == path[path.size - 1]
+    and source.parts.filter(part => part.entry.id != id) == source.parts.without(at)
+
+  if way_to(portion, id) is some(at) {
+    only_way(portion, at, id)
+    if path.size > 2 {
+      end_is_a_part(portion.parts[at], id)
+    } else {
+      prove every i, part in portion.parts { (part.entry.id == id) == (i == at) }
+      filter_drops_one(portion.parts, at, id)
+    }
+  }
+}
+
+proof fn filter_drops_one(parts: [Portion], at: Int, id: Int) {
+  require 0 <= at < parts.size, every i, part in parts { (part.entry.id == id) == (i == at) }
+  claim parts.filter(part => part.entry.id != id) == parts.without(at)
+
+  prove parts == parts[..at] + [parts[at]] + parts[at + 1..]
+  prove parts[..at].filter(part => part.entry.id != id) == parts[..at]
+  prove parts[at + 1..].filter(part => part.entry.id != id) == parts[at + 1..]
+}
