@@ -5,6 +5,7 @@ import ./entry { Entry, Fate, Weight }
 import ./lines { Line, copies, is_replaced, source_on }
 import ./paths { is_within, nearest_fate, one_if, path_of, times_in }
 import ./portion { Misfit, Portion }
+import ./room { could_give, could_weigh, keeps_room }
 
 pub const haul_id = 0
 
@@ -66,6 +67,12 @@ spec fn Haul.is_rewritten(self, before: Haul, struck: Line, written: Line) -> Bo
   }
 }
 
+// Whether a portion could be taken from a source, for its weight and for the length of its paths.
+pub spec fn Haul.has_room_for(self, source_id: Int, part: Portion) -> Bool {
+  path = path_of(@root, source_id)
+  could_give(path, part.entry.weight) and is_within(part, max_steps - path.size)
+}
+
 pub fn Haul.name(self) -> Str { @root.entry.name }
 
 pub fn Haul.find(self, id: Int) -> Portion? { @root.path_to(id).last() }
@@ -99,6 +106,9 @@ pub fn Haul.next_id(self) -> Int {
 
 // Takes something new from a portion. The entry's own id is ignored.
 pub fn Haul.adding(self, source_id: Int, entry: Entry) -> Haul fails Refusal {
+  spec path = path_of(@root, source_id)
+  claim succeeds == (could_give(path, entry.weight) and path.size <= max_steps)
+
   // There's one new line, with an id of its own, and every other is as it was.
   spec added = Line { source_id, entry: Entry { ..entry, id: @next_id() } }
   claim if succeeds {
@@ -112,6 +122,15 @@ pub fn Haul.adding(self, source_id: Int, entry: Entry) -> Haul fails Refusal {
 
 // Puts this entry in place of the one with its id, and keeps all that was taken from that.
 pub fn Haul.correcting(self, entry: Entry) -> Haul fails Refusal {
+  // It has to fit both its source and its parts.
+  spec path = path_of(@root, entry.id)
+  claim succeeds
+    == (path.last() is some(was)
+      and (entry.id != haul_id or entry.kind == :sorted)
+      and could_weigh(path, entry.weight)
+      and was.parts.sum(part => part.entry.weight) <= entry.weight
+      and (was.parts.is_empty() or not entry.kind.is_tally()))
+
   claim if succeeds {
     was = @line_of(entry.id)
     result.is_rewritten(self, was, Line { ..was, entry })
@@ -119,11 +138,14 @@ pub fn Haul.correcting(self, entry: Entry) -> Haul fails Refusal {
 
   if entry.id == haul_id and entry.kind != :sorted { fail Refusal.is_the_haul }
   portion = @find(entry.id) else fail Refusal.missing
+  proof room.stop_is_within(@root, entry.id, max_steps)
   @replacing(fit(entry, portion.parts))
 }
 
 // Removes an entry, with all that was taken from it.
 pub fn Haul.removing(self, id: Int) -> Haul fails Refusal {
+  claim succeeds == (id != haul_id and times_in(@root, id) > 0)
+
   // The lines of that portion go, and every other is as it was.
   claim if succeeds {
     @find(id) is some(removed) and every line: Line {
@@ -131,28 +153,27 @@ pub fn Haul.removing(self, id: Int) -> Haul fails Refusal {
     }
   }
 
+  claim if succeeds { keeps_room(@root, result.root, id) }
+
   if id == haul_id { fail Refusal.is_the_haul }
   source = @source_of(id) else fail Refusal.missing
-  proof {
-    id_is_unique(self, id)
-    id_is_unique(self, source.entry.id)
-    paths.path_to_stop(@root, id, path_of(@root, id).size - 2)
-    paths.end_is_a_part(@root, id)
-  }
-
-  prove every line: Line {
-    source.parts
-        .filter(part => part.entry.id != id)
-        .sum(part => copies(part, source.entry.id, line))
-      == source.parts.sum(part => copies(part, source.entry.id, line))
-        - copies(path_of(@root, id)[path_of(@root, id).size - 1], source.entry.id, line)
-  }
-
-  @replacing(fit(source.entry, source.parts.filter(part => part.entry.id != id)))
+  proof source_is_above(self, id)
+  changed = fit(source.entry, source.parts.filter(part => part.entry.id != id))
+  proof source_can_lose(self, id, changed)
+  rest = @replacing(changed)
+  proof others_keep_their_room(self, id, changed, rest)
+  rest
 }
 
 // Wires an entry to another source. It leaves the old one first, so it's never in two places.
 pub fn Haul.moving(self, id: Int, source_id: Int) -> Haul fails Refusal {
+  // It can stay where it is, or go to any portion that has room and isn't its own or inside it.
+  claim succeeds
+    == (id != haul_id
+      and @find(id) is some(portion)
+      and (@line_of(id).source_id == source_id
+        or (times_in(portion, source_id) == 0 and @has_room_for(source_id, portion))))
+
   // Only that entry's source changes, so no entry is lost, repeated or altered.
   claim if succeeds {
     was = @line_of(id)
@@ -173,7 +194,10 @@ fn Haul.attaching(self, source_id: Int, part: Portion) -> Haul fails Refusal {
     }
   }
 
+  claim succeeds == @has_room_for(source_id, part)
+
   source = @find(source_id) else fail Refusal.missing
+  proof room.stop_is_within(@root, source_id, max_steps)
   @replacing(fit(source.entry, source.parts + [part]))
 }
 
@@ -181,6 +205,7 @@ fn Haul.replacing(self, changed: Portion) -> Haul fails Refusal {
   proved require times_in(@root, changed.entry.id) > 0
   spec path = path_of(@root, changed.entry.id)
   spec source_id = source_on(path, none)
+  claim if succeeds { is_replaced(@root, changed, result.root) }
   claim if succeeds {
     every line: Line {
       result.copies_of(line) - @copies_of(line)
@@ -188,8 +213,12 @@ fn Haul.replacing(self, changed: Portion) -> Haul fails Refusal {
     }
   }
 
-  root = replace_in(@root, changed)
+  claim succeeds
+    == (could_weigh(path, changed.entry.weight) and is_within(changed, max_steps + 1 - path.size))
+
   proof id_is_unique(self, changed.entry.id)
+  root = replace_in(@root, changed)
+  proof room.replacing_keeps_depth(@root, changed, root, max_steps)
   prove every line: Line {
     copies(root, none, line) - @copies_of(line)
       == copies(changed, source_id, line) - copies(path[path.size - 1], source_id, line)
@@ -202,12 +231,88 @@ fn Haul.replacing(self, changed: Portion) -> Haul fails Refusal {
 }
 
 fn replace_in(portion: Portion, changed: Portion) -> Portion fails Refusal {
+  spec id = changed.entry.id
+  proved require times_in(portion, id) <= 1
+  claim succeeds == could_weigh(path_of(portion, id), changed.entry.weight)
   claim if succeeds { is_replaced(portion, changed, result) }
 
   if portion.entry.id == changed.entry.id { return copy changed }
-  fit(portion.entry, portion.parts.map(part => replace_in(part, changed)))
+  proof if paths.way_to(portion, id) is some(at) { paths.only_way(portion, at, id) }
+  parts = portion.parts.map(part => replace_in(part, changed))
+  proof room.parts_fit(portion, changed, parts)
+  fit(portion.entry, parts)
 }
 
 fn fit(take entry: Entry, take parts: List<Portion>) -> Portion fails Refusal {
   Portion(entry, parts) catch misfit { fail Refusal.misfit(misfit) }
+}
+
+proof fn source_is_above(haul: Haul, id: Int) {
+  spec path = path_of(haul.root, id)
+
+  require path.size >= 2
+
+  spec source = path[path.size - 2]
+  spec others = source.parts.filter(part => part.entry.id != id)
+  claim path_of(haul.root, source.entry.id) == path[..path.size - 1]
+  claim paths.way_to(source, id) is some(at)
+    and source.parts[at] == path[path.size - 1]
+    and others == source.parts.without(at)
+  claim others.sum(part => part.entry.weight) <= source.entry.weight
+  claim not source.entry.kind.is_tally()
+
+  id_is_unique(haul, id)
+  id_is_unique(haul, source.entry.id)
+  paths.path_to_stop(haul.root, id, path.size - 2)
+  paths.end_is_a_part(haul.root, id)
+  if paths.way_to(source, id) is some(at) {
+    sum_without(source.parts, at, part => part.entry.weight.units)
+  }
+}
+
+// Whether `changed` is the source of the end of this path, without that end.
+spec fn is_source_without(changed: Portion, path: [Portion], id: Int) -> Bool {
+  path.size >= 2
+    and changed.entry == path[path.size - 2].entry
+    and changed.parts == path[path.size - 2].parts.filter(part => part.entry.id != id)
+}
+
+proof fn source_can_lose(haul: Haul, id: Int, changed: Portion) {
+  spec path = path_of(haul.root, id)
+
+  require is_source_without(changed, path, id)
+
+  spec source = path[path.size - 2]
+  spec above = path_of(haul.root, source.entry.id)
+  claim could_weigh(above, changed.entry.weight) and is_within(changed, max_steps + 1 - above.size)
+  claim every line: Line {
+    copies(changed, source_on(above, none), line) - copies(source, source_on(above, none), line)
+      == -copies(path[path.size - 1], source.entry.id, line)
+  }
+
+  source_is_above(haul, id)
+  depth_is_limited(haul)
+  room.stop_is_within(haul.root, source.entry.id, max_steps)
+}
+
+proof fn others_keep_their_room(haul: Haul, id: Int, changed: Portion, rest: Haul) {
+  spec path = path_of(haul.root, id)
+
+  require is_source_without(changed, path, id), is_replaced(haul.root, changed, rest.root)
+
+  claim keeps_room(haul.root, rest.root, id)
+
+  spec source = path[path.size - 2]
+  source_is_above(haul, id)
+  id_is_unique(haul, source.entry.id)
+  if paths.way_to(source, id) is some(at) {
+    prove every other: Int {
+      if other != source.entry.id and times_in(path[path.size - 1], other) == 0 {
+        room.has_same_room(path_of(haul.root, other), path_of(rest.root, other))
+      }
+    } by {
+      room.losing_a_part_keeps_room(source, at, changed, other)
+      room.replacing_keeps_room(haul.root, changed, rest.root, other)
+    }
+  }
 }
