@@ -156,6 +156,10 @@ pub proof fn share_is_fair(portion: Portion, scaled: Kg, at: Int) {
   spec share = share_of(portion, scaled, at)
   claim can_stand_for(part, share)
   claim if part.entry.kind == :sample {
+    share == nth_share(rest_of(portion, scaled), pooled_weights(portion), at)
+  }
+
+  claim if part.entry.kind == :sample {
     is_share(share, rest_of(portion, scaled), part.bulk(), weight_below(portion))
   } else {
     is_share(share, scaled, part.bulk(), portion.bulk())

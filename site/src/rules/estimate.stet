@@ -24,6 +24,10 @@ pub type Finding { pub readonly record: Record, pub readonly weight: Kg, pub rea
   claim if @number is some(number) and @record.count is some(count) {
     2 * (number * @record.weight.units - count * @weight.units).abs() <= @record.weight.units
   }
+  // Half a fish is rounded up, so the weights leave no choice of number.
+  claim @number == @record.count.map(
+    count => (2 * count * @weight.units + @record.weight.units) / (2 * @record.weight.units)
+  )
 
 // What a portion takes over from those that it came through.
 data Context { fate: Fate = :unrecorded, basis: Basis = :weighed }

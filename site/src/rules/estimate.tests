@@ -104,3 +104,26 @@ test "any haul's estimate is within a tenth of a gram of the textbook's" (
   expect findings.size == expected.size
   for i, finding in findings { expect (plain(finding.weight) - expected[i]).abs() < 0.0001 }
 }
+
+// The estimates for the cod and the dab, which are beside the heap and its parts.
+fn beside(heap_parts: List<Portion>, is_in_basket: Bool) -> List<(Text, Kg, Int?)> {
+  (cod, dab, sorted) = (fish("Cod", 11, 5), fish("Dab", 7, 3), heap(13, heap_parts))
+  parts: List<Portion> = if is_in_basket {
+    [basket(31, [cod, sorted, dab])]
+  } else {
+    [sorted, basket(18, [cod, dab])]
+  }
+
+  figures(heap(1000, parts)).filter(it => it.0 is "Cod" | "Dab")
+}
+
+test "sampling a sorted portion leaves its neighbors as they were, in a basket or out of one" {
+  is_in_basket = each(false, true)
+  expect beside([basket(3, [fish("Ling", 2, 1)])], is_in_basket) == beside([], is_in_basket)
+}
+
+test "an animal counted in full changes its portion's neighbors only if they share a basket" {
+  skate = animals("Skate", 12, 1)
+  expect beside([skate], false) == beside([], false)
+  expect beside([skate], true) == [("Cod", 572, 260), ("Dab", 364, 156)]
+}

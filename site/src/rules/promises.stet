@@ -2,6 +2,7 @@
 import ./estimate { Finding, ends_in, estimate, is_end, is_record_of }
 import ./haul { Haul, depth_is_limited, id_is_unique, max_steps }
 import ./multipliers { is_product, one, shown_multiplier }
+import ./neighbors { is_inside, is_same_outside, is_sorted_apart }
 import ./paths { nearest_fate, one_if, path_of, times_in, way_to }
 import ./portion { Portion }
 import ./working { steps_to }
@@ -67,6 +68,43 @@ pub proof fn fate_is_inherited(haul: Haul, id: Int) {
     id_is_unique(haul, path[path.size - 2].entry.id)
     paths.path_to_stop(haul.root, id, path.size - 2)
     paths.fate_of_longer_path(path)
+  }
+}
+
+// Work inside one sorted portion leaves every estimate outside it just as it was: its species, its
+// fate, its number and its weight, to the milligram. None is added or lost.
+// - If the portion came out of a sample, counting animals in full there does change the estimates
+//   outside, since their weight comes off the sample. `is_sorted_apart` leaves that case out.
+pub proof fn neighbors_are_untouched(before: Haul, after: Haul, id: Int, finding: Finding) {
+  require is_same_outside(before.root, after.root, id)
+  require is_sorted_apart(before.root, after.root, id, false)
+  require not is_inside(before.root, id, finding.record.id)
+  claim estimate(before.root).has(finding) == estimate(after.root).has(finding)
+
+  neighbors.sameness_turns_round(before.root, after.root, id, false)
+  neighbors.same_entries_are_inside(before.root, after.root, id, finding.record.id)
+  if estimate(before.root).has(finding) { neighbor_stays(before, after, id, finding) }
+  if estimate(after.root).has(finding) { neighbor_stays(after, before, id, finding) }
+}
+
+proof fn neighbor_stays(before: Haul, after: Haul, id: Int, finding: Finding) {
+  require is_same_outside(before.root, after.root, id)
+  require is_sorted_apart(before.root, after.root, id, false)
+  require not is_inside(before.root, id, finding.record.id), estimate(before.root).has(finding)
+  claim estimate(after.root).has(finding)
+
+  spec outer_id = finding.record.id
+  spec (a, b) = (before.root, after.root)
+  id_is_unique(before, outer_id)
+  id_is_unique(after, outer_id)
+  neighbors.outside_gets_the_same(a, a.bulk(), b, b.bulk(), id, false, outer_id)
+  neighbors.same_path_has_same_fate(path_of(a, outer_id), path_of(b, outer_id))
+  prove is_record_of(finding.record, path_of(a, outer_id))
+  prove is_record_of(finding.record, path_of(b, outer_id))
+  each_end_has_one_estimate(after, outer_id)
+  if estimate(b).first_where(it => it.record.id == outer_id) is some(found) {
+    prove found.record == finding.record and found.weight == finding.weight
+    prove found == finding
   }
 }
 

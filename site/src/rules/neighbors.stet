@@ -1,0 +1,194 @@
+// Why work inside one sorted portion can't reach the estimates outside it. None of this runs.
+import ./division {
+  can_stand_for, direct_weights, has_sample, pooled_weights, rest_of, share_of, weight_above,
+}
+import ./entry { Kg }
+import ./estimate { handed_to }
+import ./paths { only_way, path_of, times_in }
+import ./portion { Portion }
+
+// Whether two hauls differ only inside the portion with this id, or in its name or its fate.
+pub spec fn is_same_outside(a: Portion, b: Portion, id: Int) -> Bool {
+  if a.entry.id == id {
+    return b.entry.id == id and b.entry.kind == a.entry.kind and b.entry.weight == a.entry.weight
+  }
+
+  b.entry == a.entry
+    and b.parts.size == a.parts.size
+    and every i in 0..a.parts.size { is_same_outside(a.parts[i], b.parts[i], id) }
+}
+
+// Whether the entry with `inner_id`, if there is one, is the portion with `id` or was taken from
+// it.
+pub spec fn is_inside(haul: Portion, id: Int, inner_id: Int) -> Bool {
+  haul.entry.id == id
+    or (haul.entry.id != inner_id and every part in haul.parts { is_inside(part, id, inner_id) })
+}
+
+// Whether the portion with this id is a sorted one. If it came out of a sample, it also has to hold
+// the same weight of animals counted in full in both hauls, since that comes off the sample.
+pub spec fn is_sorted_apart(a: Portion, b: Portion, id: Int, is_in_sample: Bool) -> Bool {
+  if a.entry.id == id {
+    return a.entry.kind == :sorted and (a.counted == b.counted or not is_in_sample)
+  }
+
+  a.parts.size == b.parts.size and every i in 0..a.parts.size {
+    is_sorted_apart(a.parts[i], b.parts[i], id, is_in_sample or a.entry.kind == :sample)
+  }
+}
+
+pub proof fn is_same_as_itself(a: Portion, id: Int) {
+  claim is_same_outside(a, a, id)
+
+  prove every part in a.parts { is_same_outside(part, part, id) } by { is_same_as_itself(part, id) }
+}
+
+pub proof fn sameness_turns_round(a: Portion, b: Portion, id: Int, is_in_sample: Bool) {
+  require is_same_outside(a, b, id), is_sorted_apart(a, b, id, is_in_sample)
+  claim is_same_outside(b, a, id) and is_sorted_apart(b, a, id, is_in_sample)
+
+  if a.entry.id != id {
+    spec is_below = is_in_sample or a.entry.kind == :sample
+    prove every i in 0..a.parts.size {
+      is_same_outside(b.parts[i], a.parts[i], id)
+        and is_sorted_apart(b.parts[i], a.parts[i], id, is_below)
+    } by {
+      sameness_turns_round(a.parts[i], b.parts[i], id, is_below)
+    }
+  }
+}
+
+pub proof fn same_entries_are_inside(a: Portion, b: Portion, id: Int, inner_id: Int) {
+  require is_same_outside(a, b, id)
+  claim is_inside(a, id, inner_id) == is_inside(b, id, inner_id)
+
+  if a.entry.id != id {
+    prove every i in 0..a.parts.size {
+      is_inside(a.parts[i], id, inner_id) == is_inside(b.parts[i], id, inner_id)
+    } by {
+      same_entries_are_inside(a.parts[i], b.parts[i], id, inner_id)
+    }
+  }
+}
+
+pub proof fn outside_is_present(a: Portion, id: Int, outer_id: Int) {
+  require not is_inside(a, id, outer_id)
+  claim times_in(a, outer_id) > 0
+
+  if a.parts.find_where(part => not is_inside(part, id, outer_id)) is some(at) {
+    outside_is_present(a.parts[at], id, outer_id)
+  }
+}
+
+proof fn sample_keeps_its_animals(a: Portion, b: Portion, id: Int, is_in_sample: Bool) {
+  require is_same_outside(a, b, id), is_sorted_apart(a, b, id, is_in_sample)
+  require is_in_sample or a.entry.kind == :sample
+  claim a.counted == b.counted
+
+  if a.entry.id != id {
+    prove every i in 0..a.parts.size { a.parts[i].counted == b.parts[i].counted } by {
+      sample_keeps_its_animals(a.parts[i], b.parts[i], id, true)
+    }
+
+    prove a.parts.map(part => part.counted) == b.parts.map(part => part.counted)
+  }
+}
+
+// What a portion's bulk stands for: the same in both hauls in a sample, and otherwise just itself.
+spec fn is_scaled_alike(
+  a: Portion,
+  a_scaled: Kg,
+  b: Portion,
+  b_scaled: Kg,
+  is_in_sample: Bool,
+) -> Bool {
+  can_stand_for(a, a_scaled)
+    and can_stand_for(b, b_scaled)
+    and if is_in_sample or a.entry.kind == :sample {
+      a_scaled == b_scaled
+    } else {
+      a_scaled == a.bulk() and b_scaled == b.bulk()
+    }
+}
+
+proof fn weights_are_alike(a: Portion, b: Portion, id: Int, is_in_sample: Bool) {
+  require a.entry.id != id, is_same_outside(a, b, id), is_sorted_apart(a, b, id, is_in_sample)
+
+  spec is_below = is_in_sample or a.entry.kind == :sample
+  claim a.left() == b.left() and has_sample(a) == has_sample(b)
+  claim weight_above(a) == weight_above(b) and pooled_weights(a) == pooled_weights(b)
+  claim if is_below { direct_weights(a) == direct_weights(b) }
+
+  prove every i in 0..a.parts.size {
+    a.parts[i].entry.kind == b.parts[i].entry.kind
+      and a.parts[i].entry.weight == b.parts[i].entry.weight
+  }
+
+  prove every i in 0..a.parts.size {
+    if is_below or a.parts[i].entry.kind == :sample { a.parts[i].counted == b.parts[i].counted }
+  } by {
+    sample_keeps_its_animals(a.parts[i], b.parts[i], id, is_below)
+  }
+
+  prove a.parts.map(part => part.entry.weight) == b.parts.map(part => part.entry.weight)
+  prove pooled_weights(a) == pooled_weights(b)
+  prove weight_above(a) == weight_above(b)
+}
+
+// Whether two paths go through the same entries, and end in the same way.
+pub spec fn is_same_path(a: [Portion], b: [Portion]) -> Bool {
+  a.size == b.size > 0
+    and (every i in 0..a.size { a[i].entry == b[i].entry })
+    and a[a.size - 1].left() == b[b.size - 1].left()
+    and has_sample(a[a.size - 1]) == has_sample(b[b.size - 1])
+}
+
+pub proof fn outside_gets_the_same(
+  a: Portion,
+  a_scaled: Kg,
+  b: Portion,
+  b_scaled: Kg,
+  id: Int,
+  is_in_sample: Bool,
+  outer_id: Int,
+) {
+  require is_same_outside(a, b, id), is_sorted_apart(a, b, id, is_in_sample)
+  require is_scaled_alike(a, a_scaled, b, b_scaled, is_in_sample)
+  require not is_inside(a, id, outer_id), times_in(a, outer_id) <= 1, times_in(b, outer_id) <= 1
+  claim is_same_path(path_of(a, outer_id), path_of(b, outer_id))
+  claim handed_to(a, a_scaled, outer_id) == handed_to(b, b_scaled, outer_id)
+
+  spec is_below = is_in_sample or a.entry.kind == :sample
+  weights_are_alike(a, b, id, is_in_sample)
+  if not a.entry.kind.is_tally() {
+    division.rest_is_fair(a, a_scaled)
+    division.rest_is_fair(b, b_scaled)
+    prove rest_of(a, a_scaled) == rest_of(b, b_scaled)
+  }
+
+  if a.parts.find_where(part => not is_inside(part, id, outer_id)) is some(at) {
+    same_entries_are_inside(a.parts[at], b.parts[at], id, outer_id)
+    outside_is_present(a.parts[at], id, outer_id)
+    outside_is_present(b.parts[at], id, outer_id)
+    only_way(a, at, outer_id)
+    only_way(b, at, outer_id)
+    division.share_is_fair(a, a_scaled, at)
+    division.share_is_fair(b, b_scaled, at)
+    outside_gets_the_same(
+      a.parts[at],
+      share_of(a, a_scaled, at),
+      b.parts[at],
+      share_of(b, b_scaled, at),
+      id,
+      is_below,
+      outer_id,
+    )
+  }
+}
+
+pub proof fn same_path_has_same_fate(a: [Portion], b: [Portion]) {
+  require a.size == b.size, every i in 0..a.size { a[i].entry == b[i].entry }
+  claim paths.nearest_fate(a) == paths.nearest_fate(b)
+
+  if a.size > 0 { same_path_has_same_fate(a[1..], b[1..]) }
+}
