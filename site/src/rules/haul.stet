@@ -3,6 +3,7 @@
 import json { Json }
 import ./entry { Entry, Fate, Weight }
 import ./lines { Line, copies, is_replaced, source_on }
+import ./neighbors { is_inside, is_same_outside }
 import ./paths { is_within, nearest_fate, one_if, path_of, times_in }
 import ./portion { Misfit, Portion }
 import ./room { could_give, could_weigh, keeps_room }
@@ -73,6 +74,26 @@ pub spec fn Haul.has_room_for(self, source_id: Int, part: Portion) -> Bool {
   could_give(path, part.entry.weight) and is_within(part, max_steps - path.size)
 }
 
+// Whether the haul differs from `before` only inside each portion that has both of these entries.
+spec fn Haul.is_changed_around(self, before: Haul, id: Int, other_id: Int) -> Bool {
+  every outer_id: Int {
+    if is_inside(before.root, outer_id, id) and is_inside(before.root, outer_id, other_id) {
+      is_same_outside(before.root, @root, outer_id)
+    }
+  }
+}
+
+// The same for a correction, which is inside its own portion too if the kind and weight stay.
+spec fn Haul.is_corrected_inside(self, before: Haul, entry: Entry) -> Bool {
+  was = path_of(before.root, entry.id).last() else return false
+  is_alike = entry.kind == was.entry.kind and entry.weight == was.entry.weight
+  every outer_id: Int {
+    if is_inside(before.root, outer_id, entry.id) and (outer_id != entry.id or is_alike) {
+      is_same_outside(before.root, @root, outer_id)
+    }
+  }
+}
+
 pub fn Haul.name(self) -> Str { @root.entry.name }
 
 pub fn Haul.find(self, id: Int) -> Portion? { @root.path_to(id).last() }
@@ -117,6 +138,8 @@ pub fn Haul.adding(self, source_id: Int, entry: Entry) -> Haul fails Refusal {
     }
   }
 
+  claim if succeeds { result.is_changed_around(self, source_id, source_id) }
+
   @attaching(source_id, fit(Entry { ..entry, id: @next_id() }, []))
 }
 
@@ -136,6 +159,8 @@ pub fn Haul.correcting(self, entry: Entry) -> Haul fails Refusal {
     result.is_rewritten(self, was, Line { ..was, entry })
   }
 
+  claim if succeeds { result.is_corrected_inside(self, entry) }
+
   if entry.id == haul_id and entry.kind != :sorted { fail Refusal.is_the_haul }
   portion = @find(entry.id) else fail Refusal.missing
   proof room.stop_is_within(@root, entry.id, max_steps)
@@ -151,6 +176,10 @@ pub fn Haul.removing(self, id: Int) -> Haul fails Refusal {
     @find(id) is some(removed) and every line: Line {
       result.copies_of(line) == @copies_of(line) - copies(removed, @line_of(id).source_id, line)
     }
+  }
+
+  claim if succeeds and @source_of(id) is some(from) {
+    result.is_changed_around(self, from.entry.id, from.entry.id)
   }
 
   claim if succeeds { keeps_room(@root, result.root, id) }
@@ -180,11 +209,24 @@ pub fn Haul.moving(self, id: Int, source_id: Int) -> Haul fails Refusal {
     result.is_rewritten(self, was, Line { ..was, source_id })
   }
 
+  claim if succeeds and @source_of(id) is some(from) {
+    result.is_changed_around(self, from.entry.id, source_id)
+  }
+
   rest = @removing(id)
+  prove every outer_id: Int { is_same_outside(@root, @root, outer_id) } by {
+    neighbors.is_same_as_itself(@root, outer_id)
+  }
+
   if @source_of(id)?.entry.id == source_id { return self }
   moved = @find(id) else fail Refusal.missing
   if not moved.path_to(source_id).is_empty() { fail Refusal.into_itself }
-  rest.attaching(source_id, moved)
+  rewired = rest.attaching(source_id, moved)
+  proof if @source_of(id) is some(from) {
+    changes_join(self, rest, rewired, from.entry.id, source_id)
+  }
+
+  rewired
 }
 
 fn Haul.attaching(self, source_id: Int, part: Portion) -> Haul fails Refusal {
@@ -195,6 +237,7 @@ fn Haul.attaching(self, source_id: Int, part: Portion) -> Haul fails Refusal {
   }
 
   claim succeeds == @has_room_for(source_id, part)
+  claim if succeeds { result.is_changed_around(self, source_id, source_id) }
 
   source = @find(source_id) else fail Refusal.missing
   proof room.stop_is_within(@root, source_id, max_steps)
@@ -206,6 +249,7 @@ fn Haul.replacing(self, changed: Portion) -> Haul fails Refusal {
   spec path = path_of(@root, changed.entry.id)
   spec source_id = source_on(path, none)
   claim if succeeds { is_replaced(@root, changed, result.root) }
+  claim if succeeds { result.is_corrected_inside(self, changed.entry) }
   claim if succeeds {
     every line: Line {
       result.copies_of(line) - @copies_of(line)
@@ -227,7 +271,9 @@ fn Haul.replacing(self, changed: Portion) -> Haul fails Refusal {
   }
 
   if root.depth() > max_steps { fail Refusal.too_deep }
-  Haul { root }
+  replaced = Haul { root }
+  proof replacing_is_inside(self, changed, replaced)
+  replaced
 }
 
 fn replace_in(portion: Portion, changed: Portion) -> Portion fails Refusal {
@@ -314,5 +360,37 @@ proof fn others_keep_their_room(haul: Haul, id: Int, changed: Portion, rest: Hau
       room.losing_a_part_keeps_room(source, at, changed, other)
       room.replacing_keeps_room(haul.root, changed, rest.root, other)
     }
+  }
+}
+
+proof fn replacing_is_inside(before: Haul, changed: Portion, after: Haul) {
+  require is_replaced(before.root, changed, after.root),
+    times_in(before.root, changed.entry.id) == 1
+  claim after.is_corrected_inside(before, changed.entry)
+
+  spec was =
+    path_of(before.root, changed.entry.id)[path_of(before.root, changed.entry.id).size - 1].entry
+  spec is_alike = changed.entry.kind == was.kind and changed.entry.weight == was.weight
+  prove every id: Int {
+    if is_inside(before.root, id, changed.entry.id) and (id != changed.entry.id or is_alike) {
+      is_same_outside(before.root, after.root, id)
+    }
+  } by {
+    neighbors.replacing_stays_inside(before.root, changed, after.root, id)
+  }
+}
+
+proof fn changes_join(first: Haul, second: Haul, third: Haul, from_id: Int, to_id: Int) {
+  require second.is_changed_around(first, from_id, from_id)
+  require third.is_changed_around(second, to_id, to_id)
+  claim third.is_changed_around(first, from_id, to_id)
+
+  prove every id: Int {
+    if is_inside(first.root, id, from_id) and is_inside(first.root, id, to_id) {
+      is_same_outside(first.root, third.root, id)
+    }
+  } by {
+    neighbors.same_entries_are_inside(first.root, second.root, id, to_id)
+    neighbors.sameness_carries_on(first.root, second.root, third.root, id)
   }
 }

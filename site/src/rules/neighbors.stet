@@ -4,7 +4,8 @@ import ./division {
 }
 import ./entry { Kg }
 import ./estimate { handed_to }
-import ./paths { only_way, path_of, times_in }
+import ./lines { is_replaced }
+import ./paths { only_way, path_of, times_in, way_to }
 import ./portion { Portion }
 
 // Whether two hauls differ only inside the portion with this id, or in its name or its fate.
@@ -191,4 +192,60 @@ pub proof fn same_path_has_same_fate(a: [Portion], b: [Portion]) {
   claim paths.nearest_fate(a) == paths.nearest_fate(b)
 
   if a.size > 0 { same_path_has_same_fate(a[1..], b[1..]) }
+}
+
+pub proof fn replacing_stays_inside(before: Portion, changed: Portion, after: Portion, id: Int) {
+  spec changed_id = changed.entry.id
+
+  require is_replaced(before, changed, after), times_in(before, changed_id) <= 1
+  require is_inside(before, id, changed_id)
+  require if changed_id == id and path_of(before, id).last() is some(was) {
+    changed.entry.kind == was.entry.kind and changed.entry.weight == was.entry.weight
+  }
+
+  claim is_same_outside(before, after, id)
+
+  if before.entry.id != id {
+    prove every i in 0..before.parts.size {
+      is_same_outside(before.parts[i], after.parts[i], id)
+    } by {
+      if times_in(before.parts[i], changed_id) > 0 { only_way(before, i, changed_id) }
+      replacing_stays_inside(before.parts[i], changed, after.parts[i], id)
+    }
+  }
+}
+
+pub proof fn sameness_carries_on(a: Portion, b: Portion, c: Portion, id: Int) {
+  require is_same_outside(a, b, id), is_same_outside(b, c, id)
+  claim is_same_outside(a, c, id)
+
+  if a.entry.id != id {
+    prove every i in 0..a.parts.size { is_same_outside(a.parts[i], c.parts[i], id) } by {
+      sameness_carries_on(a.parts[i], b.parts[i], c.parts[i], id)
+    }
+  }
+}
+
+pub proof fn path_shows_sorted_apart(a: Portion, b: Portion, id: Int, is_in_sample: Bool) {
+  require is_same_outside(a, b, id), times_in(a, id) <= 1, times_in(b, id) <= 1
+
+  spec path = path_of(a, id)
+
+  require if path.last() is some(was) {
+    was.entry.kind == :sorted
+      and if path_of(b, id).last() is some(now) and now.counted != was.counted {
+        not is_in_sample and path.all(it => it.entry.kind != :sample)
+      }
+  }
+
+  claim is_sorted_apart(a, b, id, is_in_sample)
+
+  if a.entry.id != id {
+    spec is_below = is_in_sample or a.entry.kind == :sample
+    prove every i in 0..a.parts.size { is_sorted_apart(a.parts[i], b.parts[i], id, is_below) } by {
+      if times_in(a.parts[i], id) > 0 { only_way(a, i, id) }
+      if times_in(b.parts[i], id) > 0 { only_way(b, i, id) }
+      path_shows_sorted_apart(a.parts[i], b.parts[i], id, is_below)
+    }
+  }
 }

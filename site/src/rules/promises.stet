@@ -74,13 +74,23 @@ pub proof fn fate_is_inherited(haul: Haul, id: Int) {
 // Work inside one sorted portion leaves every estimate outside it just as it was: its species, its
 // fate, its number and its weight, to the milligram. None is added or lost.
 // - If the portion came out of a sample, counting animals in full there does change the estimates
-//   outside, since their weight comes off the sample. `is_sorted_apart` leaves that case out.
+//   outside, since their weight comes off the sample. So there that weight has to stay the same.
+// - Each of haul.stet's changes claims `is_same_outside`, for any portion that it's made inside.
 pub proof fn neighbors_are_untouched(before: Haul, after: Haul, id: Int, finding: Finding) {
   require is_same_outside(before.root, after.root, id)
-  require is_sorted_apart(before.root, after.root, id, false)
+
+  spec path = path_of(before.root, id)
+
+  require path.last()?.entry.kind == :sorted
+  require path.all(it => it.entry.kind != :sample)
+    or path.last()?.counted == path_of(after.root, id).last()?.counted
   require not is_inside(before.root, id, finding.record.id)
+
   claim estimate(before.root).has(finding) == estimate(after.root).has(finding)
 
+  id_is_unique(before, id)
+  id_is_unique(after, id)
+  neighbors.path_shows_sorted_apart(before.root, after.root, id, false)
   neighbors.sameness_turns_round(before.root, after.root, id, false)
   neighbors.same_entries_are_inside(before.root, after.root, id, finding.record.id)
   if estimate(before.root).has(finding) { neighbor_stays(before, after, id, finding) }
