@@ -27,7 +27,7 @@ pub fn Draft.of(entry: Entry) -> Draft {
 // A portion that isn't named gets `usual_name`. A species that's among `known_species` takes the
 // spelling that it has there, so that "cod" and "Cod" make one total.
 pub fn Draft.read(self, id: Int, usual_name: Str, known_species: [Text]) -> Entry fails Problem {
-  typed = @name.words().list().join(" ")
+  typed = tidied(@name)
   name = if @kind.is_tally() {
     read_species(typed, known_species)
   } else if typed.is_empty() {
@@ -49,6 +49,15 @@ pub fn Draft.read(self, id: Int, usual_name: Str, known_species: [Text]) -> Entr
     fate: if @kind == :sample { :unrecorded } else { @fate },
   }
 }
+
+// Whether the form could have recorded all of these species in one haul, where each has one
+// spelling.
+pub fn are_species(names: [Text]) -> Bool {
+  names.all(name => (read_species(tidied(name), []) catch _ { return false }) == name)
+    and Set.of(names.map(name => unicode.name_key(name))).size == Set.of(names).size
+}
+
+fn tidied(name: Str) -> Text { name.words().list().join(" ") }
 
 fn read_species(typed: Str, known_species: [Text]) -> Text {
   key = unicode.name_key(typed)

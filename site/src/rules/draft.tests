@@ -62,3 +62,13 @@ test "a weight that the page wrote reads back the same" (hundredths: u32) {
 test "no typing makes the form panic" (draft: Draft) {
   _ = read(draft) catch _ { return }
 }
+
+test "whatever species the form records, a haul's file may have" (typed: List<Text>) {
+  var known = List<Text>()
+  for name in typed + [" poor  COD", "Poor cod", "Poor cod\u{a0}"] {
+    entry = Draft { kind: :species, name, weight: "5" }.read(7, "", known) catch _ { continue }
+    known.push(entry.name)
+  }
+
+  expect are_species(known)
+}

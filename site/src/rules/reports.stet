@@ -1,6 +1,7 @@
 // The files that a haul is written to, and read from.
 import csv
 import json
+import ./draft
 import ./entry { Entry, Fate }
 import ./estimate { estimate }
 import ./figures
@@ -78,7 +79,9 @@ pub fn write_haul(haul: Haul) -> Text {
 // Returns none unless the text is a haul that keeps every rule.
 pub fn read_haul(text: Str) -> Haul? {
   haul = try json.try_decode<Haul>(text)
-  if haul.root.entries().all(could_be_typed) { haul } else { none }
+  entries = haul.root.entries()
+  species = entries.filter(entry => entry.kind.is_tally()).map(entry => entry.name)
+  if entries.all(could_be_typed) and draft.are_species(species) { haul } else { none }
 }
 
 // A weight with more decimals than the page shows would make its arithmetic look wrong.

@@ -28,3 +28,10 @@ test "a haul's file reads back, unless it's been changed to break a rule" {
   expect read_haul(text.replace("22.500000", "22.499000")) is none
   expect read_haul(text.replace(`"id":5,`, `"id":9223372036854775807,`)) is none
 }
+
+test "a file can't give a species two rows, or pass one off as the unidentified catch" {
+  text = write_haul(examples.sorted_trawl())
+  expect read_haul(text.replace(`"Saithe"`, `"Cod"`)) is not none
+  name = each("cod", "Cod ", "Flapper  skate", "Unidentified", "unidentified")
+  expect read_haul(text.replace(`"Saithe"`, "\"{name}\"")) is none
+}
