@@ -1,8 +1,10 @@
 // Scales what was weighed on deck up to the whole haul.
 import ./division { can_stand_for, has_sample, rest_of, sampled_weight, share_of, share_out }
 import ./entry { Count, Entry, Fate, Kg, max_weight }
-import ./paths { nearest_fate, one_if, path_of, times_in, way_to }
 import ./portion { Portion }
+import ./proofs/paths { nearest_fate, one_if, path_of, times_in, way_to }
+
+part proofs/estimate
 
 pub type Basis =
   | counted  // Animals that were counted in full.
@@ -140,14 +142,6 @@ pub spec fn basis_of(path: [Portion]) -> Basis {
   if path.any(it => it.entry.kind == :sample) { :sampled } else { :weighed }
 }
 
-// The same, for the lower part of a path whose upper part gave this context.
-spec fn Context.explains(self, record: Record, path: [Portion]) -> Bool {
-  end = path.last() else return false
-  is_as_weighed(record, end)
-    and record.fate == (if nearest_fate(path) == :unrecorded { @fate } else { nearest_fate(path) })
-    and record.basis == (if basis_of(path) == :weighed { @basis } else { basis_of(path) })
-}
-
 // The weight that's handed down a path to its end, if this portion's bulk stands for `scaled`.
 pub spec fn handed_to(portion: Portion, scaled: Kg, id: Int) -> Kg {
   if portion.entry.id == id {
@@ -241,38 +235,6 @@ fn findings_in(portion: Portion, scaled: Kg, outer: Context) -> List<Finding> {
   }
 
   findings
-}
-
-// Whether a finding is what the path from this portion to its entry makes it.
-spec fn is_traced(finding: Finding, portion: Portion, scaled: Kg, outer: Context) -> Bool {
-  id = finding.record.id
-  if times_in(portion, id) > 1 { return true }
-  outer.explains(finding.record, path_of(portion, id))
-    and finding.weight == handed_to(portion, scaled, id)
-}
-
-proof fn traced_from_source(
-  finding: Finding,
-  portion: Portion,
-  scaled: Kg,
-  at: Int,
-  outer: Context,
-) {
-  require 0 <= at < portion.parts.size
-  require is_traced(
-    finding,
-    portion.parts[at],
-    share_of(portion, scaled, at),
-    outer.enter(portion.entry),
-  )
-  claim is_traced(finding, portion, scaled, outer)
-
-  spec id = finding.record.id
-  if times_in(portion, id) <= 1 {
-    paths.only_way(portion, at, id)
-    spec below = path_of(portion.parts[at], id)
-    prove ([portion] + below)[1..] == below
-  }
 }
 
 fn Finding.new(take record: Record, weight: Kg) -> Finding {

@@ -2,11 +2,13 @@
 // reason and leaves the old one as it was.
 import json { Json }
 import ./entry { Entry, Fate, Weight }
-import ./lines { Line, copies, is_replaced, source_on }
-import ./neighbors { is_inside, is_same_outside }
-import ./paths { is_within, nearest_fate, one_if, path_of, times_in }
 import ./portion { Misfit, Portion }
-import ./room { could_give, could_weigh, keeps_room }
+import ./proofs/lines { Line, copies, is_replaced, source_on }
+import ./proofs/neighbors { is_inside, is_same_outside }
+import ./proofs/paths { is_within, nearest_fate, one_if, path_of, times_in }
+import ./proofs/room { could_give, could_weigh, keeps_room }
+
+part proofs/haul
 
 pub const haul_id = 0
 
@@ -26,72 +28,9 @@ fn is_well_formed(root: Portion) -> Bool {
     and Set.of(ids).size == ids.size
 }
 
-// No two entries of a haul have the same id.
-pub proof fn id_is_unique(haul: Haul, id: Int) {
-  claim times_in(haul.root, id) <= 1
-
-  spec entries = haul.root.entries()
-  prove entries.map(entry => entry.id).all_distinct(it => it)
-  distinct_ids_count_once(entries, id)
-  paths.entries_have_each_id(haul.root, id)
-}
-
-pub proof fn depth_is_limited(haul: Haul) { claim is_within(haul.root, max_steps) }
-
-proof fn distinct_ids_count_once(entries: [Entry], id: Int) {
-  require entries.all_distinct(entry => entry.id)
-  claim entries.count(entry => entry.id == id) <= 1
-
-  if entries.size > 0 { distinct_ids_count_once(entries[..entries.size - 1], id) }
-}
-
 pub fn Haul.new(name: Str, weight: Weight, fate: Fate = :unrecorded) -> Haul {
   entry = Entry { id: haul_id, kind: :sorted, name, weight, fate }
   Haul { root: Portion(entry) catch _ { panic("a portion with no parts always fits") } }
-}
-
-// How often the haul has this line.
-pub spec fn Haul.copies_of(self, line: Line) -> Int { copies(@root, none, line) }
-
-// The line that an entry is on.
-pub spec fn Haul.line_of(self, id: Int) -> Line {
-  require times_in(@root, id) > 0
-
-  path = path_of(@root, id)
-  Line { source_id: source_on(path, none), entry: path[path.size - 1].entry }
-}
-
-// Whether the haul is `before` with one line struck out and another written, and no other change.
-spec fn Haul.is_rewritten(self, before: Haul, struck: Line, written: Line) -> Bool {
-  every line: Line {
-    @copies_of(line) == before.copies_of(line) - one_if(line == struck) + one_if(line == written)
-  }
-}
-
-// Whether a portion could be taken from a source, for its weight and for the length of its paths.
-pub spec fn Haul.has_room_for(self, source_id: Int, part: Portion) -> Bool {
-  path = path_of(@root, source_id)
-  could_give(path, part.entry.weight) and is_within(part, max_steps - path.size)
-}
-
-// Whether the haul differs from `before` only inside each portion that has both of these entries.
-spec fn Haul.is_changed_around(self, before: Haul, id: Int, other_id: Int) -> Bool {
-  every outer_id: Int {
-    if is_inside(before.root, outer_id, id) and is_inside(before.root, outer_id, other_id) {
-      is_same_outside(before.root, @root, outer_id)
-    }
-  }
-}
-
-// The same for a correction, which is inside its own portion too if the kind and weight stay.
-spec fn Haul.is_corrected_inside(self, before: Haul, entry: Entry) -> Bool {
-  was = path_of(before.root, entry.id).last() else return false
-  is_alike = entry.kind == was.entry.kind and entry.weight == was.entry.weight
-  every outer_id: Int {
-    if is_inside(before.root, outer_id, entry.id) and (outer_id != entry.id or is_alike) {
-      is_same_outside(before.root, @root, outer_id)
-    }
-  }
 }
 
 pub fn Haul.name(self) -> Str { @root.entry.name }
@@ -138,6 +77,7 @@ pub fn Haul.adding(self, source_id: Int, entry: Entry) -> Haul fails Refusal {
     }
   }
 
+  // This and the like claims below are what `neighbors_are_untouched` asks of two hauls.
   claim if succeeds { result.is_changed_around(self, source_id, source_id) }
 
   @attaching(source_id, fit(Entry { ..entry, id: @next_id() }, []))
@@ -154,6 +94,7 @@ pub fn Haul.correcting(self, entry: Entry) -> Haul fails Refusal {
       and was.parts.sum(part => part.entry.weight) <= entry.weight
       and (was.parts.is_empty() or not entry.kind.is_tally()))
 
+  // Only that entry changes, and it keeps its source.
   claim if succeeds {
     was = @line_of(entry.id)
     result.is_rewritten(self, was, Line { ..was, entry })
@@ -196,7 +137,7 @@ pub fn Haul.removing(self, id: Int) -> Haul fails Refusal {
 
 // Wires an entry to another source. It leaves the old one first, so it's never in two places.
 pub fn Haul.moving(self, id: Int, source_id: Int) -> Haul fails Refusal {
-  // It can stay where it is, or go to any portion that has room and isn't its own or inside it.
+  // It can stay where it is, or go to any portion outside itself that has room for it.
   claim succeeds
     == (id != haul_id
       and @find(id) is some(portion)
@@ -293,104 +234,46 @@ fn fit(take entry: Entry, take parts: List<Portion>) -> Portion fails Refusal {
   Portion(entry, parts) catch misfit { fail Refusal.misfit(misfit) }
 }
 
-proof fn source_is_above(haul: Haul, id: Int) {
-  spec path = path_of(haul.root, id)
+// How often the haul has this line.
+pub spec fn Haul.copies_of(self, line: Line) -> Int { copies(@root, none, line) }
 
-  require path.size >= 2
+// The line that an entry is on.
+pub spec fn Haul.line_of(self, id: Int) -> Line {
+  require times_in(@root, id) > 0
 
-  spec source = path[path.size - 2]
-  spec others = source.parts.filter(part => part.entry.id != id)
-  claim path_of(haul.root, source.entry.id) == path[..path.size - 1]
-  claim paths.way_to(source, id) is some(at)
-    and source.parts[at] == path[path.size - 1]
-    and others == source.parts.without(at)
-  claim others.sum(part => part.entry.weight) <= source.entry.weight
-  claim not source.entry.kind.is_tally()
+  path = path_of(@root, id)
+  Line { source_id: source_on(path, none), entry: path[path.size - 1].entry }
+}
 
-  id_is_unique(haul, id)
-  id_is_unique(haul, source.entry.id)
-  paths.path_to_stop(haul.root, id, path.size - 2)
-  paths.end_is_a_part(haul.root, id)
-  if paths.way_to(source, id) is some(at) {
-    sum_without(source.parts, at, part => part.entry.weight.units)
+// Whether the haul is `before` with one line struck out and another written, and no other change.
+spec fn Haul.is_rewritten(self, before: Haul, struck: Line, written: Line) -> Bool {
+  every line: Line {
+    @copies_of(line) == before.copies_of(line) - one_if(line == struck) + one_if(line == written)
   }
 }
 
-// Whether `changed` is the source of the end of this path, without that end.
-spec fn is_source_without(changed: Portion, path: [Portion], id: Int) -> Bool {
-  path.size >= 2
-    and changed.entry == path[path.size - 2].entry
-    and changed.parts == path[path.size - 2].parts.filter(part => part.entry.id != id)
+// Whether a portion could be taken from a source, for its weight and for the length of its paths.
+pub spec fn Haul.has_room_for(self, source_id: Int, part: Portion) -> Bool {
+  path = path_of(@root, source_id)
+  could_give(path, part.entry.weight) and is_within(part, max_steps - path.size)
 }
 
-proof fn source_can_lose(haul: Haul, id: Int, changed: Portion) {
-  spec path = path_of(haul.root, id)
-
-  require is_source_without(changed, path, id)
-
-  spec source = path[path.size - 2]
-  spec above = path_of(haul.root, source.entry.id)
-  claim could_weigh(above, changed.entry.weight) and is_within(changed, max_steps + 1 - above.size)
-  claim every line: Line {
-    copies(changed, source_on(above, none), line) - copies(source, source_on(above, none), line)
-      == -copies(path[path.size - 1], source.entry.id, line)
-  }
-
-  source_is_above(haul, id)
-  depth_is_limited(haul)
-  room.stop_is_within(haul.root, source.entry.id, max_steps)
-}
-
-proof fn others_keep_their_room(haul: Haul, id: Int, changed: Portion, rest: Haul) {
-  spec path = path_of(haul.root, id)
-
-  require is_source_without(changed, path, id), is_replaced(haul.root, changed, rest.root)
-
-  claim keeps_room(haul.root, rest.root, id)
-
-  spec source = path[path.size - 2]
-  source_is_above(haul, id)
-  id_is_unique(haul, source.entry.id)
-  if paths.way_to(source, id) is some(at) {
-    prove every other: Int {
-      if other != source.entry.id and times_in(path[path.size - 1], other) == 0 {
-        room.has_same_room(path_of(haul.root, other), path_of(rest.root, other))
-      }
-    } by {
-      room.losing_a_part_keeps_room(source, at, changed, other)
-      room.replacing_keeps_room(haul.root, changed, rest.root, other)
+// Whether the haul differs from `before` only inside each portion that has both of these entries.
+spec fn Haul.is_changed_around(self, before: Haul, id: Int, other_id: Int) -> Bool {
+  every outer_id: Int {
+    if is_inside(before.root, outer_id, id) and is_inside(before.root, outer_id, other_id) {
+      is_same_outside(before.root, @root, outer_id)
     }
   }
 }
 
-proof fn replacing_is_inside(before: Haul, changed: Portion, after: Haul) {
-  require is_replaced(before.root, changed, after.root),
-    times_in(before.root, changed.entry.id) == 1
-  claim after.is_corrected_inside(before, changed.entry)
-
-  spec was =
-    path_of(before.root, changed.entry.id)[path_of(before.root, changed.entry.id).size - 1].entry
-  spec is_alike = changed.entry.kind == was.kind and changed.entry.weight == was.weight
-  prove every id: Int {
-    if is_inside(before.root, id, changed.entry.id) and (id != changed.entry.id or is_alike) {
-      is_same_outside(before.root, after.root, id)
+// The same for a correction, which is inside its own portion too if the kind and weight stay.
+spec fn Haul.is_corrected_inside(self, before: Haul, entry: Entry) -> Bool {
+  was = path_of(before.root, entry.id).last() else return false
+  is_alike = entry.kind == was.entry.kind and entry.weight == was.entry.weight
+  every outer_id: Int {
+    if is_inside(before.root, outer_id, entry.id) and (outer_id != entry.id or is_alike) {
+      is_same_outside(before.root, @root, outer_id)
     }
-  } by {
-    neighbors.replacing_stays_inside(before.root, changed, after.root, id)
-  }
-}
-
-proof fn changes_join(first: Haul, second: Haul, third: Haul, from_id: Int, to_id: Int) {
-  require second.is_changed_around(first, from_id, from_id)
-  require third.is_changed_around(second, to_id, to_id)
-  claim third.is_changed_around(first, from_id, to_id)
-
-  prove every id: Int {
-    if is_inside(first.root, id, from_id) and is_inside(first.root, id, to_id) {
-      is_same_outside(first.root, third.root, id)
-    }
-  } by {
-    neighbors.same_entries_are_inside(first.root, second.root, id, to_id)
-    neighbors.sameness_carries_on(first.root, second.root, third.root, id)
   }
 }

@@ -1,7 +1,7 @@
 // A portion of the catch, with all that was taken from it. The haul itself is the first portion.
 import json { Json }
 import ./entry { Entry, Kg }
-import ./paths { entries_in, is_within, path_of }
+import ./proofs/paths { entries_in, is_within, path_of }
 
 pub type Portion {
   pub readonly entry: Entry,

@@ -1,10 +1,10 @@
 // What holds for every haul, across the functions that the page puts together. None of this runs.
 import ./estimate { Finding, ends_in, estimate, is_end, is_record_of }
 import ./haul { Haul, depth_is_limited, id_is_unique, max_steps }
-import ./multipliers { is_product, one, shown_multiplier }
-import ./neighbors { is_inside, is_same_outside, is_sorted_apart }
-import ./paths { nearest_fate, one_if, path_of, times_in, way_to }
 import ./portion { Portion }
+import ./proofs/multipliers { is_product, one, shown_multiplier }
+import ./proofs/neighbors { is_inside, is_same_outside, is_sorted_apart }
+import ./proofs/paths { nearest_fate, one_if, path_of, times_in, way_to }
 import ./working { steps_to }
 
 // Each tally has exactly one estimate, and so has what's left of each portion with no sample. The

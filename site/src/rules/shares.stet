@@ -1,6 +1,8 @@
 // Divides a weight in proportion, so that the shares add up to it exactly.
 import ./entry { Kg, max_weight }
 
+part proofs/shares
+
 pub fn divide(total: Kg, weights: [Kg]) -> List<Kg> {
   proved require every weight in weights { weight >= 0 }
   proved require weights.sum() <= total <= max_weight
@@ -49,29 +51,4 @@ pub spec fn nth_share(total: Kg, weights: [Kg], at: Int) -> Kg {
 
 spec fn rounded_down(total: Kg, weight: Kg, whole: Kg) -> Kg {
   if whole > 0 { Kg.units(total.units * weight.units / whole.units) } else { 0 }
-}
-
-proof fn whole_part(given: Kg, carry: Int, total: Kg, weight: Kg, whole: Kg) {
-  require 0 <= carry < whole.units, total >= 0, weight >= 0
-  require given.units * whole.units + carry == total.units * weight.units
-  claim given == rounded_down(total, weight, whole)
-}
-
-pub proof fn nth_share_is_fair(total: Kg, weights: [Kg], at: Int) {
-  require 0 <= at < weights.size, weights.sum() <= total
-  require every weight in weights { weight >= 0 }
-  claim is_share(nth_share(total, weights, at), total, weights[at], weights.sum())
-
-  unfold nth_share(total, weights, at)
-  spec before = weights[..at].sum()
-  prove weights[..at + 1].sum() == before + weights[at]
-  prove 0 <= before and before + weights[at] <= weights.sum()
-  rounding_is_fair(total, before, weights[at], weights.sum())
-}
-
-proof fn rounding_is_fair(total: Kg, before: Kg, weight: Kg, whole: Kg) {
-  require 0 <= before, 0 <= weight, before + weight <= whole <= total
-
-  spec share = rounded_down(total, before + weight, whole) - rounded_down(total, before, whole)
-  claim is_share(share, total, weight, whole)
 }

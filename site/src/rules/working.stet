@@ -3,8 +3,8 @@
 import ./division { rest_weight, sampled_weight, weight_above, weight_below }
 import ./entry { Entry, Kg }
 import ./figures
-import ./paths { path_of }
 import ./portion { Portion }
+import ./proofs/paths { path_of }
 
 // How a portion's samples are scaled up to the fish that they stand for.
 pub data Scaling {

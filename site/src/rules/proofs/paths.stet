@@ -1,6 +1,6 @@
 // Words for claims about where an entry is in a haul. None of this runs.
-import ./entry { Entry, Fate }
-import ./portion { Portion }
+import ../entry { Entry, Fate }
+import ../portion { Portion }
 
 pub spec fn one_if(condition: Bool) -> Int {
   if condition { 1 } else { 0 }

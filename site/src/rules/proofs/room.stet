@@ -1,8 +1,8 @@
 // When a haul has room for a change, for claims that a fair one isn't refused. None of this runs.
-import ./entry { Kg }
+import ../entry { Kg }
+import ../portion { Portion }
 import ./lines { is_replaced, one_part_is_replaced }
 import ./paths { is_within, only_way, path_of, times_in, way_to }
-import ./portion { Portion }
 
 // Whether the end of a path could weigh this much, without outweighing what its source has to give.
 pub spec fn could_weigh(path: [Portion], weight: Kg) -> Bool {

@@ -1,12 +1,12 @@
 // Why work inside one sorted portion can't reach the estimates outside it. None of this runs.
-import ./division {
+import ../division {
   can_stand_for, direct_weights, has_sample, pooled_weights, rest_of, share_of, weight_above,
 }
-import ./entry { Kg }
-import ./estimate { handed_to }
+import ../entry { Kg }
+import ../estimate { handed_to }
+import ../portion { Portion }
 import ./lines { is_replaced }
 import ./paths { only_way, path_of, times_in, way_to }
-import ./portion { Portion }
 
 // Whether two hauls differ only inside the portion with this id, or in its name or its fate.
 pub spec fn is_same_outside(a: Portion, b: Portion, id: Int) -> Bool {

@@ -1,7 +1,7 @@
 // A haul as the lines of a notebook, for claims about what a change does. None of this runs.
-import ./entry { Entry }
+import ../entry { Entry }
+import ../portion { Portion }
 import ./paths { one_if, only_way, path_of, times_in, way_to }
-import ./portion { Portion }
 
 // An entry, and the portion that it was taken from. The haul itself has no source.
 pub spec data Line { source_id: Int?, entry: Entry }

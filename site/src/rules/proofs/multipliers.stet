@@ -1,11 +1,11 @@
 // The exact multiplier of a path, and the proof that the estimate keeps to it. None of this runs.
-import ./division { can_stand_for, rest_of, share_of, weight_above, weight_below }
-import ./entry { Kg }
-import ./estimate { handed_to, is_end }
+import ../division { can_stand_for, rest_of, share_of, weight_above, weight_below }
+import ../entry { Kg }
+import ../estimate { handed_to, is_end }
+import ../portion { Portion }
+import ../shares { is_share }
+import ../working { Step, is_step_to }
 import ./paths { path_of, way_to }
-import ./portion { Portion }
-import ./shares { is_share }
-import ./working { Step, is_step_to }
 
 pub spec data Fraction { above: Int, below: Int }
 
