@@ -224,7 +224,6 @@ fn replace_in(portion: Portion, changed: Portion) -> Portion fails Refusal {
   claim if succeeds { is_replaced(portion, changed, result) }
 
   if portion.entry.id == changed.entry.id { return copy changed }
-  proof if paths.way_to(portion, id) is some(at) { paths.only_way(portion, at, id) }
   parts = portion.parts.map(part => replace_in(part, changed))
   proof room.parts_fit(portion, changed, parts)
   fit(portion.entry, parts)

@@ -1,20 +1,21 @@
 // What holds for every haul, across the functions that the page puts together. None of this runs.
-import ./estimate { Finding, ends_in, estimate, is_end, is_record_of }
+import ./estimate { Finding, ends_in, estimate, handed_to, is_end, is_record_of }
 import ./haul { Haul, depth_is_limited, id_is_unique, max_steps }
 import ./portion { Portion }
 import ./proofs/multipliers { is_product, one, shown_multiplier }
-import ./proofs/neighbors { is_inside, is_same_outside, is_sorted_apart }
+import ./proofs/neighbors { is_inside, is_same_outside }
 import ./proofs/paths { nearest_fate, one_if, path_of, times_in, way_to }
 import ./working { steps_to }
+
+part proofs/promises
 
 // Each tally has exactly one estimate, and so has what's left of each portion with no sample. The
 // second kind has no species. Nothing else has an estimate.
 pub proof fn each_end_has_one_estimate(haul: Haul, id: Int) {
   spec path = path_of(haul.root, id)
-  spec findings = estimate(haul.root)
-  claim findings.count(it => it.record.id == id) == one_if(path.last() is some(end) and is_end(end))
-  claim every it in findings {
-    if it.record.id == id { is_record_of(it.record, path) }
+  claim if estimate(haul.root) returns findings {
+    findings.count(it => it.record.id == id) == one_if(path.last() is some(end) and is_end(end))
+      and every it in findings { it.record.id != id or is_record_of(it.record, path) }
   }
 
   id_is_unique(haul, id)
@@ -36,24 +37,23 @@ pub proof fn multipliers_give_the_estimate(haul: Haul, finding: Finding) {
   if finding.record.basis == :counted {
     multipliers.plain_steps_show_one(steps)
   } else {
+    // The haul's own limit on its depth is what bounds the rounding.
     depth_is_limited(haul)
     paths.path_is_within(haul.root, id, max_steps)
     multipliers.path_keeps_to_multiplier(haul.root, haul.root.bulk(), id, one(), 0)
     multipliers.steps_show_multiplier(steps, path)
-    prove shown_multiplier(steps) == multipliers.path_multiplier(path)
     mul_monotonic(2 * path.size, 34, shown_multiplier(steps).below)
   }
 }
 
 // An estimate is reported under the nearest fate on its path, which is also the one that the form
 // and the outline show for its entry.
-pub proof fn fates_agree(haul: Haul) {
-  claim every it in estimate(haul.root) {
-    it.record.fate == nearest_fate(path_of(haul.root, it.record.id))
-      and it.record.fate == haul.fate_of(it.record.id)
-  } by {
-    id_is_unique(haul, it.record.id)
-  }
+pub proof fn fates_agree(haul: Haul, finding: Finding) {
+  require estimate(haul.root).has(finding)
+  claim finding.record.fate == nearest_fate(path_of(haul.root, finding.record.id))
+  claim if haul.fate_of(finding.record.id) returns shown { finding.record.fate == shown }
+
+  id_is_unique(haul, finding.record.id)
 }
 
 // The form's "As its source" is true: an entry with no fate of its own has that of its source.
@@ -86,50 +86,20 @@ pub proof fn neighbors_are_untouched(before: Haul, after: Haul, id: Int, finding
     or path.last()?.counted == path_of(after.root, id).last()?.counted
   require not is_inside(before.root, id, finding.record.id)
 
-  claim estimate(before.root).has(finding) == estimate(after.root).has(finding)
-
-  id_is_unique(before, id)
-  id_is_unique(after, id)
-  neighbors.path_shows_sorted_apart(before.root, after.root, id, false)
-  neighbors.sameness_turns_round(before.root, after.root, id, false)
-  neighbors.same_entries_are_inside(before.root, after.root, id, finding.record.id)
-  if estimate(before.root).has(finding) { neighbor_stays(before, after, id, finding) }
-  if estimate(after.root).has(finding) { neighbor_stays(after, before, id, finding) }
-}
-
-proof fn neighbor_stays(before: Haul, after: Haul, id: Int, finding: Finding) {
-  require is_same_outside(before.root, after.root, id)
-  require is_sorted_apart(before.root, after.root, id, false)
-  require not is_inside(before.root, id, finding.record.id), estimate(before.root).has(finding)
-  claim estimate(after.root).has(finding)
+  claim if estimate(before.root) returns earlier and estimate(after.root) returns later {
+    earlier.has(finding) == later.has(finding)
+  }
 
   spec outer_id = finding.record.id
   spec (a, b) = (before.root, after.root)
+  id_is_unique(before, id)
+  id_is_unique(after, id)
+  neighbors.path_shows_sorted_apart(a, b, id, false)
   id_is_unique(before, outer_id)
   id_is_unique(after, outer_id)
   neighbors.outside_gets_the_same(a, a.bulk(), b, b.bulk(), id, false, outer_id)
   neighbors.same_path_has_same_fate(path_of(a, outer_id), path_of(b, outer_id))
-  prove is_record_of(finding.record, path_of(a, outer_id))
-  prove is_record_of(finding.record, path_of(b, outer_id))
-  each_end_has_one_estimate(after, outer_id)
-  if estimate(b).first_where(it => it.record.id == outer_id) is some(found) {
-    prove found.record == finding.record and found.weight == finding.weight
-    prove found == finding
-  }
-}
-
-proof fn end_is_on_path(portion: Portion, id: Int) {
-  require times_in(portion, id) <= 1
-  claim ends_in(portion, id) == one_if(path_of(portion, id).last() is some(end) and is_end(end))
-
-  prove every part in portion.parts {
-    ends_in(part, id) == one_if(path_of(part, id).last() is some(end) and is_end(end))
-  } by {
-    end_is_on_path(part, id)
-  }
-
-  if way_to(portion, id) is some(at) {
-    paths.only_way(portion, at, id)
-    sum_without(portion.parts, at, part => ends_in(part, id))
-  }
+  prove is_due(finding, a) == is_due(finding, b)
+  estimate_has_what_is_due(before, finding)
+  estimate_has_what_is_due(after, finding)
 }

@@ -28,6 +28,11 @@ pub fn divide(total: Kg, weights: [Kg]) -> List<Kg> {
     proof whole_part(shares.sum(), carry, total, weights[..at + 1].sum(), whole)
   }
 
+  // This would follow from the invariants too, but only after a long search.
+  prove every i in 0..weights.size { is_share(shares[i], total, weights[i], whole) } by {
+    nth_share_is_fair(total, weights, i)
+  }
+
   shares
 }
 

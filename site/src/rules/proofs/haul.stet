@@ -6,7 +6,6 @@ pub proof fn id_is_unique(haul: Haul, id: Int) {
   claim times_in(haul.root, id) <= 1
 
   spec entries = haul.root.entries()
-  prove entries.map(entry => entry.id).all_distinct(it => it)
   distinct_ids_count_once(entries, id)
   paths.entries_have_each_id(haul.root, id)
 }
@@ -35,7 +34,6 @@ proof fn source_is_above(haul: Haul, id: Int) {
   claim not source.entry.kind.is_tally()
 
   id_is_unique(haul, id)
-  id_is_unique(haul, source.entry.id)
   paths.path_to_stop(haul.root, id, path.size - 2)
   paths.end_is_a_part(haul.root, id)
   if paths.way_to(source, id) is some(at) {

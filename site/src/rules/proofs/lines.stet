@@ -32,8 +32,6 @@ pub proof fn absent_is_not_replaced(before: Portion, changed: Portion, after: Po
   prove every i in 0..before.parts.size { after.parts[i] == before.parts[i] } by {
     absent_is_not_replaced(before.parts[i], changed, after.parts[i])
   }
-
-  prove after.parts == before.parts
 }
 
 pub proof fn one_part_is_replaced(before: Portion, changed: Portion, after: Portion, at: Int) {
@@ -42,7 +40,6 @@ pub proof fn one_part_is_replaced(before: Portion, changed: Portion, after: Port
   claim after.parts.size == before.parts.size
     and after.parts == before.parts.with_item_at(at, after.parts[at])
 
-  only_way(before, at, changed.entry.id)
   prove every i in 0..before.parts.size { i == at or after.parts[i] == before.parts[i] } by {
     absent_is_not_replaced(before.parts[i], changed, after.parts[i])
   }
@@ -63,7 +60,6 @@ pub proof fn replacing_swaps_lines(
     == copies(changed, source_id, line) - copies(path[path.size - 1], source_id, line)
 
   if way_to(before, changed.entry.id) is some(at) {
-    only_way(before, at, changed.entry.id)
     one_part_is_replaced(before, changed, after, at)
     replacing_swaps_lines(before.parts[at], changed, after.parts[at], before.entry.id, line)
     sum_with(before.parts, at, after.parts[at], part => copies(part, before.entry.id, line))

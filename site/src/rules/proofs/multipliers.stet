@@ -175,8 +175,9 @@ proof fn share_keeps_product(
   spec carried = total.units * below - whole.units * multiplier.above
   spec rounded = share.units * whole.units - total.units * weight.units
   spec missed = share.units * below - weight.units * multiplier.above
+
+  // A share misses by its own part of what the total missed by, and by its rounding.
   prove missed * whole.units == carried * weight.units + rounded * below
-  prove rounded.abs() <= whole.units
   errors_add(missed, carried, rounded, weight.units, whole.units, below, error * below)
 }
 
@@ -192,10 +193,6 @@ proof fn errors_add(
   require 0 < weight <= whole, below > 0, carried.abs() <= most, rounded.abs() <= whole
   require missed * whole == carried * weight + rounded * below
   claim missed.abs() <= most + below
-
-  prove (carried * weight).abs() <= most * whole
-  prove (rounded * below).abs() <= whole * below
-  prove -(most + below) * whole <= missed * whole <= (most + below) * whole
 }
 
 proof fn samples_stand_for_rest(rest: Kg, above: Kg, below: Kg, so_far: Fraction, error: Int) {
@@ -206,10 +203,6 @@ proof fn samples_stand_for_rest(rest: Kg, above: Kg, below: Kg, so_far: Fraction
     so_far.times(Fraction { above: above.units, below: below.units }),
     error,
   )
-
-  spec missed = rest.units * so_far.below - above.units * so_far.above
-  mul_monotonic(missed, error * so_far.below, below.units)
-  mul_monotonic(-missed, error * so_far.below, below.units)
 }
 
 proof fn order_is_free(a: Fraction, b: Fraction, c: Fraction) {

@@ -44,21 +44,6 @@ pub proof fn is_same_as_itself(a: Portion, id: Int) {
   prove every part in a.parts { is_same_outside(part, part, id) } by { is_same_as_itself(part, id) }
 }
 
-pub proof fn sameness_turns_round(a: Portion, b: Portion, id: Int, is_in_sample: Bool) {
-  require is_same_outside(a, b, id), is_sorted_apart(a, b, id, is_in_sample)
-  claim is_same_outside(b, a, id) and is_sorted_apart(b, a, id, is_in_sample)
-
-  if a.entry.id != id {
-    spec is_below = is_in_sample or a.entry.kind == :sample
-    prove every i in 0..a.parts.size {
-      is_same_outside(b.parts[i], a.parts[i], id)
-        and is_sorted_apart(b.parts[i], a.parts[i], id, is_below)
-    } by {
-      sameness_turns_round(a.parts[i], b.parts[i], id, is_below)
-    }
-  }
-}
-
 pub proof fn same_entries_are_inside(a: Portion, b: Portion, id: Int, inner_id: Int) {
   require is_same_outside(a, b, id)
   claim is_inside(a, id, inner_id) == is_inside(b, id, inner_id)
@@ -90,8 +75,6 @@ proof fn sample_keeps_its_animals(a: Portion, b: Portion, id: Int, is_in_sample:
     prove every i in 0..a.parts.size { a.parts[i].counted == b.parts[i].counted } by {
       sample_keeps_its_animals(a.parts[i], b.parts[i], id, true)
     }
-
-    prove a.parts.map(part => part.counted) == b.parts.map(part => part.counted)
   }
 }
 
@@ -131,7 +114,6 @@ proof fn weights_are_alike(a: Portion, b: Portion, id: Int, is_in_sample: Bool) 
     sample_keeps_its_animals(a.parts[i], b.parts[i], id, is_below)
   }
 
-  prove a.parts.map(part => part.entry.weight) == b.parts.map(part => part.entry.weight)
   prove pooled_weights(a) == pooled_weights(b)
   prove weight_above(a) == weight_above(b)
 }
@@ -209,7 +191,6 @@ pub proof fn replacing_stays_inside(before: Portion, changed: Portion, after: Po
     prove every i in 0..before.parts.size {
       is_same_outside(before.parts[i], after.parts[i], id)
     } by {
-      if times_in(before.parts[i], changed_id) > 0 { only_way(before, i, changed_id) }
       replacing_stays_inside(before.parts[i], changed, after.parts[i], id)
     }
   }
@@ -243,8 +224,6 @@ pub proof fn path_shows_sorted_apart(a: Portion, b: Portion, id: Int, is_in_samp
   if a.entry.id != id {
     spec is_below = is_in_sample or a.entry.kind == :sample
     prove every i in 0..a.parts.size { is_sorted_apart(a.parts[i], b.parts[i], id, is_below) } by {
-      if times_in(a.parts[i], id) > 0 { only_way(a, i, id) }
-      if times_in(b.parts[i], id) > 0 { only_way(b, i, id) }
       path_shows_sorted_apart(a.parts[i], b.parts[i], id, is_below)
     }
   }

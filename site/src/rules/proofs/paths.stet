@@ -103,7 +103,6 @@ pub proof fn path_to_stop(portion: Portion, id: Int, stop: Int) {
 
   if stop > 0 and way_to(portion, id) is some(at) {
     spec stop_id = path[stop].entry.id
-    prove times_in(portion.parts[at], stop_id) <= 1
     path_to_stop(portion.parts[at], id, stop - 1)
     only_way(portion, at, stop_id)
   }
@@ -116,10 +115,7 @@ pub proof fn fate_of_longer_path(path: [Portion]) {
   claim nearest_fate(path)
     == if own == :unrecorded { nearest_fate(path[..path.size - 1]) } else { own }
 
-  if path.size > 1 {
-    fate_of_longer_path(path[1..])
-    prove path[..path.size - 1][1..] == path[1..][..path.size - 2]
-  }
+  if path.size > 1 { fate_of_longer_path(path[1..]) }
 }
 
 pub proof fn path_is_within(portion: Portion, id: Int, steps: Int) {
@@ -154,8 +150,4 @@ pub proof fn end_is_a_part(portion: Portion, id: Int) {
 proof fn filter_drops_one(parts: [Portion], at: Int, id: Int) {
   require 0 <= at < parts.size, every i, part in parts { (part.entry.id == id) == (i == at) }
   claim parts.filter(part => part.entry.id != id) == parts.without(at)
-
-  prove parts == parts[..at] + [parts[at]] + parts[at + 1..]
-  prove parts[..at].filter(part => part.entry.id != id) == parts[..at]
-  prove parts[at + 1..].filter(part => part.entry.id != id) == parts[at + 1..]
 }

@@ -52,7 +52,6 @@ pub proof fn replacing_keeps_depth(before: Portion, changed: Portion, after: Por
   claim is_within(after, steps) == is_within(changed, steps + 1 - path.size)
 
   if way_to(before, changed.entry.id) is some(at) {
-    only_way(before, at, changed.entry.id)
     one_part_is_replaced(before, changed, after, at)
     replacing_keeps_depth(before.parts[at], changed, after.parts[at], steps - 1)
   }
@@ -84,14 +83,6 @@ pub proof fn losing_a_part_keeps_room(source: Portion, at: Int, changed: Portion
   require 0 <= at < source.parts.size, source.entry.id != id, times_in(source.parts[at], id) == 0
   require changed.entry == source.entry, changed.parts == source.parts.without(at)
   claim has_same_room(path_of(source, id), path_of(changed, id))
-
-  sum_without(source.parts, at, part => times_in(part, id))
-  if way_to(source, id) is some(way) {
-    spec new_way = if way < at { way } else { way - 1 }
-    prove changed.parts[new_way] == source.parts[way]
-    prove every i in 0..new_way { times_in(changed.parts[i], id) == 0 }
-    prove way_to(changed, id) == new_way
-  }
 }
 
 pub proof fn replacing_keeps_room(before: Portion, changed: Portion, after: Portion, id: Int) {

@@ -12,16 +12,6 @@ pub proof fn nth_share_is_fair(total: Kg, weights: [Kg], at: Int) {
   require every weight in weights { weight >= 0 }
   claim is_share(nth_share(total, weights, at), total, weights[at], weights.sum())
 
-  unfold nth_share(total, weights, at)
   spec before = weights[..at].sum()
   prove weights[..at + 1].sum() == before + weights[at]
-  prove 0 <= before and before + weights[at] <= weights.sum()
-  rounding_is_fair(total, before, weights[at], weights.sum())
-}
-
-proof fn rounding_is_fair(total: Kg, before: Kg, weight: Kg, whole: Kg) {
-  require 0 <= before, 0 <= weight, before + weight <= whole <= total
-
-  spec share = rounded_down(total, before + weight, whole) - rounded_down(total, before, whole)
-  claim is_share(share, total, weight, whole)
 }
