@@ -1,5 +1,16 @@
 // What the page tests do and read, in an observer's terms.
-import test_tabs { BrowserTab, css }
+import test_tabs { BrowserTab, css, open_tab, wait }
+import ./rules/haul { Haul }
+import ./rules/reports
+
+// Opens the page on a haul, by way of its file.
+pub fn open_with(haul: Haul) -> BrowserTab {
+  tab = open_tab("/")
+  tab.add_file("haul.json", "application/json", reports.write_haul(haul).bytes)
+  tab.type(css("input[type=file]"), "haul.json")
+  wait(1s)
+  tab
+}
 
 // The table of totals, with a bar between its cells.
 pub fn rows(tab: BrowserTab) -> List<Text> {

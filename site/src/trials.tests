@@ -1,9 +1,8 @@
 // Rough handling: a long haul, and someone who presses things at random.
-import test_tabs { BrowserTab, css, open_tab, wait }
+import test_tabs { css, open_tab, wait }
 import ./rules/entry { Entry }
 import ./rules/haul { Haul, haul_id }
-import ./rules/reports
-import ./steps { rows }
+import ./steps { open_with, rows }
 
 with test_tabs
 
@@ -22,16 +21,8 @@ fn long_haul() -> Haul {
   haul
 }
 
-fn open_long_haul() -> BrowserTab {
-  tab = open_tab("/")
-  tab.add_file("long.json", "application/json", reports.write_haul(long_haul()).bytes)
-  tab.type(css("input[type=file]"), "long.json")
-  wait(1s)
-  tab
-}
-
 test "a long haul opens at a size that can be read, and the wheel moves along it" {
-  tab = open_long_haul()
+  tab = open_with(long_haul())
   before = tab.bounding_box("Basket 9, 30 kg")
   expect before.height > 36.0 and 100.0 < before.y < 700.0
   tab.scroll_by("Basket 9, 30 kg", 0, -200)
@@ -40,7 +31,7 @@ test "a long haul opens at a size that can be read, and the wheel moves along it
 }
 
 test "a haul of 160 entries is drawn and corrected" {
-  tab = open_long_haul()
+  tab = open_with(long_haul())
   expect tab.count(css(".node")) == 161
 
   tab.click("Details")

@@ -1,5 +1,6 @@
 // Short ways for tests to write a haul down.
 import ./entry { Count, Entry, Fate, Weight }
+import ./haul { Haul }
 import ./portion { Portion }
 
 pub fn heap(weight: Weight, take parts: List<Portion> = [], fate: Fate = :unrecorded) -> Portion {
@@ -16,4 +17,18 @@ pub fn fish(name: Str, weight: Weight, count: Count?, fate: Fate = :unrecorded) 
 
 pub fn animals(name: Str, weight: Weight, count: Count, fate: Fate = :unrecorded) -> Portion {
   Portion(Entry { id: 0, kind: :counted, name, weight, count, fate })
+}
+
+// Cod turns up here under each fate, both scaled and weighed whole, and both counted and not. No
+// two of its figures are alike, so one that's shown in another's place will be noticed.
+pub fn mixed_tow() -> Haul {
+  Haul("Mixed tow", 2000)
+    .adding(0, Entry { id: 1, kind: :sorted, name: "Hold", weight: 610, fate: :kept })
+    .adding(1, Entry { id: 2, kind: :counted, name: "Halibut", weight: 10, count: 1 })
+    .adding(1, Entry { id: 3, kind: :sample, name: "Basket", weight: 30 })
+    .adding(3, Entry { id: 4, kind: :species, name: "Cod", weight: 18, count: 6 })
+    .adding(3, Entry { id: 5, kind: :species, name: "Cod", weight: 9, fate: :discarded })
+    .adding(0, Entry { id: 6, kind: :sorted, name: "Chute", weight: 200, fate: :discarded })
+    .adding(6, Entry { id: 7, kind: :species, name: "Cod", weight: 7, count: 2 })
+    .adding(0, Entry { id: 8, kind: :species, name: "Cod", weight: 25 })
 }

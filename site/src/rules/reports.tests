@@ -1,3 +1,4 @@
+import ./builders { mixed_tow }
 import ./examples
 
 fn lines(text: Str) -> List<Text> {
@@ -34,4 +35,29 @@ test "a file can't give a species two rows, or pass one off as the unidentified 
   expect read_haul(text.replace(`"Saithe"`, `"Cod"`)) is not none
   name = each("cod", "Cod ", "Flapper  skate", "Unidentified", "unidentified")
   expect read_haul(text.replace(`"Saithe"`, "\"{name}\"")) is none
+}
+
+test "each fate's row has its own weight, number and uncounted weight" {
+  expect lines(totals_csv(mixed_tow()))[1..] == [
+    "Mixed tow,Cod,kept,360,120,0",
+    "Mixed tow,Cod,discarded,187,2,180",
+    "Mixed tow,Cod,unrecorded,25,,25",
+    "Mixed tow,Halibut,kept,10,1,0",
+    "Mixed tow,Unidentified,kept,60,,60",
+    "Mixed tow,Unidentified,discarded,193,,193",
+    "Mixed tow,Unidentified,unrecorded,1165,,1165",
+  ]
+}
+
+test "each path's row has its own fate and basis" {
+  expect lines(paths_csv(mixed_tow()))[1..] == [
+    "Mixed tow → Hold,Halibut,kept,counted,10,1,1.000000,10,1",
+    "Mixed tow → Hold → Basket,Cod,kept,sampled,18,6,20.000000,360,120",
+    "Mixed tow → Hold → Basket,Cod,discarded,sampled,9,,20.000000,180,",
+    "Mixed tow → Hold → Basket,Unidentified,kept,sampled,3,,20.000000,60,",
+    "Mixed tow → Chute,Cod,discarded,weighed,7,2,1.000000,7,2",
+    "Mixed tow → Chute,Unidentified,discarded,weighed,193,,1.000000,193,",
+    "Mixed tow,Cod,unrecorded,weighed,25,,1.000000,25,",
+    "Mixed tow,Unidentified,unrecorded,weighed,1165,,1.000000,1165,",
+  ]
 }
