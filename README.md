@@ -39,42 +39,71 @@ samples. Multipliers compound down a path. Where the brief was silent, the page 
 - Whatever is left of a basket after its species is scaled up too, and stays unidentified.
 - The nearest fate on a path applies. Weight that has none is neither kept nor discarded.
 - A species may be weighed and not counted. Its number then reads "not counted", or "over 480 fish".
+- A species has one spelling in a haul, and can't be called "Unidentified". A file that breaks this
+  or any other rule isn't opened.
 - A weight is from 0.01 to 1,000,000 kg, with at most two decimals, and a path has at most 16 steps.
   Estimates are shown to 0.1 kg, so a column may be a little off its total. They have no error bars.
 
 ## What's proved
 
-`stet prove` shows these for every haul. The claims are in site/src/rules.
+`stet prove` shows these for every haul. The claims are in site/src/rules, and promises.stet is the
+place to start.
 
-- No portion can exist that's outweighed by its parts, and one whose parts fit is never refused for
-  its weight (portion.stet).
+**The estimate** (promises.stet, estimate.stet, working.stet)
+
 - The estimates add up to exactly the weight of the haul, so that nothing is counted twice or lost.
-  Each recorded species gives one estimate, which is never less than was weighed (estimate.stet).
+- Each recorded species gives one estimate, which is never less than was weighed. So does what's left
+  of each portion with no sample, and that has no species. Nothing else gives one.
+- Each estimate is its recorded weight times the fractions that the page is given for its path, to
+  within 34 mg. Each fraction is the one in the rule above, and there's one only at a step into a
+  sample. A count is scaled as its weight is, to the nearest fish.
 - Each entry of animals counted in full is among the estimates once, with its own weight and count,
-  wherever it is in the tree. Nothing outside a sample is multiplied (estimate.stet).
-- What's left of a portion with no sample is among the estimates with no species (estimate.stet).
-- At each step, a portion's samples share only what's left of it, in proportion to their weights and
-  to the milligram (division.stet).
-- A count is scaled as its weight is, to the nearest fish (estimate.stet).
-- The totals add up to the estimates, and a species' total has just that species' estimates, each
-  under one fate (totals.stet).
+  wherever it is in the tree, and its path has no fractions. Nothing outside a sample is multiplied.
+- Adding, correcting, rewiring or removing inside one sorted portion leaves every estimate outside it
+  just as it was, while that portion keeps its weight. If it came out of a sample, it also has to
+  keep the same weight of animals counted in full, since that comes off the sample.
+- An estimate has the nearest fate on its path. The form and the outline are given the same one.
 
-A proof says nothing about a call that panics, as one would if a sum overflowed. The largest haul and
-the smallest sample are tested for that.
+**The totals** (totals.stet)
+
+- Each species' name has exactly one row, with just that species' estimates.
+- A row's kept, discarded and no-fate parts each have the weight, the number and the uncounted weight
+  of just the estimates with that fate. So has the total for the haul.
+- Each of the four parts of the bar at the top has just the estimates that are known in that way.
+
+**Changes** (portion.stet, haul.stet)
+
+- No portion can exist that's outweighed by its parts.
+- Adding puts in just that entry, under that source. Correcting changes just that entry, and rewiring
+  just its source. Removing takes out just that entry and all that was taken from it.
+- A change is refused just when it wouldn't fit by weight or in 16 steps, or makes no sense: an entry
+  is missing, something would be taken from a species or from itself, or the haul itself would be
+  moved, removed or made into another kind of entry.
+
+The proofs end at the values that the views are given. They say nothing about a call that panics, as
+one would if a sum overflowed. The largest haul and the smallest sample are tested for that.
+
+## What's checked as it runs
+
+Each time that a haul is changed or read, it's checked that no two entries share an id, and that no
+path is too long. The proofs about paths and changes rely on that.
 
 ## What's only tested
 
-- That the steps chain into the right multiplier, and that the arithmetic on the page gives the
-  estimate. On random hauls, both are compared with a calculation in floats.
-- Which fate applies to an entry.
-- That adding, correcting, rewiring and removing change just what they should.
-- Reading what's typed, rounding, saving, Undo, files and the layout.
-- All that the page shows. Tests in Chromium read its figures back, and compare them with answers
-  that were worked out by hand.
+- Turning a fraction into the multiplier that's printed, and writing out the sums. On random hauls,
+  the written fractions and the cards' multipliers are worked out again, and the estimates are
+  compared with a calculation in floats.
+- The fates of the portions' cards and of the ribbons, and the weight that a portion stands for.
+- The order of a portion's parts, and that a change doesn't panic. Random changes are compared with a
+  plain list, on short hauls and on ones of 60 to 90 entries. The reason for a refusal has examples.
+- Reading what's typed, giving a species one spelling, rounding, saving, Undo, files and the layout.
+- All that the page shows, such as the words "over 480 fish". Tests in Chromium read its figures
+  back, and compare them with answers that were worked out by hand.
 
 ## The code
 
 site/src/rules has plain functions, site/src has the state, and site/src/views has the views.
+site/src/rules/proofs has lemmas and the words that claims use. None of that runs.
 
 It uses Stet's look, data_table, zoomable, panes, tree_view, undo, uploads, icons, dialog, toasts,
 tabs, menus, tooltips, shortcuts and combobox. It leaves tree_view's `movable`, which would drag rows
