@@ -1,7 +1,7 @@
 // No claim says what a view draws. These read a mixed haul back from each place that shows a fate
 // or a total, and compare it with answers that were worked out by hand.
 import test_tabs { css }
-import ./rules/builders { mixed_tow }
+import ./rules/builders { mixed_tow, ten_baskets }
 import ./rules/entry { Fate }
 import ./steps { open_with, rows }
 
@@ -66,4 +66,9 @@ test "the outline marks each entry with the fate that applies to it" {
   tab = open_with(mixed_tow())
   tab.click("Outline")
   expect Fate.all.map(fate => tab.count(css(".outline .fate-{fate.name}"))) == [4, 3, 2]
+}
+
+test "pooled baskets give the number of fish that one large basket would" {
+  tab = open_with(ten_baskets())
+  expect rows(tab) == ["Cod | 140.0 kg 14 fish | – | 140.0 kg 14 fish"]
 }

@@ -32,3 +32,16 @@ pub fn mixed_tow() -> Haul {
     .adding(6, Entry { id: 7, kind: :species, name: "Cod", weight: 7, count: 2 })
     .adding(0, Entry { id: 8, kind: :species, name: "Cod", weight: 25 })
 }
+
+// Each basket holds one cod, which stands for 1.4 of them.
+pub fn ten_baskets() -> Haul {
+  var haul = Haul("Small tow", 140, fate: :kept)
+  for _ in 0..10 {
+    id = haul.next_id()
+    haul = haul
+      .adding(0, Entry { id, kind: :sample, name: "Basket", weight: 10 })
+      .adding(id, Entry { id: id + 1, kind: :species, name: "Cod", weight: 10, count: 1 })
+  }
+
+  haul
+}
