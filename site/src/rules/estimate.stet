@@ -21,10 +21,10 @@ pub type Finding { pub readonly record: Record, pub readonly weight: Kg, pub rea
   claim @record.basis == :sampled or (@weight == @record.weight and @number == @record.count)
   // Nobody is told of less than the observer saw for herself.
   claim 0 < @record.weight <= @weight <= max_weight
-  // A count is scaled as its weight is, to the nearest fish.
+  // A count is scaled as its weight is, so finely that adding many of them up loses no fish.
   claim (@number is none) == (@record.count is none)
   claim if @number is some(number) and @record.count is some(count) {
-    2 * (number * @record.weight.units - count * @weight.units).abs() <= @record.weight.units
+    20_000 * (number * @record.weight.units - count * @weight.units).abs() <= @record.weight.units
   }
   // Half a fish is rounded up, so the weights leave no choice of number.
   claim @number == @record.count.map(

@@ -1,4 +1,5 @@
 import ./builders { mixed_tow }
+import ./changes { Change, haul_after }
 import ./examples
 
 fn lines(text: Str) -> List<Text> {
@@ -60,4 +61,25 @@ test "each path's row has its own fate and basis" {
     "Mixed tow,Cod,unrecorded,weighed,25,,1.000000,25,",
     "Mixed tow,Unidentified,unrecorded,weighed,1165,,1.000000,1165,",
   ]
+}
+
+test "any total's number is the nearest fish to its counts times their multipliers" (
+  changes: List<Change>,
+  seed: u32?,
+) {
+  haul = haul_after(changes, seed)
+  for row in lines(totals_csv(haul))[1..] {
+    [_, species, fate, _, number, _] = row.split(',').list() else panic("a row has six cells")
+    var worked_out = 0.0, leeway = 0.5
+    for record in estimate(haul.root).map(it => it.record) {
+      if record.species != species or record.fate.name != fate { continue }
+      count = F64(record.count else continue)
+      worked_out += count * working.multiplier(working.steps_to(haul.root, record.id))
+
+      // A path's number is held to four decimals, and follows a weight that may be 34 mg off.
+      leeway += 0.00005 + 34.0 * count / F64(record.weight.units)
+    }
+
+    expect (worked_out - (number.to_float() else 0.0)).abs() <= leeway
+  }
 }
