@@ -42,7 +42,8 @@ samples. Multipliers compound down a path. Where the brief was silent, the page 
 - A species has one spelling in a haul, and can't be called "Unidentified". A file that breaks this
   or any other rule isn't opened.
 - A weight is from 0.01 to 1,000,000 kg, with at most two decimals, and a path has at most 16 steps.
-  Estimates are shown to 0.1 kg, so a column may be a little off its total. They have no error bars.
+- Estimates are rounded only as they're shown: weights to 0.1 kg, a path's number to two decimals, and
+  a total's to a whole fish. So a row or a column may be a little off its total. There are no error bars.
 
 ## What's proved
 
@@ -56,7 +57,7 @@ place to start.
   of each portion with no sample, and that has no species. Nothing else gives one.
 - Each estimate is its recorded weight times the fractions that the page is given for its path, to
   within 34 mg. Each fraction is the one in the rule above, and there's one only at a step into a
-  sample. A count is scaled as its weight is, to the nearest fish.
+  sample. A count is scaled as its weight is, to four decimals.
 - Each entry of animals counted in full is among the estimates once, with its own weight and count,
   wherever it is in the tree, and its path has no fractions. Nothing outside a sample is multiplied.
 - Adding, correcting, rewiring or removing inside one sorted portion leaves every estimate outside it

@@ -56,7 +56,7 @@ test "a species that's changed to counted in full stops being multiplied" {
   tab.click("Whiting, 4.5 kg")
   expect tab.texts(css(".path .sum"))[0] == "2,180 − 20 − 9 kg over 54 − 9 kg = ×47.8"
   expect tab.texts(css(".outcome p"))
-    == ["4.5 kg × 47.8 × 6 = 1,290.6 kg", "31 fish × 47.8 × 6 ≈ 8,891 fish"]
+    == ["4.5 kg × 47.8 × 6 = 1,290.6 kg", "31 fish × 47.8 × 6 = 8,890.8 fish"]
 }
 
 test "several species are added in a row, and a second press adds nothing twice" {

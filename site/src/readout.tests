@@ -71,4 +71,8 @@ test "the outline marks each entry with the fate that applies to it" {
 test "pooled baskets give the number of fish that one large basket would" {
   tab = open_with(ten_baskets())
   expect rows(tab) == ["Cod | 140.0 kg 14 fish | – | 140.0 kg 14 fish"]
+  tab.click(css(".totals button", text: "Cod"))
+  expect tab.texts(css(".routes .outcome p:last-child"))
+    == List.filled(10, Text("1 fish × 1.4 = 1.4 fish"))
+  expect tab.texts(css(".grand-total b")) == ["140.0 kg · 14 fish"]
 }

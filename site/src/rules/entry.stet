@@ -4,6 +4,10 @@ import json { Json }
 // Weights are held to the milligram, so that rounding never reaches a figure that the page shows.
 pub type Kg = Decimal(6)
 
+// An estimated number of fish. It keeps its fractions until it's shown, since the roundings of
+// pooled baskets would all lean the same way.
+pub type Fish = Decimal(4)
+
 // The largest trawls land a few hundred tonnes at a time.
 pub const max_weight: Kg = 1_000_000
 pub const max_count = 1_000_000

@@ -1,6 +1,6 @@
 // Scales what was weighed on deck up to the whole haul.
 import ./division { can_stand_for, has_sample, rest_of, sampled_weight, share_of, share_out }
-import ./entry { Count, Entry, Fate, Kg, max_weight }
+import ./entry { Count, Entry, Fate, Fish, Kg, max_weight }
 import ./portion { Portion }
 import ./proofs/paths { nearest_fate, one_if, path_of, times_in, way_to }
 
@@ -16,20 +16,29 @@ pub type Basis =
 pub data Record { id: Int, species: Text?, fate: Fate, basis: Basis, weight: Kg, count: Count? }
 
 // What a record comes to in the whole haul.
-pub type Finding { pub readonly record: Record, pub readonly weight: Kg, pub readonly number: Int? }
+pub type Finding {
+  pub readonly record: Record,
+  pub readonly weight: Kg,
+  pub readonly number: Fish?,
+}
   // Only a sample is ever multiplied.
-  claim @record.basis == :sampled or (@weight == @record.weight and @number == @record.count)
+  claim @record.basis == :sampled
+    or (@weight == @record.weight and @number == as_fish(@record.count))
   // Nobody is told of less than the observer saw for herself.
   claim 0 < @record.weight <= @weight <= max_weight
   // A count is scaled as its weight is, so finely that adding many of them up loses no fish.
   claim (@number is none) == (@record.count is none)
   claim if @number is some(number) and @record.count is some(count) {
-    20_000 * (number * @record.weight.units - count * @weight.units).abs() <= @record.weight.units
+    2 * (number.units * @record.weight.units - 10_000 * count * @weight.units).abs()
+      <= @record.weight.units
   }
-  // Half a fish is rounded up, so the weights leave no choice of number.
-  claim @number == @record.count.map(
-    count => (2 * count * @weight.units + @record.weight.units) / (2 * @record.weight.units)
-  )
+  // A tie is rounded up, so the weights leave no choice of number.
+  claim if @number is some(number) and @record.count is some(count) {
+    number.units
+      == (20_000 * count * @weight.units + @record.weight.units) / (2 * @record.weight.units)
+  }
+
+spec fn as_fish(count: Count?) -> Fish? { count.map(it => Fish.units(10_000 * it)) }
 
 // What a portion takes over from those that it came through.
 data Context { fate: Fate = :unrecorded, basis: Basis = :weighed }
@@ -83,9 +92,9 @@ spec fn records_of(portion: Portion, outer: Context) -> [Record] {
 }
 
 // These two read the tree directly, so that they share no slip with the records above.
-spec fn animals_in(portion: Portion) -> [(Text?, Kg, Int?)] {
+spec fn animals_in(portion: Portion) -> [(Text?, Kg, Fish?)] {
   entry = portion.entry
-  if entry.kind == :counted { return [(entry.name, entry.weight, entry.count)] }
+  if entry.kind == :counted { return [(entry.name, entry.weight, as_fish(entry.count))] }
   portion.parts.flat_map(part => animals_in(part))
 }
 
@@ -96,7 +105,7 @@ spec fn unsampled_in(portion: Portion) -> Kg {
   own + portion.parts.sum(part => unsampled_in(part))
 }
 
-spec fn animals_found(findings: [Finding]) -> [(Text?, Kg, Int?)] {
+spec fn animals_found(findings: [Finding]) -> [(Text?, Kg, Fish?)] {
   findings.flat_map(it => if it.record.basis == :counted {
     [(it.record.species, it.weight, it.number)]
   } else {
@@ -243,6 +252,8 @@ fn Finding.new(take record: Record, weight: Kg) -> Finding {
   claim result.record == record and result.weight == weight
 
   seen = record.weight.units
-  number = record.count.map(count => (2 * count * weight.units + seen) / (2 * seen))
+  number = record.count.map(
+    count => Fish.units(Int((20_000 * i128(count) * weight.units + seen) / (2 * seen)))
+  )
   Finding { record, weight, number }
 }

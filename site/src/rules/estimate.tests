@@ -2,7 +2,7 @@ import ./builders { animals, basket, fish, heap }
 import ./changes { Change, haul_after }
 
 // Each finding's species, weight and number.
-fn figures(haul: Portion) -> List<(Text, Kg, Int?)> {
+fn figures(haul: Portion) -> List<(Text, Kg, Fish?)> {
   estimate(haul).map(it => (it.record.species else "?", it.weight, it.number))
 }
 
@@ -48,9 +48,9 @@ test "fish that were weighed outside any sample say nothing about the rest" {
   expect figures(heap(1000, [fish("Cod", 30, 10)])) == [("Cod", 30, 10), ("?", 970, none)]
 }
 
-test "a number is rounded to the nearest fish" {
-  expect figures(heap(10, [basket(3, [fish("Cod", 3, 2)])])) == [("Cod", 10, 7)]
-  expect figures(heap(10, [basket(3, [fish("Cod", 3, 1)])])) == [("Cod", 10, 3)]
+test "a number keeps four decimals" {
+  expect figures(heap(10, [basket(3, [fish("Cod", 3, 2)])])) == [("Cod", 10, 6.6667)]
+  expect figures(heap(10, [basket(3, [fish("Cod", 3, 1)])])) == [("Cod", 10, 3.3333)]
 }
 
 test "the nearest recorded fate applies" {
@@ -106,7 +106,7 @@ test "any haul's estimate is within a tenth of a gram of the textbook's" (
 }
 
 // The estimates for the cod and the dab, which are beside the heap and its parts.
-fn beside(heap_parts: List<Portion>, is_in_basket: Bool) -> List<(Text, Kg, Int?)> {
+fn beside(heap_parts: List<Portion>, is_in_basket: Bool) -> List<(Text, Kg, Fish?)> {
   (cod, dab, sorted) = (fish("Cod", 11, 5), fish("Dab", 7, 3), heap(13, heap_parts))
   parts: List<Portion> = if is_in_basket {
     [basket(31, [cod, sorted, dab])]

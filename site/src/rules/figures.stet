@@ -1,17 +1,23 @@
-// How weights and multipliers are written and read.
-import ./entry { Kg }
+// How weights, numbers and multipliers are written and read.
+import ./entry { Fish, Kg }
 
 const milligrams_in_a_hundredth = 10_000
 const milligrams_in_a_tenth = 100_000
 
 // A weight from the scale, with no needless zeros, such as "1,250" or "3.05".
-pub fn recorded(weight: Kg) -> Text { trimmed(rounded(weight, milligrams_in_a_hundredth), 2) }
+pub fn recorded(weight: Kg) -> Text { trimmed(rounded(weight.units, milligrams_in_a_hundredth), 2) }
 
 // An estimate, always to one decimal so that a column of them lines up.
 pub fn estimated(weight: Kg) -> Text {
-  tenths = rounded(weight, milligrams_in_a_tenth)
+  tenths = rounded(weight.units, milligrams_in_a_tenth)
   if tenths == 0 and weight > 0 { "<0.1" } else { with_places(tenths, 1) }
 }
+
+// A total's number, to the nearest fish.
+pub fn whole_fish(number: Fish) -> Text { rounded(number.units, 10_000).with_commas() }
+
+// One path's number, to at most two decimals, so that a reader can add the paths up.
+pub fn part_fish(number: Fish) -> Text { trimmed(rounded(number.units, 100), 2) }
 
 // A multiplier, to at most three decimals.
 pub fn factor(value: F64) -> Text {
@@ -28,7 +34,7 @@ pub fn percent(part: Kg, whole: Kg) -> Text {
 
 pub fn ratio(part: Kg, whole: Kg) -> F64 { F64(part.units) / F64(whole.units) }
 
-fn rounded(weight: Kg, step: Int) -> Int { (weight.units + step / 2) / step }
+fn rounded(units: Int, step: Int) -> Int { (units + step / 2) / step }
 
 fn with_places(units: Int, places: Int) -> Text {
   one = Int(10).pow(places)
@@ -44,6 +50,9 @@ expect [recorded(1250), recorded(3.05), recorded(3.5), recorded(0)] == ["1,250",
 
 expect [estimated(1250), estimated(3.05), estimated(0.04), estimated(0)]
   == ["1,250.0", "3.1", "<0.1", "0.0"]
+
+expect [whole_fish(1234.5), whole_fish(1.4999), part_fish(1234.5), part_fish(6.6667), part_fish(7)]
+  == ["1,235", "1", "1,234.5", "6.67", "7"]
 
 expect [factor(80.0), factor(100.0 / 3.0), factor(1234.5)] == ["80", "33.333", "1,234.5"]
 

@@ -35,7 +35,7 @@ pub fn totals_csv(haul: Haul) -> Text {
         total.species else "Unidentified",
         fate.name,
         plain(figures.recorded(amount.weight)),
-        if amount.number == 0 { "" } else { "{amount.number}" },
+        if amount.number == 0 { "" } else { plain(figures.whole_fish(amount.number)) },
         plain(figures.recorded(amount.uncounted)),
       ])
     }
@@ -63,7 +63,7 @@ pub fn paths_csv(haul: Haul) -> Text {
       record.count.map(count => "{count}") else "",
       working.multiplier(steps).to_fixed(6),
       plain(figures.recorded(finding.weight)),
-      finding.number.map(number => "{number}") else "",
+      finding.number.map(number => plain(figures.part_fish(number))) else "",
     ])
   }
 

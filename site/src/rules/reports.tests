@@ -1,4 +1,4 @@
-import ./builders { mixed_tow }
+import ./builders { mixed_tow, ten_baskets }
 import ./changes { Change, haul_after }
 import ./examples
 
@@ -61,6 +61,11 @@ test "each path's row has its own fate and basis" {
     "Mixed tow,Cod,unrecorded,weighed,25,,1.000000,25,",
     "Mixed tow,Unidentified,unrecorded,weighed,1165,,1.000000,1165,",
   ]
+}
+
+test "the paths' numbers keep their fractions, so that a spreadsheet adds them up to the total" {
+  expect lines(paths_csv(ten_baskets()))[1].ends_with(",10,1,1.400000,14,1.4")
+  expect lines(totals_csv(ten_baskets()))[1..] == ["Small tow,Cod,kept,140,14,0"]
 }
 
 test "any total's number is the nearest fish to its counts times their multipliers" (

@@ -1,10 +1,10 @@
 // Adds the findings up by species and fate.
 import fields
-import ./entry { Fate, Kg }
+import ./entry { Fate, Fish, Kg }
 import ./estimate { Basis, Finding }
 
 // `number` leaves out the fish that were weighed but not counted, whose weight is `uncounted`.
-pub data Amount { weight: Kg, number: Int, uncounted: Kg }
+pub data Amount { weight: Kg, number: Fish, uncounted: Kg }
 
 // The unidentified catch has no species.
 pub data Total { species: Text?, kept: Amount, discarded: Amount, unrecorded: Amount, all: Amount }

@@ -70,6 +70,6 @@ test "any count, times the multipliers on its path, gives its number" (
 
     // The number follows the weight, which may be off by 34 mg.
     fish_in_34_mg = 34.0 * F64(count) / F64(finding.record.weight.units)
-    expect (worked_out - F64(number)).abs() <= 0.5 + fish_in_34_mg
+    expect (worked_out - F64(number.units) / 10_000.0).abs() <= 0.00005 + fish_in_34_mg
   }
 }

@@ -79,7 +79,7 @@ pub view Outcome(finding: Finding, steps: List<Step>) {
         )}
       </p>
       if @record.count is some(count) and finding.number is some(number) {
-        <p>{equation(count.with_commas(), @factors, number.with_commas(), "fish")}</p>
+        <p>{equation(count.with_commas(), @factors, figures.part_fish(number), "fish")}</p>
       }
     }
   </div>

@@ -35,7 +35,9 @@ pub view TotalsPanel() {
       }
     }
   </data_table.Table>
-  <p class="footnote">"Pick a species to see its arithmetic. Weights are rounded to 0.1 kg."</p>
+  <p class="footnote">
+    "Pick a species to see its arithmetic. Totals are rounded to 0.1 kg and to whole fish."
+  </p>
 }
 
 fn row_id(total: Total) -> Text {

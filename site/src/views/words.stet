@@ -48,8 +48,9 @@ pub fn estimated_kg(weight: Kg) -> Text { "{figures.estimated(weight)} kg" }
 
 // A number that leaves out fish that were only weighed mustn't pass for the whole number.
 pub fn number_of(amount: Amount) -> Text {
-  if amount.uncounted == 0 { return "{amount.number.with_commas()} fish" }
-  if amount.number == 0 { "not counted" } else { "over {amount.number.with_commas()} fish" }
+  fish = "{figures.whole_fish(amount.number)} fish"
+  if amount.uncounted == 0 { return fish }
+  if amount.number == 0 { "not counted" } else { "over {fish}" }
 }
 
 pub fn species_label(species: Text?) -> Text { species else "Unidentified" }
