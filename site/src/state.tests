@@ -89,3 +89,31 @@ test "a saved logbook that breaks a rule isn't shown, and the page says so" {
   expect tab.has_text(css("[role=alert].warning"), "couldn't be read")
     and multipliers(tab)[0] == "×80"
 }
+
+// A tab that's frozen, or in the back/forward cache, doesn't hear what another one saves.
+fn miss_work(tab: BrowserTab) {
+  other = open_tab("/", browser: "other")
+  add(other, "Spilled at rail, 460 kg", "Take a sample", "Bin", "23")
+  other.click("New haul")
+  other.type("Weight in kg", "1,000")
+  other.click("Add")
+  tab.store(:local, "logbook", other.stored(:local, "logbook"), is_heard: false)
+}
+
+test "a tab that missed another's basket doesn't erase it with a correction" {
+  tab = open_tab("/")
+  miss_work(tab)
+  correct_weight(tab, "To the hold, 5,600 kg", "4900")
+  tab.reload()
+  expect tab.is_visible("Bin, 23 kg")
+}
+
+test "a tab that missed another's new haul doesn't erase it with Undo" {
+  tab = open_tab("/")
+  correct_weight(tab, "To the hold, 5,600 kg", "4900")
+  miss_work(tab)
+  tab.click("Undo")
+  tab.reload()
+  tab.click("Hauls")
+  expect tab.is_visible("Haul 1 (1,000 kg)")
+}
