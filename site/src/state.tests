@@ -1,5 +1,6 @@
 import test_tabs { BrowserTab, css, open_tab, wait }
-import ./steps { add, correct_weight, fill_in, multipliers, rows, total_for }
+import ./rules/builders { mixed_tow }
+import ./steps { add, correct_weight, fill_in, multipliers, open_file, rows, total_for }
 
 with test_tabs
 
@@ -116,4 +117,46 @@ test "a tab that missed another's new haul doesn't erase it with Undo" {
   tab.reload()
   tab.click("Hauls")
   expect tab.is_visible("Haul 1 (1,000 kg)")
+}
+
+type Write = add | correct | rewire | remove | new_haul | open_file | delete_haul | undo | redo
+
+fn make(tab: BrowserTab, write: Write) {
+  match write {
+    :add => add(tab, "Basket 3, 54 kg", "Record a species", "Ling", "2")
+    :correct => correct_weight(tab, "Basket 3, 54 kg", "57")
+    :rewire => tab.drag("Basket 2, 34 kg", "Spilled at rail, 460 kg")
+    :remove => {
+      tab.click("Spilled at rail, 460 kg")
+      tab.click("Remove")
+    }
+    :new_haul => {
+      tab.click("New haul")
+      tab.type("Weight in kg", "5")
+      tab.click("Add")
+    }
+    :open_file => open_file(tab, mixed_tow())
+    :delete_haul => open_haul(tab, "Delete this haul")
+    :undo => tab.click("Undo")
+    :redo => tab.click("Redo")
+  }
+}
+
+test "nothing that a tab can do erases work that it hasn't seen" {
+  set_time_limit(120s)
+  write = each(Write.all)
+  tab = open_tab("/")
+  correct_weight(tab, "To the hold, 5,600 kg", "4900")
+  correct_weight(tab, "To the hold, 4,900 kg", "4200")
+  tab.click("Undo")
+  miss_work(tab)
+  make(tab, write)
+
+  // Nor does an Undo afterwards.
+  tab.press("escape")
+  tab.press("ctrl+z")
+  tab.reload()
+  open_haul(tab, "Haul 1 (1,000 kg)")
+  open_haul(tab, "North Sea trawl (8,400 kg)")
+  expect tab.is_visible("Bin, 23 kg")
 }

@@ -6,10 +6,14 @@ import ./rules/reports
 // Opens the page on a haul, by way of its file.
 pub fn open_with(haul: Haul) -> BrowserTab {
   tab = open_tab("/")
+  open_file(tab, haul)
+  tab
+}
+
+pub fn open_file(tab: BrowserTab, haul: Haul) {
   tab.add_file("haul.json", "application/json", reports.write_haul(haul).bytes)
   tab.type(css("input[type=file]"), "haul.json")
   wait(1s)
-  tab
 }
 
 // The table of totals, with a bar between its cells.
