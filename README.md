@@ -21,6 +21,8 @@ It opens with two made-up hauls. **New haul** starts your own.
   button does the same without a drag.
 - Hauls are kept in the browser. Undo lasts until the page is reloaded or another tab makes a change.
   You can download the totals and the paths as CSV, or a haul as a file to open elsewhere.
+- A tab that has missed another's work, as a frozen one does, never writes over it. It catches up, and
+  asks you to look again.
 - Press ? for the keys.
 
 ## The rules
@@ -80,6 +82,11 @@ place to start.
 - A change is refused just when it wouldn't fit by weight or in 16 steps, or makes no sense: an entry
   is missing, something would be taken from a species or from itself, or the haul itself would be
   moved, removed or made into another kind of entry.
+
+**The logbook** (logbook.stet)
+
+- Saving or deleting a haul loses no other, and is refused if that haul isn't as the tab saw it. Undo
+  and Redo are refused if any haul isn't. That the page passes on what it really saw is only tested.
 
 The proofs end at the values that the views are given. They say nothing about a call that panics, as
 one would if a sum overflowed. The largest haul and the smallest sample are tested for that.

@@ -29,8 +29,8 @@ pub fn run(action: Action) {
     :correct => if picked_id is some(id) { editing.begin_correcting(id) }
     :remove => if picked_id is some(id) { editing.remove(id) }
     :let_go => if wiring.wire is none { selection.clear() } else { wiring.cancel() }
-    :undo => state.step_back()
-    :redo => state.step_forward()
+    :undo => editing.undo()
+    :redo => editing.redo()
     :help => set_help(true)
   }
 }

@@ -11,6 +11,8 @@ import ./state
 pub type Job = new_haul | add(source_id: Int) | correct(id: Int)
 pub data Form { job: Job, first_draft: Draft }
 
+const outdated = "Another tab had changed your hauls, so that wasn't done. Look again, and repeat it if it's still right."
+
 pub var form: Form? = none
 
 // A form's ids would mean other things in another haul, as when another tab deletes this one.
@@ -64,7 +66,12 @@ pub fn submit(job: Job, draft: Draft) -> Entry fails Problem {
     fail Problem { field: :weight, message: refusals.explain(refusal, entry.id) }
   }
 
-  if job is :new_haul { state.add_haul(changed) } else { state.change_to(changed) }
+  if job is :new_haul {
+    state.add_haul(changed)
+  } else {
+    state.change_to(changed) catch _ { fail Problem { field: :weight, message: outdated } }
+  }
+
   entry
 }
 
@@ -81,7 +88,7 @@ pub fn move(id: Int, source_id: Int) {
     return toasts.show(refusals.explain(refusal, id), kind: :warning)
   }
 
-  state.change_to(changed)
+  state.change_to(changed) catch _ { return warn_outdated() }
   selection.pick(:card(:entry(id)))
 }
 
@@ -91,13 +98,24 @@ pub fn remove(id: Int) {
     return toasts.show(refusals.explain(refusal, id), kind: :warning)
   }
 
-  state.change_to(changed)
+  state.change_to(changed) catch _ { return warn_outdated() }
   selection.clear()
   what = if portion.parts.is_empty() { "" } else { " and all that was taken from it" }
   toasts.show("Removed {portion.entry.name}{what}. Undo brings it back.")
 }
 
 pub fn delete_haul() {
-  toasts.show("Deleted {state.haul.name()}. Undo brings it back.")
-  state.delete_open_haul()
+  name = Text(state.haul.name())
+  state.delete_open_haul() catch _ { return warn_outdated() }
+  toasts.show("Deleted {name}. Undo brings it back.")
 }
+
+pub fn undo() {
+  state.step_back() catch _ { warn_outdated() }
+}
+
+pub fn redo() {
+  state.step_forward() catch _ { warn_outdated() }
+}
+
+fn warn_outdated() { toasts.show(outdated, kind: :warning) }

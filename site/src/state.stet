@@ -45,37 +45,41 @@ pub fn open(id: Int) {
   @last_opened.set(id)
 }
 
-pub fn change_to(changed: Haul) {
-  if changed == @haul { return }
-  id = copy @sheet_id
-  @history.record(@saved.value)
-  @saved.change(it => it.put(id, changed))
-}
-
 pub fn add_haul(haul: Haul) {
   @history.record(@saved.value)
   open(@saved.change(it => it.add(haul)))
 }
 
-pub fn delete_open_haul() {
-  id = copy @sheet_id
+// A tab that's frozen misses what others save. A change that would erase that isn't made, and the
+// tab is brought up to date instead.
+pub data Outdated {}
+
+pub fn change_to(changed: Haul) fails Outdated {
+  if changed == @haul { return }
+  seen = copy @sheet
   @history.record(@saved.value)
-  @saved.change(it => it.remove(id))
+  if not @saved.change(it => it.put(seen, changed)) { fail Outdated {} }
 }
 
-pub fn step_back() {
+pub fn delete_open_haul() fails Outdated {
+  seen = copy @sheet
+  @history.record(@saved.value)
+  if not @saved.change(it => it.remove(seen)) { fail Outdated {} }
+}
+
+pub fn step_back() fails Outdated {
   var book = copy @saved.value
   if @history.undo(edit book) { restore(book) }
 }
 
-pub fn step_forward() {
+pub fn step_forward() fails Outdated {
   var book = copy @saved.value
   if @history.redo(edit book) { restore(book) }
 }
 
 // The haul that changes is opened, so that nothing is undone out of sight.
-fn restore(book: Logbook) {
-  changed_id = book.changed_since(@saved.value)
-  @saved.set(book)
-  if changed_id is some(id) { open(id) }
+fn restore(book: Logbook) fails Outdated {
+  seen = copy @saved.value
+  if not @saved.change(it => it.restore(seen, book)) { fail Outdated {} }
+  if book.changed_since(seen) is some(id) { open(id) }
 }

@@ -1,5 +1,6 @@
 import test_tabs { BrowserTab, css, open_tab, wait }
 import ./rules/builders { mixed_tow }
+import ./rules/entry { Entry }
 import ./steps { add, correct_weight, fill_in, multipliers, open_file, rows, total_for }
 
 with test_tabs
@@ -93,20 +94,23 @@ test "a saved logbook that breaks a rule isn't shown, and the page says so" {
 
 // A tab that's frozen, or in the back/forward cache, doesn't hear what another one saves.
 fn miss_work(tab: BrowserTab) {
-  other = open_tab("/", browser: "other")
-  add(other, "Spilled at rail, 460 kg", "Take a sample", "Bin", "23")
-  other.click("New haul")
-  other.type("Weight in kg", "1,000")
-  other.click("Add")
-  tab.store(:local, "logbook", other.stored(:local, "logbook"), is_heard: false)
+  var book = Logbook.of_examples()
+  (trawl, spilled_id) = (copy book.sheet(1), 18)
+  bin = Entry { id: 0, kind: :sample, name: "Bin", weight: 23 }
+  expect book.put(trawl, trawl.haul.adding(spilled_id, bin))
+  _ = book.add(Haul("Haul 1", 1000))
+  tab.store(:local, "logbook", logbook.to_text(book), is_heard: false)
 }
 
 test "a tab that missed another's basket doesn't erase it with a correction" {
   tab = open_tab("/")
   miss_work(tab)
   correct_weight(tab, "To the hold, 5,600 kg", "4900")
+  expect tab.has_text(css("#problem"), "Another tab had changed your hauls")
+
+  tab.click("Save")
   tab.reload()
-  expect tab.is_visible("Bin, 23 kg")
+  expect tab.is_visible("Bin, 23 kg") and tab.is_visible("To the hold, 4,900 kg")
 }
 
 test "a tab that missed another's new haul doesn't erase it with Undo" {
@@ -114,9 +118,20 @@ test "a tab that missed another's new haul doesn't erase it with Undo" {
   correct_weight(tab, "To the hold, 5,600 kg", "4900")
   miss_work(tab)
   tab.click("Undo")
+  expect tab.has_text(css(".toast"), "Another tab had changed your hauls")
   tab.reload()
   tab.click("Hauls")
   expect tab.is_visible("Haul 1 (1,000 kg)")
+}
+
+test "a tab that missed work on other hauls can still change its own" {
+  tab = open_tab("/")
+  open_haul(tab, "Bering Sea tow (42,000 kg)")
+  miss_work(tab)
+  correct_weight(tab, "Late basket, 60 kg", "61")
+  expect tab.is_visible("Late basket, 61 kg") and tab.is_disabled("Undo")
+  open_haul(tab, "North Sea trawl (8,400 kg)")
+  expect tab.is_visible("Bin, 23 kg")
 }
 
 type Write = add | correct | rewire | remove | new_haul | open_file | delete_haul | undo | redo

@@ -31,20 +31,48 @@ pub fn Logbook.sheet(self, id: Int) -> Sheet {
 
 // Returns the new sheet's id.
 pub fn Logbook.add(edit self, haul: Haul) -> Int {
+  claim @sheets == old @sheets + [Sheet { id: result, haul }]
+
   @sheets.push(Sheet { id: @next_id, haul })
   @next_id += 1
   @next_id - 1
 }
 
-pub fn Logbook.put(edit self, id: Int, haul: Haul) {
-  if @sheets.find_where(it => it.id == id) is some(at) { @sheets[at].haul = haul }
+// A tab may have missed what another has saved. So each change below is given what the tab has
+// `seen`, and returns false if the logbook no longer has that.
+pub fn Logbook.put(edit self, seen: Sheet, haul: Haul) -> Bool {
+  claim result == (old @sheets).has(seen)
+  claim if result { @sheets.has(Sheet { id: seen.id, haul }) } else { self == old self }
+  claim @keeps_all_but(seen, old self)
+
+  at = @sheets.find(seen) else return false
+  @sheets[at].haul = haul
+  true
 }
 
 // The last sheet stays.
-pub fn Logbook.remove(edit self, id: Int) {
-  if @sheets.size > 1 and @sheets.find_where(it => it.id == id) is some(at) {
-    _ = @sheets.remove(at)
-  }
+pub fn Logbook.remove(edit self, seen: Sheet) -> Bool {
+  claim result == (old @sheets.size > 1 and (old @sheets).has(seen))
+  claim if result { @sheets.size == old @sheets.size - 1 } else { self == old self }
+  claim @keeps_all_but(seen, old self)
+
+  at = @sheets.find(seen) else return false
+  if @sheets.size == 1 { return false }
+  _ = @sheets.remove(at)
+  true
+}
+
+pub fn Logbook.restore(edit self, seen: Logbook, take book: Logbook) -> Bool {
+  claim result == (old self == seen)
+  claim self == if result { old book } else { old self }
+
+  if self != seen { return false }
+  self = book
+  true
+}
+
+spec fn Logbook.keeps_all_but(self, seen: Sheet, earlier: Logbook) -> Bool {
+  every sheet in earlier.sheets { sheet == seen or @sheets.has(sheet) }
 }
 
 // The sheet that an Undo or a Redo has changed or brought back.

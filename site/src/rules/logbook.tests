@@ -13,8 +13,8 @@ test "a logbook with the deepest haul reads back" {
 
 test "the last sheet stays, and a deleted sheet's id isn't used again" {
   var book = Logbook.of_examples()
-  book.remove(2)
-  book.remove(1)
+  expect book.remove(copy book.sheet(2))
+  expect not book.remove(copy book.sheet(1))
   expect book.add(Haul("Tow", 1000)) == 3
   expect book.sheets.map(it => it.id) == [1, 3]
 }

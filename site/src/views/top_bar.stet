@@ -19,7 +19,7 @@ pub view TopBar() {
         aria-label="Undo"
         data-tip="Undo"
         disabled={not state.can_undo}
-        on.click={state.step_back()}
+        on.click={editing.undo()}
       >
         <Icon name={icons.undo_2}/>
       </button>
@@ -28,7 +28,7 @@ pub view TopBar() {
         aria-label="Redo"
         data-tip="Redo"
         disabled={not state.can_redo}
-        on.click={state.step_forward()}
+        on.click={editing.redo()}
       >
         <Icon name={icons.redo_2}/>
       </button>
