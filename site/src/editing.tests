@@ -133,3 +133,14 @@ test "the form names the fate that an entry would take from its source, and the 
   tab.click("Save")
   expect total_for(tab, "Ling") == "– | 80.0 kg 40 fish | 80.0 kg 40 fish"
 }
+
+test "a correction doesn't land on an entry that another tab has put in its place" {
+  (first, second) = (open_tab("/"), open_tab("/"))
+  first.click("Spilled at rail, 460 kg")
+  first.click("Correct")
+  second.click("Spilled at rail, 460 kg")
+  second.click("Remove")
+  add(second, "North Sea trawl, 8,400 kg", "Count animals in full", "Blue shark", "100", count: "2")
+  first.click("Save")
+  expect second.is_visible("Blue shark, 100 kg")
+}
