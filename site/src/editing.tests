@@ -144,3 +144,35 @@ test "a correction doesn't land on an entry that another tab has put in its plac
   first.click("Save")
   expect second.is_visible("Blue shark, 100 kg")
 }
+
+type Meanwhile = nothing | elsewhere | corrected | removed | replaced
+
+test "a form is sent just when the entry that it was opened on is still as it was" {
+  set_time_limit(120s)
+  (is_correction, meanwhile) = (each(false, true), each(Meanwhile.all))
+  (first, second) = (open_tab("/"), open_tab("/"))
+  first.click("Spilled at rail, 460 kg")
+  first.click(if is_correction { "Correct" } else { "Take a sample" })
+  first.type("Name", "Typed")
+  first.type("Weight in kg", "23")
+
+  if meanwhile == :elsewhere { correct_weight(second, "Basket 3, 54 kg", "57") }
+  if meanwhile == :corrected { correct_weight(second, "Spilled at rail, 460 kg", "406") }
+  if meanwhile is :removed | :replaced {
+    second.click("Spilled at rail, 460 kg")
+    second.click("Remove")
+  }
+
+  if meanwhile == :replaced {
+    add(second, "North Sea trawl, 8,400 kg", "Sort out a portion", "Bait", "460")
+  }
+
+  before = second.texts(css(".node"))
+  first.click(if is_correction { "Save" } else { "Add" })
+  if meanwhile is :nothing | :elsewhere {
+    expect second.is_visible("Typed, 23 kg")
+  } else {
+    expect second.texts(css(".node")) == before
+    expect problem(first).size == 1 and first.value("Name") == "Typed"
+  }
+}
