@@ -22,7 +22,7 @@ It opens with two made-up hauls. **New haul** starts your own.
 - Hauls are kept in the browser. Undo lasts until the page is reloaded or another tab makes a change.
   You can download the totals and the paths as CSV, or a haul as a file to open elsewhere.
 - A tab that has missed another's work, as a frozen one does, never writes over it. It catches up, and
-  asks you to look again.
+  asks you to look again. So does a form, if another tab has changed the entry that it was opened on.
 - Press ? for the keys.
 
 ## The rules

@@ -8,7 +8,9 @@ import ./rules/refusals
 import ./selection
 import ./state
 
-pub type Job = new_haul | add(source_id: Int) | correct(id: Int)
+// A job holds its entry as it was when the form opened, since another tab may change that entry or
+// give its id to a new one.
+pub type Job = new_haul | add(source: Entry) | correct(was: Entry)
 pub data Form { job: Job, first_draft: Draft }
 
 const outdated = "Another tab had changed your hauls, so that wasn't done. Look again, and repeat it if it's still right."
@@ -30,12 +32,12 @@ pub fn begin_haul() {
 pub fn begin_adding(source_id: Int, kind: Kind? = none) {
   source = state.haul.find(source_id) else return
   likeliest: Kind = if source.entry.kind == :sample { :species } else { :sample }
-  @form = Form { job: :add(source_id), first_draft: Draft { kind: kind else likeliest } }
+  @form = Form { job: :add(source.entry), first_draft: Draft { kind: kind else likeliest } }
 }
 
 pub fn begin_correcting(id: Int) {
   portion = state.haul.find(id) else return
-  @form = Form { job: :correct(id), first_draft: Draft.of(portion.entry) }
+  @form = Form { job: :correct(portion.entry), first_draft: Draft.of(portion.entry) }
 }
 
 pub fn close() { @form = none }
@@ -44,8 +46,8 @@ pub fn close() { @form = none }
 pub fn usual_name(job: Job, draft: Draft) -> Text {
   match job {
     :new_haul => names.numbered("Haul", state.sheets.map(sheet => sheet.haul.root.entry.name))
-    :add(source_id) => names.usual_name(state.haul, source_id, draft.kind, draft.fate)
-    :correct(id) => state.haul.find(id)?.entry.name else ""
+    :add(source) => names.usual_name(state.haul, source.id, draft.kind, draft.fate)
+    :correct(was) => was.name
   }
 }
 
@@ -55,12 +57,19 @@ fn entry_id(job: Job) -> Int {
   match job {
     :new_haul => haul_id
     :add(_) => state.haul.next_id()
-    :correct(id) => id
+    :correct(was) => was.id
   }
 }
 
 // Makes the change, and returns the entry as it was recorded.
 pub fn submit(job: Job, draft: Draft) -> Entry fails Problem {
+  if job is :add(seen) | :correct(seen) and state.haul.find(seen.id)?.entry != seen {
+    fail Problem {
+      field: :weight,
+      message: "Another tab has changed or removed {seen.name}. Close this form, and look again.",
+    }
+  }
+
   entry = draft.read(entry_id(job), usual_name(job, draft), known_species(job))
   changed = changed_by(job, entry) catch refusal {
     fail Problem { field: :weight, message: refusals.explain(refusal, entry.id) }
@@ -78,7 +87,7 @@ pub fn submit(job: Job, draft: Draft) -> Entry fails Problem {
 fn changed_by(job: Job, entry: Entry) -> Haul fails Refusal {
   match job {
     :new_haul => Haul(entry.name, entry.weight, fate: entry.fate)
-    :add(source_id) => state.haul.adding(source_id, entry)
+    :add(source) => state.haul.adding(source.id, entry)
     :correct(_) => state.haul.correcting(entry)
   }
 }

@@ -15,8 +15,8 @@ pub view EntryForm(form: Form) {
   live job = form.job
   live title = match @job {
     :new_haul => "New haul"
-    :add(source_id) => "Take from {state.haul.find(source_id)?.entry.name else "a portion"}"
-    :correct(_) => "Correct {form.first_draft.name}"
+    :add(source) => "Take from {source.name}"
+    :correct(was) => "Correct {was.name}"
   }
 
   fn submit(adds_another: Bool) {
@@ -74,11 +74,11 @@ pub view EntryForm(form: Form) {
 view Fields(job: Job, edit draft: Draft, edit problem: Problem?) {
   live source = match job {
     :new_haul => none
-    :add(source_id) => state.haul.find(source_id)
-    :correct(id) => state.haul.source_of(id)
+    :add(from) => state.haul.find(from.id)
+    :correct(was) => state.haul.source_of(was.id)
   }
 
-  live corrected = if job is :correct(id) { state.haul.find(id) } else { none }
+  live corrected = if job is :correct(was) { state.haul.find(was.id) } else { none }
   live room = @source.map(it => it.left() + (@corrected?.entry.weight else 0))
   live source_fate = @source.map(it => state.haul.fate_of(it.entry.id)) else :unrecorded
 
