@@ -176,3 +176,16 @@ test "a form is sent just when the entry that it was opened on is still as it wa
     expect problem(first).size == 1 and first.value("Name") == "Typed"
   }
 }
+
+test "a species that's pasted with a no-break space joins its total" {
+  tab = open_tab("/")
+  add(
+    tab,
+    "Spilled at rail, 460 kg",
+    "Count animals in full",
+    "Flapper\u{a0}skate",
+    "30",
+    count: "1",
+  )
+  expect total_for(tab, "Flapper skate") == "– | 50.0 kg 2 fish | 50.0 kg 2 fish"
+}
