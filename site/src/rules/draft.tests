@@ -72,3 +72,29 @@ test "whatever species the form records, a haul's file may have" (typed: List<Te
 
   expect are_species(known)
 }
+
+// Each character that shows as a space, or doesn't show at all.
+pub fn unseen_chars() -> List<Char> {
+  List
+    .filled_by(0x10000, code => code)
+    .filter_map(code => Char.of(code))
+    .filter(char => char.is_space() or unicode.is_default_ignorable(char))
+}
+
+test "names that look alike are read alike, whatever unseen characters they have" {
+  for char in unseen_chars() {
+    inner = if char.is_space() { "Poor{char}cod" } else { "Po{char}or {char} cod" }
+    for name in [inner, "{char}Poor cod{char}"] {
+      draft = Draft { kind: :species, name, weight: "5" }
+      expect draft.read(7, "", ["Poor cod"]).name == "Poor cod"
+      first = draft.read(7, "", []).name
+      expect Draft { ..draft, name: "Poor cod" }.read(7, "", [first]).name == first
+    }
+
+    for name in ["{char}", "Unidentified{char}"] {
+      expect read(Draft { kind: :species, name, weight: "5" }) fails Problem { field: :name, .. }
+    }
+
+    expect read(Draft { kind: :sample, name: "{char}", weight: "5" }).name == "Basket 2"
+  }
+}

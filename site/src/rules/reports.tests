@@ -38,6 +38,15 @@ test "a file can't give a species two rows, or pass one off as the unidentified 
   expect read_haul(text.replace(`"Saithe"`, "\"{name}\"")) is none
 }
 
+test "a file whose names look alike opens with one row for them" {
+  text = write_haul(examples.sorted_trawl())
+  for char in draft.unseen_chars() {
+    name = if char.is_space() { "Flapper{char}skate" } else { "Flap{char}per skate" }
+    haul = read_haul(text.replace(`"Saithe"`, json.encode(name))) else panic("{name} was refused")
+    expect by_species(estimate(haul.root)).size == 9
+  }
+}
+
 test "each fate's row has its own weight, number and uncounted weight" {
   expect lines(totals_csv(mixed_tow()))[1..] == [
     "Mixed tow,Cod,kept,360,120,0",
