@@ -41,8 +41,9 @@ samples. Multipliers compound down a path. Where the brief was silent, the page 
 - Whatever is left of a basket after its species is scaled up too, and stays unidentified.
 - The nearest fate on a path applies. Weight that has none is neither kept nor discarded.
 - A species may be weighed and not counted. Its number then reads "not counted", or "over 480 fish".
-- A species has one spelling in a haul, and can't be called "Unidentified". A file that breaks this
-  or any other rule isn't opened.
+- A species has one spelling in a haul. A name that differs from it only in case, in spacing or in
+  characters that can't be seen takes that spelling, whether it's typed or comes in a file.
+- A species can't be called "Unidentified". A file that breaks this or any other rule isn't opened.
 - A weight is from 0.01 to 1,000,000 kg, with at most two decimals, and a path has at most 16 steps.
 - Estimates are rounded only as they're shown: weights to 0.1 kg, a path's number to two decimals, and
   a total's to a whole fish. So a row or a column may be a little off its total. There are no error bars.

@@ -30,7 +30,7 @@ pub fn Draft.read(self, id: Int, usual_name: Str, known_species: [Text]) -> Entr
   typed = tidied(@name)
   name = if @kind.is_tally() {
     read_species(typed, known_species)
-  } else if typed.is_empty() {
+  } else if key_of(typed).is_empty() {
     usual_name
   } else {
     typed
@@ -50,26 +50,41 @@ pub fn Draft.read(self, id: Int, usual_name: Str, known_species: [Text]) -> Entr
   }
 }
 
-// Whether the form could have recorded all of these species in one haul, where each has one
-// spelling.
-pub fn are_species(names: [Text]) -> Bool {
-  names.all(name => (read_species(tidied(name), []) catch _ { return false }) == name)
-    and Set.of(names.map(name => unicode.name_key(name))).size == Set.of(names).size
+// These species as the form would record them in one haul, where each keeps its first spelling.
+pub fn respelled(species: [Text]) -> List<Text> fails Problem {
+  var spellings = Map<Text, Text>(), names = List<Text>()
+  for name in species {
+    names.push(spellings.get_or_insert(key_of(name), read_species(tidied(name), [])))
+  }
+
+  names
 }
 
-fn tidied(name: Str) -> Text { name.words().list().join(" ") }
+fn tidied(name: Str) -> Text {
+  unicode.split_where(name, char => char.is_space()).filter(word => not word.is_empty()).join(" ")
+}
+
+// Two names have one key if they differ only in case, in spacing or in what can't be seen.
+fn key_of(name: Str) -> Text {
+  var visible = ""
+  for char in name.chars {
+    if not unicode.is_default_ignorable(char) { visible.push_char(char) }
+  }
+
+  unicode.name_key(tidied(visible))
+}
 
 fn read_species(typed: Str, known_species: [Text]) -> Text {
-  key = unicode.name_key(typed)
+  key = key_of(typed)
   if key.is_empty() { fail Problem { field: :name, message: "Name the species." } }
-  if key == unicode.name_key("Unidentified") {
+  if key == key_of("Unidentified") {
     fail Problem {
       field: :name,
       message: "There's no need to enter these. Whatever has no species stays unidentified.",
     }
   }
 
-  known_species.first_where(known => unicode.name_key(known) == key) else typed
+  known_species.first_where(known => key_of(known) == key) else typed
 }
 
 fn read_weight(typed: Str) -> Weight {

@@ -70,7 +70,7 @@ test "whatever species the form records, a haul's file may have" (typed: List<Te
     known.push(entry.name)
   }
 
-  expect are_species(known)
+  expect respelled(known) == known
 }
 
 // Each character that shows as a space, or doesn't show at all.

@@ -78,10 +78,22 @@ pub fn write_haul(haul: Haul) -> Text {
 
 // Returns none unless the text is a haul that keeps every rule.
 pub fn read_haul(text: Str) -> Haul? {
-  haul = try json.try_decode<Haul>(text)
+  var haul = try json.try_decode<Haul>(text)
   entries = haul.root.entries()
-  species = entries.filter(entry => entry.kind.is_tally()).map(entry => entry.name)
-  if entries.all(could_be_typed) and draft.are_species(species) { haul } else { none }
+  if not entries.all(could_be_typed) { return none }
+
+  // The page itself once wrote files with names that look alike, so these are joined and not
+  // refused.
+  tallies = entries.filter(entry => entry.kind.is_tally())
+  names = draft.respelled(tallies.map(entry => entry.name)) catch _ { return none }
+  for at, entry in tallies {
+    if entry.name == names[at] { continue }
+    haul = haul.correcting(Entry { ..entry, name: names[at] }) catch _ {
+      panic("a new name always fits")
+    }
+  }
+
+  haul
 }
 
 // A weight with more decimals than the page shows would make its arithmetic look wrong.

@@ -33,9 +33,16 @@ test "a haul's file reads back, unless it's been changed to break a rule" {
 
 test "a file can't give a species two rows, or pass one off as the unidentified catch" {
   text = write_haul(examples.sorted_trawl())
-  expect read_haul(text.replace(`"Saithe"`, `"Cod"`)) is not none
-  name = each("cod", "Cod ", "Flapper  skate", "Unidentified", "unidentified")
-  expect read_haul(text.replace(`"Saithe"`, "\"{name}\"")) is none
+  for (written, spelling) in [
+    ("cod", "Cod"), ("Cod ", "Cod"), ("Flapper  skate", "Flapper skate"),
+  ] {
+    expected = json.decode<Haul>(text.replace(`"Saithe"`, json.encode(spelling)))
+    expect read_haul(text.replace(`"Saithe"`, json.encode(written))) == expected
+  }
+
+  for name in ["Unidentified", "unidentified", "\u{200b}"] {
+    expect read_haul(text.replace(`"Saithe"`, json.encode(name))) is none
+  }
 }
 
 test "a file whose names look alike opens with one row for them" {
