@@ -175,3 +175,12 @@ test "nothing that a tab can do erases work that it hasn't seen" {
   open_haul(tab, "North Sea trawl (8,400 kg)")
   expect tab.is_visible("Bin, 23 kg")
 }
+
+// A test can't kill the browser, so this takes away all that's in the area that a kill can undo.
+test "work outlasts a browser that's killed" {
+  tab = open_tab("/")
+  add(tab, "Spilled at rail, 460 kg", "Take a sample", "Bin", "23")
+  for key in tab.stored_keys(:local) { tab.store(:local, key, none, is_heard: false) }
+  tab.reload()
+  expect tab.is_visible("Bin, 23 kg")
+}
