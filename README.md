@@ -19,8 +19,9 @@ It opens with two made-up hauls. **New haul** starts your own.
 - **Pick a card, or a species in the totals,** to light up its paths and see their arithmetic.
 - **Drag a card onto another portion** to rewire it, or pull a wire from a + to a card. The Rewire
   button does the same without a drag.
-- Hauls are kept in the browser. Undo lasts until the page is reloaded or another tab makes a change.
-  You can download the totals and the paths as CSV, or a haul as a file to open elsewhere.
+- Hauls are kept in the browser, and outlast its being killed. Undo goes back 200 steps, and lasts
+  until the page is reloaded or another tab makes a change. You can download the totals and the paths
+  as CSV, or a haul as a file to open elsewhere.
 - A tab that has missed another's work, as a frozen one does, never writes over it. It catches up, and
   asks you to look again. So does a form, if another tab has changed the entry that it was opened on.
 - Press ? for the keys.

@@ -32,7 +32,7 @@ view Page() {
     <TopBar/>
     if state.is_unreadable {
       <p class="alert warning" role="alert">
-        "The hauls that were saved in this browser couldn't be read, so these are the examples."
+        "The hauls that were saved in this browser couldn't be read, so these are the examples or an older copy."
       </p>
     }
     <main>

@@ -10,11 +10,16 @@ import ./screen
 
 var history = undo.History<Logbook>.new(max_steps: 200)
 
+// The page used to keep its logbook here. That one stands in until the first change is saved.
+live earlier = storage.slot("logbook", Logbook.of_examples(), to_text: logbook.to_text)
+
+// The :unsent area outlasts a browser that's killed.
 // An Undo from before another tab's change would erase that change.
 live saved = storage.slot(
   "logbook",
-  Logbook.of_examples(),
+  @earlier.value,
   to_text: logbook.to_text,
+  area: :unsent,
   on.outside_change: @history.clear(),
 )
 
@@ -26,7 +31,7 @@ live sheet = @saved.value.sheet(@open_id)
 
 pub live sheets = @saved.value.sheets
 pub live sheet_id = @sheet.id
-pub live is_unreadable = @saved.is_unreadable
+pub live is_unreadable = @saved.is_unreadable or (@saved.found is none and @earlier.is_unreadable)
 pub live can_undo = @history.can_undo()
 pub live can_redo = @history.can_redo()
 

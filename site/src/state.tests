@@ -1,4 +1,4 @@
-import test_tabs { BrowserTab, css, open_tab, wait }
+import test_tabs { BrowserTab, css, open_blank_tab, open_tab, wait }
 import ./rules/builders { mixed_tow }
 import ./rules/entry { Entry }
 import ./steps { add, correct_weight, fill_in, multipliers, open_file, rows, total_for }
@@ -85,8 +85,8 @@ test "a form closes if another tab deletes its haul" {
 test "a saved logbook that breaks a rule isn't shown, and the page says so" {
   tab = open_tab("/")
   correct_weight(tab, "To the hold, 5,600 kg", "4900")
-  text = tab.stored(:local, "logbook") else panic("the change was saved")
-  tab.store(:local, "logbook", text.replace("4900", "49"))
+  text = tab.stored(:unsent, "logbook") else panic("the change was saved")
+  tab.store(:unsent, "logbook", text.replace("4900", "49"))
   tab.reload()
   expect tab.has_text(css("[role=alert].warning"), "couldn't be read")
     and multipliers(tab)[0] == "×80"
@@ -99,7 +99,7 @@ fn miss_work(tab: BrowserTab) {
   bin = Entry { id: 0, kind: :sample, name: "Bin", weight: 23 }
   expect book.put(trawl, trawl.haul.adding(spilled_id, bin))
   _ = book.add(Haul("Haul 1", 1000))
-  tab.store(:local, "logbook", logbook.to_text(book), is_heard: false)
+  tab.store(:unsent, "logbook", logbook.to_text(book), is_heard: false)
 }
 
 test "a tab that missed another's basket doesn't erase it with a correction" {
@@ -183,4 +183,29 @@ test "work outlasts a browser that's killed" {
   for key in tab.stored_keys(:local) { tab.store(:local, key, none, is_heard: false) }
   tab.reload()
   expect tab.is_visible("Bin, 23 kg")
+}
+
+fn open_with_earlier(text: Str) -> BrowserTab {
+  tab = open_blank_tab()
+  tab.store(:local, "logbook", text)
+  tab.visit("/")
+  tab
+}
+
+test "the hauls that an earlier version of the page saved are carried over" {
+  var book = Logbook.of_examples()
+  _ = book.add(mixed_tow())
+  tab = open_with_earlier(logbook.to_text(book))
+  correct_weight(tab, "To the hold, 5,600 kg", "4900")
+  tab.reload()
+  expect multipliers(tab)[0] == "×70"
+  open_haul(tab, "Mixed tow (2,000 kg)")
+  expect multipliers(tab) == ["×20"]
+}
+
+test "the page says so if an earlier version's logbook can't be read, and leaves it as it is" {
+  tab = open_with_earlier("[")
+  expect tab.has_text(css("[role=alert].warning"), "couldn't be read")
+  correct_weight(tab, "To the hold, 5,600 kg", "4900")
+  expect tab.count(css("[role=alert].warning")) == 0 and tab.stored(:local, "logbook") == "["
 }
