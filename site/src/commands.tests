@@ -45,3 +45,10 @@ test "the help opens and closes" {
   tab.press("escape")
   expect not tab.is_visible("No fish is counted twice")
 }
+
+test "Delete on the haul's own card says that it can't be removed" {
+  tab = open_tab("/")
+  tab.click("North Sea trawl, 8,400 kg")
+  tab.press("delete")
+  expect tab.has_text(css(".toast"), "can't be removed") and tab.is_disabled("Undo")
+}
