@@ -16,6 +16,6 @@ pub fn explain(refusal: Refusal, id: Int) -> Text {
     :missing => "That's no longer in this haul."
     :into_itself => "A portion can't come from itself, or from something that was taken from it."
     :too_deep => "A path can have at most {max_steps} steps."
-    :is_the_haul => "The haul doesn't come from anything."
+    :is_the_haul => "The haul itself can't be removed or rewired, since everything comes from it."
   }
 }
