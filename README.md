@@ -10,6 +10,20 @@ has been tried only in Chromium.
     stet run --watch    # serves it at http://127.0.0.1:8080
     stet release        # writes the site to site/dist
 
+## Open questions for the owner
+
+The spec doesn't settle these, and each changes the totals.
+
+1. **Should an animal that's counted in full inside a basket change the estimates beside it?** Today it
+   does, even from inside a sorted portion of that basket, since its weight comes off the basket. In a
+   1,000 kg haul, a 31 kg basket has 18 kg of cod and a sorted 13 kg. Counting 12 kg of that as one
+   skate takes the cod from 580.6 to 936 kg. If the cod stayed as it was, the 375 kg that the skate no
+   longer stands for would have to be unidentified.
+2. **Can a species be both counted in full and sampled?** Today it can, and the two are added. The first
+   example has one Flapper skate counted in full from the chute. Recording another as a species in the
+   chute's basket gives 41 of them. That's right if only the large ones were pulled out, and wrong if
+   all of them were. The page could instead warn of it, or refuse it.
+
 ## Using it
 
 It opens with two made-up hauls. **New haul** starts your own.
@@ -42,12 +56,13 @@ samples. Multipliers compound down a path. Where the brief was silent, the page 
 - Whatever is left of a basket after its species is scaled up too, and stays unidentified.
 - The nearest fate on a path applies. Weight that has none is neither kept nor discarded.
 - A species may be weighed and not counted. Its number then reads "not counted", or "over 480 fish".
-- A species has one spelling in a haul. A name that differs from it only in case, in spacing or in
-  characters that can't be seen takes that spelling, whether it's typed or comes in a file.
+- A species has one spelling in a haul. A name that differs from it only in case, in the spaces
+  between its words or in characters that can't be seen takes that spelling, even in a file.
 - A species can't be called "Unidentified". A file that breaks this or any other rule isn't opened.
 - A weight is from 0.01 to 1,000,000 kg, with at most two decimals, and a path has at most 16 steps.
-- Estimates are rounded only as they're shown: weights to 0.1 kg, a path's number to two decimals, and
-  a total's to a whole fish. So a row or a column may be a little off its total. There are no error bars.
+- Estimates are rounded only as they're shown: weights to 0.1 kg, a path's number to two decimals,
+  and a total's to a whole fish. So a row or a column may be a little off its total. There are no
+  error bars.
 
 ## What's proved
 
@@ -102,11 +117,13 @@ path is too long. The proofs about paths and changes rely on that.
 
 - Turning a fraction into the multiplier that's printed, and writing out the sums. On random hauls,
   the written fractions and the cards' multipliers are worked out again, and the estimates are
-  compared with a calculation in floats.
+  compared with a calculation in floats. So is each total's number, to the nearest fish.
 - The fates of the portions' cards and of the ribbons, and the weight that a portion stands for.
 - The order of a portion's parts, and that a change doesn't panic. Random changes are compared with a
   plain list, on short hauls and on ones of 60 to 90 entries. The reason for a refusal has examples.
 - Reading what's typed, giving a species one spelling, rounding, saving, Undo, files and the layout.
+  Each kind of change is tried from a tab that has missed another's work. A test can't kill the
+  browser, so it checks that the hauls are in the storage that outlasts that.
 - All that the page shows, such as the words "over 480 fish". Tests in Chromium read its figures
   back, and compare them with answers that were worked out by hand.
 
@@ -114,6 +131,10 @@ path is too long. The proofs about paths and changes rely on that.
 
 site/src/rules has plain functions, site/src has the state, and site/src/views has the views.
 site/src/rules/proofs has lemmas and the words that claims use. None of that runs.
+
+The logbook is saved in the `:unsent` area. One in `:local`, from an earlier version, is read until
+the first change and never written. Both count toward the browser's 5 MB, and 200 hauls of 80 entries
+take 1.8 MB.
 
 It uses Stet's look, data_table, zoomable, panes, tree_view, undo, uploads, icons, dialog, toasts,
 tabs, menus, tooltips, shortcuts and combobox. It leaves tree_view's `movable`, which would drag rows
