@@ -209,3 +209,18 @@ test "the page says so if an earlier version's logbook can't be read, and leaves
   correct_weight(tab, "To the hold, 5,600 kg", "4900")
   expect tab.count(css("[role=alert].warning")) == 0 and tab.stored(:local, "logbook") == "["
 }
+
+test "work and Undo go on while storage is full, and are saved once there's room" {
+  tab = open_tab("/")
+  correct_weight(tab, "To the hold, 5,600 kg", "4900")
+  tab.set_storage_full(true)
+  add(tab, "Spilled at rail, 460 kg", "Take a sample", "Bin", "23")
+  add(tab, "Spilled at rail, 460 kg", "Take a sample", "Tote", "23")
+  tab.click("Undo")
+  expect tab.has_text(css("[role=alert]"), "couldn't be saved")
+
+  tab.set_storage_full(false)
+  correct_weight(tab, "To the hold, 4,900 kg", "4200")
+  tab.reload()
+  expect multipliers(tab) == ["×60", "×60", "×40", "×6", "×20"]
+}
