@@ -10,20 +10,6 @@ has been tried only in Chromium.
     stet run --watch    # serves it at http://127.0.0.1:8080
     stet release        # writes the site to site/dist
 
-## Open questions for the owner
-
-The spec doesn't settle these, and each changes the totals.
-
-1. **Should an animal that's counted in full inside a basket change the estimates beside it?** Today it
-   does, even from inside a sorted portion of that basket, since its weight comes off the basket. In a
-   1,000 kg haul, a 31 kg basket has 18 kg of cod and a sorted 13 kg. Counting 12 kg of that as one
-   skate takes the cod from 580.6 to 936 kg. If the cod stayed as it was, the 375 kg that the skate no
-   longer stands for would have to be unidentified.
-2. **Can a species be both counted in full and sampled?** Today it can, and the two are added. The first
-   example has one Flapper skate counted in full from the chute. Recording another as a species in the
-   chute's basket gives 41 of them. That's right if only the large ones were pulled out, and wrong if
-   all of them were. The page could instead warn of it, or refuse it.
-
 ## Using it
 
 It opens with two made-up hauls. **New haul** starts your own.
@@ -48,11 +34,18 @@ It opens with two made-up hauls. **New haul** starts your own.
 3. **A portion with no sample stays unidentified,** and borrows nothing from its neighbors.
 
 A portion's multiplier is its weight, less all that was set apart from it, over the weight of its
-samples. Multipliers compound down a path. Where the brief was silent, the page decides these:
+samples. Multipliers compound down a path. Where the brief was silent, these rules apply:
 
 - Several samples of one portion are pooled. They're separate fish, and have no fate of their own.
 - If an animal that's counted in full came up in a basket, its weight comes off both the basket and
-  what the basket stands for. A basket that held nothing else identifies nothing else.
+  what the basket stands for. That changes the estimates beside it, even from inside a sorted portion
+  of the basket, since the basket's weight included the animal. A basket that held nothing else
+  identifies nothing else.
+- A species may be both counted in full and sampled, and the two are added, since observers often pull
+  out only the large ones. The page can't know whether that's meant, or one fish was written down
+  twice. So whenever a haul has a species both counted in full and recorded as a species inside any
+  sample, its row in the totals gives the two parts, and asks her to check that they aren't the same
+  fish. Nothing is refused, and the CSV files have no warning.
 - Whatever is left of a basket after its species is scaled up too, and stays unidentified.
 - The nearest fate on a path applies. Weight that has none is neither kept nor discarded.
 - A species may be weighed and not counted. Its number then reads "not counted", or "over 480 fish".
