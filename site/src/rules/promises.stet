@@ -5,6 +5,7 @@ import ./portion { Portion }
 import ./proofs/multipliers { is_product, one, shown_multiplier }
 import ./proofs/neighbors { is_inside, is_same_outside }
 import ./proofs/paths { nearest_fate, one_if, path_of, times_in, way_to }
+import ./totals { overlap_of }
 import ./working { steps_to }
 
 part proofs/promises
@@ -102,4 +103,32 @@ pub proof fn neighbors_are_untouched(before: Haul, after: Haul, id: Int, finding
   prove is_due(finding, a) == is_due(finding, b)
   estimate_has_what_is_due(before, finding)
   estimate_has_what_is_due(after, finding)
+}
+
+// A species is warned of just when the haul has it both counted in full and recorded as a species
+// inside a sample, however far down.
+pub proof fn warns_of_just_what_may_be_counted_twice(haul: Haul, species: Text) {
+  spec is_counted = any id: Int { is_counted_as(species, path_of(haul.root, id)) }
+  spec is_sampled = any id: Int { is_sampled_as(species, path_of(haul.root, id)) }
+  claim if estimate(haul.root) returns findings and overlap_of(species, findings) returns overlap {
+    (overlap is not none) == (is_counted and is_sampled)
+  }
+
+  prove every id: Int { times_in(haul.root, id) <= 1 } by { id_is_unique(haul, id) }
+  prove every id: Int {
+    ends_in(haul.root, id) == one_if(path_of(haul.root, id).last() is some(end) and is_end(end))
+  } by {
+    end_is_on_path(haul.root, id)
+  }
+}
+
+spec fn is_counted_as(species: Text, path: [Portion]) -> Bool {
+  path.last() is some(end) and end.entry.name == species and end.entry.kind == :counted
+}
+
+spec fn is_sampled_as(species: Text, path: [Portion]) -> Bool {
+  path.last() is some(end)
+    and end.entry.name == species
+    and end.entry.kind == :species
+    and path.any(it => it.entry.kind == :sample)
 }

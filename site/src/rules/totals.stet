@@ -15,6 +15,9 @@ pub Total is fields.Fields
 // How the haul's weight is known.
 pub data Balance { scaled: Kg, weighed: Kg, counted: Kg, unidentified: Kg }
 
+// The two parts of a species that's both counted in full and sampled, which may be the same fish.
+pub data Overlap { counted: Amount, scaled: Amount }
+
 pub fn amount_of(findings: [Finding], is_wanted: pure fn(Finding) -> Bool) -> Amount {
   claim is_sum_of(result, findings.filter(is_wanted))
 
@@ -92,6 +95,25 @@ pub fn by_species(findings: [Finding]) -> List<Total> {
 
   totals.sort_by(total => (total.species is none, -total.all.weight.units))
   totals
+}
+
+pub fn overlap_of(species: Str, findings: [Finding]) -> Overlap? {
+  spec counted_part =
+    findings.filter(it => it.record.species == species and it.record.basis == :counted)
+  spec scaled_part =
+    findings.filter(it => it.record.species == species and it.record.basis == :sampled)
+  claim (result is none) == (counted_part.is_empty() or scaled_part.is_empty())
+  claim if result is some(overlap) {
+    is_sum_of(overlap.counted, counted_part) and is_sum_of(overlap.scaled, scaled_part)
+  }
+
+  own = findings.filter(it => it.record.species == species)
+  if not own.any(it => it.record.basis == :counted) { return none }
+  if not own.any(it => it.record.basis == :sampled) { return none }
+  Overlap {
+    counted: amount_of(own, it => it.record.basis == :counted),
+    scaled: amount_of(own, it => it.record.basis == :sampled),
+  }
 }
 
 pub fn balance_of(findings: [Finding]) -> Balance {

@@ -43,3 +43,20 @@ test "weight that wasn't counted stays under its own fate" {
   expect cod.unrecorded == Amount { weight: 80, number: 0, uncounted: 80 }
   expect cod.all == Amount { weight: 150, number: 80, uncounted: 100 }
 }
+
+test "an overlap has all that was counted and all that was scaled, and not what was weighed whole" {
+  sorted_out = heap(8, [fish("Cod", 2, none, fate: :kept), animals("Cod", 5, 1)])
+  sample = basket(25, [fish("Cod", 3, 4), sorted_out])
+  haul = heap(250, [sample, animals("Cod", 38, 2, fate: :kept), fish("Cod", 7, 9)])
+  expect overlap_of("Cod", estimate(haul)) == Overlap {
+    counted: Amount { weight: 43, number: 3, uncounted: 0 },
+    scaled: Amount { weight: 50, number: 40, uncounted: 20 },
+  }
+}
+
+test "there's no overlap without both parts of one species" {
+  sample = basket(20, [fish("Dab", 3, 4), animals("Ling", 5, 1)])
+  whole = [fish("Dab", 7, 9), fish("Ling", 7, 9), animals("Ling", 6, 1)]
+  findings = estimate(heap(250, [sample] + whole))
+  expect overlap_of(each("Dab", "Ling", "Cod"), findings) is none
+}
