@@ -12,6 +12,8 @@
 .totals .species.unidentified { font-style: italic; color: var(--faint-ink) }
 .totals .bar { display: flex; height: 4px; margin-top: 5px; min-width: 70px }
 .totals .bar span { background: var(--tone) }
+.totals .overlap { display: flex; gap: 6px; margin: 6px 0 2px; padding: 6px 8px; font-size: .8rem; font-weight: 400 }
+.totals .overlap svg { flex: none }
 
 /* The columns take only the room that their figures need, so that all of them fit the panel. */
 .totals table { table-layout: auto; min-width: 0 !important; font-variant-numeric: tabular-nums }

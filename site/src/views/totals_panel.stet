@@ -1,8 +1,9 @@
 // The estimated weight and number of each species, kept and discarded.
+import icons { Icon }
 import extra/data_table { Column }
 import ../rules/entry { Fate }
 import ../rules/figures
-import ../rules/totals { Amount, Total }
+import ../rules/totals { Amount, Overlap, Total, overlap_of }
 import ../selection
 import ../state
 import ./words { estimated_kg, fate_label, number_of, species_label }
@@ -82,6 +83,23 @@ view SpeciesCell(total: Total) {
   if total.unrecorded.weight > 0 {
     <small>"{estimated_kg(total.unrecorded.weight)} has no fate"</small>
   }
+  if total.species is some(name) and overlap_of(name, state.findings) is some(overlap) {
+    <OverlapWarning overlap={overlap}/>
+  }
+}
+
+view OverlapWarning(overlap: Overlap) {
+  <p class="overlap alert warning">
+    <Icon name={icons.triangle_alert} width="16" height="16"/>
+    <span>
+      "{weight_and_number(overlap.counted)} was counted in full and "
+      "{weight_and_number(overlap.scaled)} was scaled up. Check that they aren't the same fish."
+    </span>
+  </p>
+}
+
+fn weight_and_number(amount: Amount) -> Text {
+  "{estimated_kg(amount.weight)} ({number_of(amount)})"
 }
 
 view AmountCell(amount: Amount) {
