@@ -189,3 +189,20 @@ test "a species that's pasted with a no-break space joins its total" {
   )
   expect total_for(tab, "Flapper skate") == "– | 50.0 kg 2 fish | 50.0 kg 2 fish"
 }
+
+test "Shift+Enter adds the suggestion that's highlighted" {
+  tab = open_tab("/")
+  tab.click("Take from Basket 3")
+  tab.type("Weight in kg", "2")
+  tab.type("Species name", "hadd")
+  tab.press("down")
+  tab.press("shift+enter")
+  expect tab.texts(css("dialog [role=status].success")) == ["Added Haddock, 2 kg."]
+  expect tab.value("Species name") == "" and tab.value("Weight in kg") == ""
+  expect tab.is_focused("Species name") and tab.texts(css("[role=option]")).is_empty()
+
+  tab.click("Close")
+  expect total_for(tab, "Haddock")
+    == "3,400.0 kg 6,320 fish | 538.7 kg over 3,899 fish | 3,938.7 kg over 10,219 fish"
+  expect total_for(tab, "hadd") is none
+}
