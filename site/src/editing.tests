@@ -206,3 +206,28 @@ test "Shift+Enter adds the suggestion that's highlighted" {
     == "3,400.0 kg 6,320 fish | 538.7 kg over 3,899 fish | 3,938.7 kg over 10,219 fish"
   expect total_for(tab, "hadd") is none
 }
+
+test "whichever Enter sends either form, it records what's highlighted, or else what was typed" {
+  set_time_limit(120s)
+  is_correction = each(false, true)
+  key = each("enter", "shift+enter", "ctrl+enter", "alt+enter", "meta+enter")
+  tab = open_tab("/")
+  for (arrows, name) in [(0, "so"), (2, "Lemon sole")] {
+    tab.click(if is_correction { "Dab, 1 kg" } else { "Basket 3, 54 kg" })
+    tab.click(if is_correction { "Correct" } else { "Record a species" })
+    tab.type("Weight in kg", "0.75")
+    tab.type("Species name", "so")
+    for _ in 0..arrows { tab.press("down") }
+    expect tab.texts(css("[role=option][aria-selected=true]")).all(it => it == name)
+    tab.press(key)
+
+    // Some of these keys leave the form to be sent.
+    if tab.count(css("dialog")) > 0 {
+      is_added = tab.is_visible("Close")
+      tab.click(if is_added { "Close" } else if is_correction { "Save" } else { "Add" })
+    }
+
+    expect tab.is_visible("{name}, 0.75 kg")
+    tab.click("Undo")
+  }
+}
