@@ -231,3 +231,21 @@ test "whichever Enter sends either form, it records what's highlighted, or else 
     tab.click("Undo")
   }
 }
+
+test "the suggestions open on a click, are picked by one, and close before the form does" {
+  tab = open_tab("/")
+  tab.click("Take from Basket 3")
+  tab.click("Species name")
+  tab.click(css("[role=option]", text: "Saithe"))
+  expect tab.value("Species name") == "Saithe" and tab.is_focused("Weight in kg")
+  tab.type("Species name", "zzz")
+  expect tab.is_visible("No matches")
+
+  // A suggestion that she has backed out of isn't added.
+  tab.type("Weight in kg", "2")
+  tab.type("Species name", "hadd")
+  tab.press("down")
+  tab.press("escape")
+  tab.press("shift+enter")
+  expect tab.is_visible("Added hadd, 2 kg.")
+}

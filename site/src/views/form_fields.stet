@@ -36,21 +36,40 @@ pub view NameField(edit name: Text, usual: Str) {
 }
 
 pub view SpeciesField(edit name: Text, known: List<Text>, problem: Problem?) {
+  live list = combobox.choices(names.suggestions(known, @name), on.pick: pick(value))
+
+  fn pick(species: Str) {
+    @name = species
+    Window.focus("field-weight")
+  }
+
+  // The list takes only a plain Enter. Any other may send the form, so it has to pick first.
+  fn press(key: KeyEvent) {
+    if @list.press(key) { return }
+    if key.key == "Enter" and @list.active is some(at) { @list.pick(at) }
+  }
+
   <label for="field-name">"Species name"</label>
-  <combobox.Combobox
+  <input
     id="field-name"
+    type="text"
+    role="combobox"
     autofocus
+    autocomplete="off"
     aria-invalid={is_at_fault(problem, :name)}
-    text={@name}
-    options={names.suggestions(known, @name)}
-    on.input={@name = value}
-    on.pick={
-      @name = value
-      Window.focus("field-weight")
-    }
-  >
+    aria-autocomplete="list"
+    aria-expanded={@list.is_showing}
+    aria-controls={@list.id}
+    aria-activedescendant={@list.active_id}
+    value={edit @name}
+    on.input={@list.start_over()}
+    on.click={@list.open()}
+    on.keydown={press(event)}
+    on.blur={@list.close()}
+  />
+  <combobox.Listbox list={@list} no_options={if @name.is_empty() { "" } else { "No matches" }}>
     view row(species) { {species} }
-  </combobox.Combobox>
+  </combobox.Listbox>
 }
 
 // `room` is the most that the source has left to give. The haul itself has no source.
