@@ -20,6 +20,19 @@ pub fn Logbook.of_examples() -> Logbook {
   }
 }
 
+pub fn Logbook.of_sheets(take sheets: List<Sheet>) -> Logbook? {
+  next_id = (try sheets.map(it => it.id).max()) + 1
+  Logbook { sheets, next_id }
+}
+
+// A field that isn't known counts as damage, since it may be a misspelled one that holds her work.
+// So does an id that two hauls share or would come to share, since only one could be opened.
+pub fn read(text: Str) -> Logbook? {
+  book = json.decode_strict<Logbook>(text) catch _ { return none }
+  ids = book.sheets.map(it => it.id)
+  if Set.of(ids).size == ids.size and ids.all(id => id < book.next_id) { book } else { none }
+}
+
 pub fn to_text(logbook: Logbook) -> Text {
   json.encode_deep(logbook) catch _ { panic("a haul's depth is limited") }
 }
