@@ -22,6 +22,10 @@ It opens with two made-up hauls. **New haul** starts your own.
 - Hauls are kept in the browser, and outlast its being killed. Undo goes back 200 steps, and lasts
   until the page is reloaded or another tab makes a change. You can download the totals and the paths
   as CSV, or a haul as a file to open elsewhere.
+- If the saved logbook is damaged, every haul that can be read whole still opens. A notice says how
+  many couldn't, and offers the saved text, exactly as it was, as a download. The text is kept until
+  you dismiss the notice, which deletes it. If there's no room to keep it beside your changes, the
+  page says that they couldn't be saved.
 - A tab that has missed another's work, as a frozen one does, never writes over it. It catches up, and
   asks you to look again. So does a form, if another tab has changed the entry that it was opened on.
 - Press ? for the keys.
@@ -126,8 +130,9 @@ site/src/rules has plain functions, site/src has the state, and site/src/views h
 site/src/rules/proofs has lemmas and the words that claims use. None of that runs.
 
 The logbook is saved in the `:unsent` area. One in `:local`, from an earlier version, is read until
-the first change and never written. Both count toward the browser's 5 MB, and 200 hauls of 80 entries
-take 1.8 MB.
+the first change, and is left alone unless it's damaged and dismissed. Both count toward the browser's
+5 MB, as does a damaged text, and 200 hauls of 80 entries take 1.8 MB. If an earlier version set a
+damaged text aside, its readable hauls are added to the logbook, once.
 
 It uses Stet's look, data_table, zoomable, panes, tree_view, undo, uploads, icons, dialog, toasts,
 tabs, menus, tooltips, shortcuts and combobox. It leaves tree_view's `movable`, which would drag rows

@@ -14,6 +14,7 @@ import ./views/help { Help }
 import ./views/legend { Legend }
 import ./views/panel { Panel }
 import ./views/top_bar { TopBar }
+import ./views/unread_notices { UnreadNotices }
 
 const side_by_side = [
   Pane { label: "Diagram", least: 360 },
@@ -30,11 +31,7 @@ view Page() {
     on.keydown={if @listener.press(event, commands.all) is some(action) { commands.run(action) }}
   >
     <TopBar/>
-    if state.is_unreadable {
-      <p class="alert warning" role="alert">
-        "The hauls that were saved in this browser couldn't be read, so these are the examples or an older copy."
-      </p>
-    }
+    <UnreadNotices/>
     <main>
       <Panes
         key={screen.is_narrow}

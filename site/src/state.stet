@@ -7,17 +7,24 @@ import ./rules/layout { lay_out }
 import ./rules/logbook { Logbook }
 import ./rules/totals { balance_of, by_species, total_of }
 import ./screen
+import ./unread
 
 var history = undo.History<Logbook>.new(max_steps: 200)
 
 // The page used to keep its logbook here. That one stands in until the first change is saved.
-live earlier = storage.slot("logbook", Logbook.of_examples(), to_text: logbook.to_text)
+live earlier = storage.slot(
+  "logbook",
+  unread.spared_in(:local) else Logbook.of_examples(),
+  from_text: logbook.read,
+  to_text: logbook.to_text,
+)
 
 // The :unsent area outlasts a browser that's killed.
 // An Undo from before another tab's change would erase that change.
 live saved = storage.slot(
   "logbook",
-  @earlier.value,
+  unread.spared_in(:unsent) else @earlier.value,
+  from_text: logbook.read,
   to_text: logbook.to_text,
   area: :unsent,
   on.outside_change: @history.clear(),
@@ -31,7 +38,6 @@ live sheet = @saved.value.sheet(@open_id)
 
 pub live sheets = @saved.value.sheets
 pub live sheet_id = @sheet.id
-pub live is_unreadable = @saved.is_unreadable or (@saved.found is none and @earlier.is_unreadable)
 pub live can_undo = @history.can_undo()
 pub live can_redo = @history.can_redo()
 
@@ -45,6 +51,46 @@ pub live species_totals = by_species(@findings)
 pub live grand_total = total_of(none, @findings)
 pub live balance = balance_of(@findings)
 
+live other_tabs = storage.watch("logbook", on.outside_change: recover())
+
+task recover_at_start { recover() }
+
+// A page that opens on a damaged logbook already has the hauls that were spared. This adds them in
+// a tab that had read an older one, and from a text that an earlier version of the page set aside.
+fn recover() {
+  unread.search_again()
+  @saved.read_again()
+  for damaged in copy unread.texts {
+    if unread.is_recovered(damaged) { continue }
+    for spared in damaged.salvage.book?.sheets else [] {
+      if @sheets.any(it => it.haul == spared.haul) { continue }
+      _ = @saved.change(it => it.add(spared.haul))
+      @history.clear()
+    }
+
+    unread.note_recovered(damaged, is_saved: not @saved.has_failed)
+  }
+}
+
+pub fn dismiss(digest: Str) {
+  recover()
+  unread.discard(digest, @saved.value)
+
+  // A slot that had no room to save still holds the text, and sets it aside when it next does.
+  if @saved.has_failed {
+    save(_ => {})
+    unread.discard(digest, @saved.value)
+  }
+}
+
+// A tab that was frozen may not have heard of damage, and mustn't save over the hauls that it
+// spared.
+fn save<R: Owned>(make_change: pure fn(edit Logbook) -> R) -> R {
+  @saved.read_again()
+  if @saved.is_unreadable { recover() }
+  @saved.change(make_change)
+}
+
 pub fn open(id: Int) {
   @open_id = id
   @last_opened.set(id)
@@ -52,7 +98,7 @@ pub fn open(id: Int) {
 
 pub fn add_haul(haul: Haul) {
   @history.record(@saved.value)
-  open(@saved.change(it => it.add(haul)))
+  open(save(it => it.add(haul)))
 }
 
 // A tab that's frozen misses what others save. A change that would erase that isn't made, and the
@@ -63,13 +109,13 @@ pub fn change_to(changed: Haul) fails Outdated {
   if changed == @haul { return }
   seen = copy @sheet
   @history.record(@saved.value)
-  if not @saved.change(it => it.put(seen, changed)) { fail Outdated {} }
+  if not save(it => it.put(seen, changed)) { fail Outdated {} }
 }
 
 pub fn delete_open_haul() fails Outdated {
   seen = copy @sheet
   @history.record(@saved.value)
-  if not @saved.change(it => it.remove(seen)) { fail Outdated {} }
+  if not save(it => it.remove(seen)) { fail Outdated {} }
 }
 
 pub fn step_back() fails Outdated {
@@ -85,6 +131,6 @@ pub fn step_forward() fails Outdated {
 // The haul that changes is opened, so that nothing is undone out of sight.
 fn restore(book: Logbook) fails Outdated {
   seen = copy @saved.value
-  if not @saved.change(it => it.restore(seen, book)) { fail Outdated {} }
+  if not save(it => it.restore(seen, book)) { fail Outdated {} }
   if book.changed_since(seen) is some(id) { open(id) }
 }

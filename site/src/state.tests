@@ -89,7 +89,9 @@ test "a saved logbook that breaks a rule isn't shown, and the page says so" {
   tab.store(:unsent, "logbook", text.replace("4900", "49"))
   tab.reload()
   expect tab.has_text(css("[role=alert].warning"), "couldn't be read")
-    and multipliers(tab)[0] == "×80"
+    and haul_name(tab) == "Bering Sea tow"
+  tab.click("Hauls")
+  expect tab.texts(css("[role=menuitemradio]")) == ["Bering Sea tow (42,000 kg)"]
 }
 
 // A tab that's frozen, or in the back/forward cache, doesn't hear what another one saves.
@@ -205,9 +207,9 @@ test "the hauls that an earlier version of the page saved are carried over" {
 
 test "the page says so if an earlier version's logbook can't be read, and leaves it as it is" {
   tab = open_with_earlier("[")
-  expect tab.has_text(css("[role=alert].warning"), "couldn't be read")
+  expect tab.has_text(css("[role=alert].warning"), "None of your saved hauls could be read")
   correct_weight(tab, "To the hold, 5,600 kg", "4900")
-  expect tab.count(css("[role=alert].warning")) == 0 and tab.stored(:local, "logbook") == "["
+  expect tab.count(css("[role=alert].warning")) == 1 and tab.stored(:local, "logbook") == "["
 }
 
 test "work and Undo go on while storage is full, and are saved once there's room" {

@@ -92,6 +92,11 @@ test "whatever the damage, each haul that it spares opens, and the notice counts
   cases: List<(Text, List<Text>, Str)> = [
     (text.replace("5600", "56"), all[1..], "1 saved haul"),
     (text.replace(`"name":"Haul`, `"nom":"Haul`), [trawl, tow], "2 saved hauls"),
+    (
+      text.replace(`"parts":[{"entry":{"id":15`, `"pants":[{"entry":{"id":15`),
+      all[1..],
+      "1 saved haul",
+    ),
     (text.replace(`"sheets":[`, `"sheets":[null,`), all, "1 saved haul"),
     (text.replace("42000", "42x00"), [trawl, small, all[3]], "At least 1 saved haul"),
     (text.first_bytes(text.size - 40), three_hauls, "At least 1 saved haul"),
@@ -127,13 +132,16 @@ test "however damage is met, the good hauls open, and the text stays until it's 
   tab.type("Name", "Next")
   tab.type("Weight in kg", "5")
   tab.click("Add")
-  expect hauls(tab) == three_hauls + ["Next (5 kg)"] and offered(tab) == [damaged]
+
+  // A tab that had read the fourth haul before it was damaged still has it.
+  fourth: List<Text> = if meeting is :open | :frozen { ["Haul 2 (777 kg)"] } else { [] }
+  expect hauls(tab) == three_hauls + fourth + ["Next (5 kg)"] and offered(tab) == [damaged]
 
   tab.click("Undo")
   tab.click("Hauls")
   tab.click("Haul 1 (1,000 kg)")
   correct_weight(tab, "Haul 1, 1,000 kg", "900")
-  corrected = three_hauls[..2] + ["Haul 1 (900 kg)"]
+  corrected = three_hauls[..2] + ["Haul 1 (900 kg)"] + fourth
   tab.reload()
   expect hauls(tab) == corrected and offered(tab) == [damaged]
 
@@ -187,4 +195,22 @@ test "a frozen tab dismisses only the text that it showed" {
   tab.store(:unsent, "logbook", unseen, is_heard: false)
   tab.click("Dismiss")
   expect offered(tab) == [unseen] and hauls(tab).has("Haul 2 (777 kg)")
+}
+
+test "a text that's dismissed before any change doesn't come back with one, in either tab" {
+  first = open_on(saved_text().replace("777", "0"))
+  second = open_tab("/")
+  first.click("Dismiss")
+  correct_weight(if each(true, false) { first } else { second }, "To the hold, 5,600 kg", "4900")
+  first.reload()
+  expect notices(first).is_empty() and hauls(first) == three_hauls
+}
+
+test "a frozen tab doesn't save over spared hauls that it never saw" {
+  frozen = open_on(logbook.to_text(Logbook.of_examples()))
+  frozen.store(:unsent, "logbook", saved_text().replace("777", "0"), is_heard: false)
+  expect hauls(open_tab("/")) == three_hauls
+  correct_weight(frozen, "To the hold, 5,600 kg", "4900")
+  frozen.reload()
+  expect hauls(frozen) == three_hauls and frozen.is_visible("To the hold, 4,900 kg")
 }
