@@ -66,3 +66,75 @@ test "Tab brings each card of six baskets wholly into view" {
 
   expect tab.is_focused("Fish 6.6, 5 kg")
 }
+
+// Its last basket is subsampled again and again, so that the diagram is wider than it's tall.
+fn wide_haul() -> Haul {
+  var haul = tall_haul(4, 4), source_id = 16
+  for step in 1..=7 {
+    id = haul.next_id()
+    haul = haul.adding(source_id, Entry { id, kind: :sample, name: "Part {step}", weight: 5 })
+    source_id = id
+  }
+
+  haul
+}
+
+test "a tall haul of any shape opens on its own card, however it's opened" {
+  set_time_limit(120s)
+  tab = open_at(each(desktop, phone, (900, 500)), Haul("Tow", 1))
+  for haul in [tall_haul(3, 5), tall_haul(25, 5), wide_haul()] {
+    open_file(tab, haul)
+    expect is_in_view(tab, "Tall tow, 42,000 kg") and name_size(tab) >= 11.0
+  }
+
+  tab.reload()
+  wait(1s)
+  expect is_in_view(tab, "Tall tow, 42,000 kg") and name_size(tab) >= 11.0
+}
+
+test "the focus is brought into view going backward too, however far she has zoomed in" {
+  set_time_limit(120s)
+  tab = open_at(each(desktop, phone), wide_haul())
+  for _ in 0..each(0, 3) { tab.click("Zoom in") }
+  wait(1s)
+  tab.focus("Unidentified in Part 7")
+  for _ in 0..39 {
+    tab.press("shift+tab")
+    expect is_in_view(tab, css(".node:focus-within"))
+  }
+
+  expect tab.is_focused("Take from Tall tow")
+}
+
+test "a card that's added comes into view, whether or not the diagram grows" {
+  set_time_limit(120s)
+  tab = open_at(each(desktop, phone), tall_haul(6, 5))
+
+  // The second takes the place of what was unidentified.
+  for (basket, weight) in [("Basket 1", "2"), ("Basket 6", "5")] {
+    tab.press_in("Take from {basket}", "enter")
+    tab.type("Species name", "Ling")
+    tab.type("Weight in kg", weight)
+    tab.press("enter")
+    wait(1s)
+    expect is_in_view(tab, "Ling, {weight} kg") and name_size(tab) >= 11.0
+  }
+
+  tab.click("Undo")
+  tab.press_in("Tall tow, 42,000 kg", "tab")
+  tab.click("Redo")
+  wait(1s)
+  expect is_in_view(tab, "Ling, 5 kg")
+}
+
+test "a press on a card at the edge doesn't move it from under the pointer" {
+  tab = open_at(phone, tall_haul(1, 5))
+  tab.click("Zoom in")
+  wait(1s)
+  before = tab.bounding_boxes(css(".node .face"))
+  tab.point_at(css(".canvas"), 385, 115)
+  tab.pointer_down()
+  wait(1s)
+  expect tab.count(css(".node:focus-within")) == 1
+  expect tab.bounding_boxes(css(".node .face")) == before
+}
