@@ -19,6 +19,8 @@ It opens with two made-up hauls. **New haul** starts your own.
 - **Pick a card, or a species in the totals,** to light up its paths and see their arithmetic.
 - **Drag a card onto another portion** to rewire it, or pull a wire from a + to a card. The Rewire
   button does the same without a drag.
+- A haul of up to about 14 rows opens whole. A taller one opens on its own card, at a size that can be
+  read. A card comes into view when it's added, or when the keyboard gives it the focus.
 - Hauls are kept in the browser, and outlast its being killed. Undo goes back 200 steps, and lasts
   until the page is reloaded or another tab makes a change. You can download the totals and the paths
   as CSV, or a haul as a file to open elsewhere.

@@ -23,11 +23,11 @@ fn long_haul() -> Haul {
 
 test "a long haul opens at a size that can be read, and the wheel moves along it" {
   tab = open_with(long_haul())
-  before = tab.bounding_box("Basket 9, 30 kg")
+  before = tab.bounding_box("Long haul, 90,000 kg")
   expect before.height > 36.0 and 100.0 < before.y < 700.0
-  tab.scroll_by("Basket 9, 30 kg", 0, -200)
+  tab.scroll_by("Long haul, 90,000 kg", 0, -200)
   wait(1s)
-  expect tab.bounding_box("Basket 9, 30 kg").y > before.y + 100.0
+  expect tab.bounding_box("Long haul, 90,000 kg").y > before.y + 100.0
 }
 
 test "a haul of 160 entries is drawn and corrected" {

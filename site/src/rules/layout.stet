@@ -160,11 +160,7 @@ fn ribbons_from(source: Card, parts: [Card], haul_weight: Kg) -> List<Ribbon> {
   ribbons
 }
 
-// How far down the frame the card that was added last is, from 0 to 1.
-pub fn Layout.newest_position(self) -> F64 {
-  newest = @cards.max_by(card => card.entry.id) else panic("the haul always has a card")
-  (newest.frame.left().y - @frame.y) / @frame.height
-}
+pub fn Frame.middle(self) -> Point { Point { x: @x + @width / 2.0, y: @y + @height / 2.0 } }
 
 pub fn Frame.left(self) -> Point { Point { x: @x, y: @y + @height / 2.0 } }
 

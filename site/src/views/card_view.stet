@@ -1,4 +1,5 @@
 // One card of the diagram, which can be picked, dragged or taken from.
+import page
 import ../editing
 import ../rules/haul { haul_id }
 import ../rules/layout { Card }
@@ -7,10 +8,16 @@ import ../wiring
 import ./card_faces { EndFace, PortionFace }
 import ./words { kg }
 
-pub view CardView(card: Card) {
+// `on.reach` is told when the keyboard brings the focus to the card or its +.
+pub view CardView(card: Card, on.reach) {
   live is_entry = card.subject is :entry(_)
   live is_target = @is_entry and wiring.targets.has(card.entry.id)
   live is_held = @is_entry and wiring.wire?.held_id() == card.entry.id
+
+  // The outer group can't listen for this itself, since Chromium would then make it a stop for Tab.
+  fn focused() {
+    if page.exists(".node :focus-visible") { on.reach() }
+  }
 
   <g
     class="node fate-{card.fate.name} kind-{card.entry.kind.name}"
@@ -26,12 +33,12 @@ pub view CardView(card: Card) {
     class.hovered={@is_target and wiring.hovered_id == card.entry.id}
     transform="translate({card.frame.x} {card.frame.y})"
   >
-    <CardBody card={card}/>
-    if card.finding is none { <Port card={card}/> }
+    <CardBody card={card} on.focus={focused()}/>
+    if card.finding is none { <Port card={card} on.focus={focused()}/> }
   </g>
 }
 
-view CardBody(card: Card) {
+view CardBody(card: Card, on.focus) {
   live can_move = card.subject is :entry(id) and id != haul_id
 
   <g
@@ -40,6 +47,7 @@ view CardBody(card: Card) {
     tabindex="0"
     aria-label={label_of(card)}
     aria-pressed={selection.focus == :card(card.subject)}
+    on.focus={on.focus()}
     on.click={if wiring.take_click() { selection.pick(:card(card.subject)) }}
     on.keydown.enter={selection.pick(:card(card.subject))}
     on.keydown.space.prevent={selection.pick(:card(card.subject))}
@@ -63,13 +71,14 @@ view CardBody(card: Card) {
 }
 
 // The + on a portion's edge, which is pressed or pulled to take something from it.
-view Port(card: Card) {
+view Port(card: Card, on.focus) {
   <g
     class="port"
     role="button"
     tabindex="0"
     aria-label="Take from {card.entry.name}"
     transform="translate({card.frame.width} {card.frame.height / 2.0})"
+    on.focus={on.focus()}
     on.click={if wiring.take_click() { editing.begin_adding(card.entry.id) }}
     on.keydown.enter.prevent={editing.begin_adding(card.entry.id)}
     on.keydown.space.prevent={editing.begin_adding(card.entry.id)}

@@ -1,35 +1,62 @@
 // The tree itself: a card for everything that was weighed, joined by ribbons.
+import page
 import extra/zoomable { Zoom, Zoomable }
-import ../rules/layout { Point, Ribbon, end_width }
+import ../rules/layout { Frame, Point, Ribbon, end_width }
+import ../rules/viewport { Viewport }
 import ../selection
 import ../state
 import ../wiring
 import ./card_view { CardView }
 
-// A diagram that's taller than this is too small to read when all of it shows.
-const legible_height = 850.0
-
 pub view Diagram() {
   var zoom = Zoom.new()
-  var last_height = 0.0
+  var canvas: page.Rect? = none
+
+  // What the zoom was last set for.
+  var last_viewport: Viewport? = none
+  var last_ids = Set<Int>()
 
   live frame = state.layout.frame
-  live legible_scale = max(1.0, @frame.height / legible_height)
-
-  // A tall diagram is zoomed in on its newest card, and stays where it is when it gets shorter.
-  task keep_legible {
-    restart on @frame.height
-
-    if max(@frame.height, @last_height) > legible_height {
-      y = if @frame.height > @last_height { state.layout.newest_position() } else { @zoom.y }
-      edge = 0.5 / @legible_scale
-      @zoom = Zoom.new(scale: @legible_scale, y: y.clamp(edge, 1.0 - edge))
-    }
-
-    @last_height = @frame.height
+  live ids = Set.of(state.layout.cards.map(card => card.entry.id))
+  live viewport = if @canvas is some(box) and box.width > 0.0 and box.height > 0.0 {
+    Viewport { frame: @frame, width: box.width, height: box.height }
+  } else {
+    none
   }
 
-  <Zoomable label="Sampling tree" fills={true} zoom={edit @zoom} most={8.0 * @legible_scale}>
+  task measure { await page.watch_rect(".canvas", box => @canvas = box) }
+
+  task keep_in_view {
+    restart on @viewport, @ids
+
+    now = copy (@viewport else return)
+    if @last_viewport is some(earlier) {
+      @zoom = now.continuing(earlier, @zoom)
+    } else {
+      (@zoom, @last_ids) = (now.opening_on(state.layout.cards[0].frame), @ids)
+    }
+
+    @last_viewport = now
+
+    // A form that closes gives the focus back to a card, and the new card has to come after that.
+    await next_draw()
+    if state.layout.cards.first_where(card => not @last_ids.has(card.entry.id)) is some(added) {
+      show(added.frame)
+    }
+
+    @last_ids = @ids
+  }
+
+  fn show(card: Frame) {
+    if @viewport is some(now) { @zoom = now.showing(card, @zoom) }
+  }
+
+  <Zoomable
+    label="Sampling tree"
+    fills={true}
+    zoom={edit @zoom}
+    most={8.0 * (@viewport?.legible_zoom() else 1.0)}
+  >
     <svg
       id="diagram"
       class="diagram"
@@ -43,7 +70,7 @@ pub view Diagram() {
     >
       <Headings at={state.layout.ends_at}/>
       for ribbon in state.layout.ribbons { <RibbonView ribbon={ribbon}/> }
-      for card in state.layout.cards { <CardView card={card}/> }
+      for card in state.layout.cards { <CardView card={card} on.reach={show(card.frame)}/> }
       <LooseWire/>
     </svg>
   </Zoomable>

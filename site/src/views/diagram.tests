@@ -90,6 +90,9 @@ test "a tall haul of any shape opens on its own card, however it's opened" {
   tab.reload()
   wait(1s)
   expect is_in_view(tab, "Tall tow, 42,000 kg") and name_size(tab) >= 11.0
+  tab.resize(phone.0, phone.1)
+  wait(1s)
+  expect is_in_view(tab, "Tall tow, 42,000 kg") and name_size(tab) >= 11.0
 }
 
 test "the focus is brought into view going backward too, however far she has zoomed in" {
@@ -98,7 +101,7 @@ test "the focus is brought into view going backward too, however far she has zoo
   for _ in 0..each(0, 3) { tab.click("Zoom in") }
   wait(1s)
   tab.focus("Unidentified in Part 7")
-  for _ in 0..39 {
+  for _ in 0..42 {
     tab.press("shift+tab")
     expect is_in_view(tab, css(".node:focus-within"))
   }
