@@ -1,7 +1,7 @@
-import test_tabs { BrowserTab, css, open_tab }
+import test_tabs { BoundingBox, BrowserTab, css, open_tab }
 import ../rules/entry { Entry }
 import ../rules/haul { Haul }
-import ../steps { add, open_with, rows, total_for }
+import ../steps { add, open_file, open_with, rows, total_for }
 
 with test_tabs
 
@@ -59,4 +59,40 @@ test "a skate that's counted in a sorted part of a basket changes the cod beside
     "Unidentified | 52.0 kg not counted | – | 52.0 kg not counted",
   ]
   expect warnings(tab).is_empty()
+}
+
+// Whether every figure is inside its cell, and the table inside the panel.
+fn shows_every_figure(tab: BrowserTab) -> Bool {
+  not tab.overflows_horizontally(css(".panel-body, .totals, .totals :is(th, td)"))
+}
+
+fn name_box(tab: BrowserTab, name: Str) -> BoundingBox {
+  tab.bounding_box(css(".totals .species", text: name))
+}
+
+fn one_fish(name: Str) -> Haul {
+  Haul("Tow", 1, fate: :kept).adding(0, Entry { id: 1, kind: :species, name, weight: 1 })
+}
+
+test "Arrowtooth stays whole beside a long number" {
+  size = each((1440, 900), (390, 800))
+  tab = open_with(one_fish("Arrowtooth"))
+  tab.resize(size.0, size.1)
+  word = name_box(tab, "Arrowtooth")
+
+  pollock = Entry { id: 0, kind: :species, name: "Walleye pollock", weight: 20, fate: :kept }
+  flounder = Entry { ..pollock, name: "Arrowtooth flounder", fate: :discarded }
+  open_file(
+    tab,
+    Haul("Tow", 42_000)
+      .adding(0, Entry { id: 1, kind: :sample, name: "Basket", weight: 40 })
+      .adding(1, pollock)
+      .adding(1, Entry { ..pollock, weight: 10, count: 12 })
+      .adding(1, Entry { ..flounder, weight: 10, count: 9 }),
+  )
+  expect rows(tab) == [
+    "Walleye pollock | 31,500.0 kg over 12,600 fish | – | 31,500.0 kg over 12,600 fish",
+    "Arrowtooth flounder | – | 10,500.0 kg 9,450 fish | 10,500.0 kg 9,450 fish",
+  ]
+  expect name_box(tab, "Arrowtooth flounder").width >= word.width and shows_every_figure(tab)
 }
