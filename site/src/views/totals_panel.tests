@@ -1,5 +1,5 @@
 import test_tabs { BoundingBox, BrowserTab, css, open_tab }
-import ../rules/entry { Entry }
+import ../rules/entry { Count, Entry, Fate, Weight }
 import ../rules/haul { Haul }
 import ../steps { add, open_file, open_with, rows, total_for }
 
@@ -95,4 +95,33 @@ test "Arrowtooth stays whole beside a long number" {
     "Arrowtooth flounder | – | 10,500.0 kg 9,450 fish | 10,500.0 kg 9,450 fish",
   ]
   expect name_box(tab, "Arrowtooth flounder").width >= word.width and shows_every_figure(tab)
+}
+
+// Every column has a weight and a number that leaves fish out, and the row has a warning.
+fn crowded(name: Str, weight: Weight, sample: Weight, count: Count) -> Haul {
+  var haul = Haul("Tow", weight)
+    .adding(0, Entry { id: 1, kind: :sample, name: "Basket", weight: 6 * sample })
+    .adding(0, Entry { id: 2, kind: :counted, name, weight: 1, count: 1 })
+  for fate in Fate.all {
+    fish = Entry { id: 0, kind: :species, name, weight: sample, fate }
+    haul = haul.adding(1, fish).adding(1, Entry { ..fish, count })
+  }
+
+  haul
+}
+
+test "any word of 14 letters stays whole, and no name or figure is cut off" {
+  set_time_limit(120s)
+  size = each((1440, 900), (390, 800))
+  tab = open_tab("/")
+  tab.resize(size.0, size.1)
+  open_file(tab, one_fish("Cod"))
+  line = name_box(tab, "Cod").height
+  for name in ["Hippoglossoide", "W".repeat(14), "Longest".repeat(12)] {
+    for haul in [crowded(name, 42_000, 5, 12), crowded(name, 1_000_000, 0.01, 1_000_000)] {
+      open_file(tab, haul)
+      expect shows_every_figure(tab)
+      if name.size <= 14 { expect name_box(tab, name).height == line }
+    }
+  }
 }
