@@ -14,4 +14,8 @@
   .balance dd { font-size: .95rem }
   .panel-body { padding-inline: 10px }
   .totals :is(th, td) { padding-inline: 4px; font-size: .85rem }
+  .totals th button { margin-inline: 0; padding-inline: 0; max-width: 100% }
+
+  /* A heading's arrow hangs into the gap before it, which leaves its word more room. */
+  .totals thead th:not(:first-child) svg { margin-inline-start: -12px }
 }

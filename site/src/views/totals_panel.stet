@@ -15,6 +15,9 @@ const columns: List<Column> = [
   data_table.column("all.weight", "Total", cell_class: "sum"),
 ]
 
+// A longer word may be broken, so that it doesn't crowd the figures out.
+const longest_whole_word = 14
+
 pub view TotalsPanel() {
   live total = state.grand_total
   live table = data_table.table(state.species_totals, row_id, columns, is_paged: false)
@@ -58,13 +61,15 @@ view FateTotal(fate: Fate, amount: Amount) {
 // Every bar is to the same scale, on which the heaviest row fills its cell.
 view SpeciesCell(total: Total) {
   live heaviest = state.species_totals.map(it => it.all.weight).max() else total.all.weight
+  live label = species_label(total.species)
 
   <button
     class="species plain row-link"
     class.unidentified={total.species is none}
+    class.breakable={@label.words().list().any(word => word.char_count() > longest_whole_word)}
     on.click={selection.pick(:species(total.species))}
   >
-    {species_label(total.species)}
+    {@label}
   </button>
   <span class="bar" aria-hidden="true">
     <span
