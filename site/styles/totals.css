@@ -13,7 +13,7 @@
 .totals .species.unidentified { font-style: italic; color: var(--faint-ink) }
 .totals .bar { display: flex; height: 4px; margin-top: 5px; min-width: 70px }
 .totals .bar span { background: var(--tone) }
-.totals .overlap { display: flex; overflow-wrap: anywhere; gap: 6px; margin: 6px 0 2px; padding: 6px 8px; font-size: .8rem; font-weight: 400 }
+.totals .overlap { grid-column: 1 / -1; contain: inline-size; display: flex; gap: 6px; margin: 2px 0; padding: 6px 8px; font-size: .8rem; font-weight: 400 }
 .totals .overlap svg { flex: none }
 
 /* A grid shares the width out in an order that a table can't. The names get their longest word, the
@@ -22,3 +22,11 @@
 .totals :is(thead, tbody, tr) { display: grid; grid-column: 1 / -1; grid-template-columns: subgrid }
 .totals colgroup { display: none }
 .totals :is(th, td) { width: auto !important; min-width: 0; height: auto; align-content: center; white-space: normal; overflow-wrap: break-word }
+
+/* A warning is in the name's cell, which stretches so that it runs under the figures too. */
+.totals tr:has(.overlap) > :first-child { grid-area: 1 / 1 / 3 / -1; display: grid; grid-template: subgrid / subgrid }
+.totals tr:has(.overlap) > :first-child > div { align-self: center; padding-inline-end: 8px }
+.totals tr:has(.overlap) > :not(:first-child) { grid-row: 1; border-bottom: 0; background: none }
+.totals tr:has(.overlap) > :nth-child(2) { grid-column: 2 }
+.totals tr:has(.overlap) > :nth-child(3) { grid-column: 3 }
+.totals tr:has(.overlap) > :nth-child(4) { grid-column: 4 }

@@ -58,8 +58,15 @@ view FateTotal(fate: Fate, amount: Amount) {
   </div>
 }
 
-// Every bar is to the same scale, on which the heaviest row fills its cell.
 view SpeciesCell(total: Total) {
+  <div><NameAndBar total={total}/></div>
+  if total.species is some(name) and overlap_of(name, state.findings) is some(overlap) {
+    <OverlapWarning overlap={overlap}/>
+  }
+}
+
+// Every bar is to the same scale, on which the heaviest row fills its cell.
+view NameAndBar(total: Total) {
   live heaviest = state.species_totals.map(it => it.all.weight).max() else total.all.weight
   live label = species_label(total.species)
 
@@ -87,9 +94,6 @@ view SpeciesCell(total: Total) {
   </span>
   if total.unrecorded.weight > 0 {
     <small>"{estimated_kg(total.unrecorded.weight)} has no fate"</small>
-  }
-  if total.species is some(name) and overlap_of(name, state.findings) is some(overlap) {
-    <OverlapWarning overlap={overlap}/>
   }
 }
 

@@ -125,3 +125,9 @@ test "any word of 14 letters stays whole, and no name or figure is cut off" {
     }
   }
 }
+
+test "a warning runs the width of its row, below the figures" {
+  tab = open_with(crowded("Cod", 42_000, 5, 12))
+  (warning, sum) = (tab.bounding_box(css(".overlap")), tab.bounding_box(css("td.sum")))
+  expect warning.y >= sum.y + sum.height and warning.x + warning.width > sum.x + sum.width / 2.0
+}
