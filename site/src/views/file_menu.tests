@@ -1,5 +1,7 @@
 import test_tabs { css, open_tab, wait }
-import ../steps { correct_weight, multipliers }
+import ../rules/entry { Entry }
+import ../rules/haul { Haul }
+import ../steps { add, correct_weight, multipliers, rows }
 
 with test_tabs
 
@@ -36,4 +38,25 @@ test "another kind of file changes nothing" {
   tab.type(css("input[type=file]"), "list.json")
   wait(1s)
   expect tab.has_text(css(".toast"), "isn't a haul") and tab.is_disabled("Undo")
+}
+
+test "a file whose basket has the id 1,000,000,000 opens again once it's been added to" {
+  basket = Entry { id: 1, kind: :sample, name: "Basket", weight: 10 }
+  text = reports.write_haul(Haul("Tow", 1000, fate: :kept).adding(0, basket))
+  tab = open_tab("/")
+  tab.add_file("haul.json", "application/json", text.replace(`"id":1,`, `"id":1000000000,`).bytes)
+  tab.type(css("input[type=file]"), "haul.json")
+  wait(1s)
+  add(tab, "Basket, 10 kg", "Record a species", "Cod", "2")
+  tab.click("Download")
+  tab.click("This haul, to open elsewhere")
+
+  phone = open_tab("/", browser: "phone")
+  phone.add_file("haul.json", "application/json", tab.downloads()[0].body)
+  phone.type(css("input[type=file]"), "haul.json")
+  wait(1s)
+  expect rows(phone) == [
+    "Cod | 200.0 kg not counted | – | 200.0 kg not counted",
+    "Unidentified | 800.0 kg not counted | – | 800.0 kg not counted",
+  ]
 }
