@@ -1,5 +1,5 @@
 import ./builders { mixed_tow, ten_baskets }
-import ./changes { Change, haul_after }
+import ./changes { Change, attempt, haul_after }
 import ./examples
 
 fn lines(text: Str) -> List<Text> {
@@ -102,5 +102,21 @@ test "any total's number is the nearest fish to its counts times their multiplie
     }
 
     expect (worked_out - (number.to_float() else 0.0)).abs() <= leeway
+  }
+}
+
+test "whatever ids a file opens with, it opens again after any work, with the same figures" (
+  changes: List<Change>,
+) {
+  id = each(2, 999_999_999, 1_000_000_000, 1_000_000_001, Int(2).pow(53), Int.max_value() - 1)
+  start = haul_after([], none)
+  text = write_haul(start).replace(`"id":2,`, "\"id\":{id},")
+  var haul = read_haul(text) else panic("a file with the id {id} was refused")
+  expect paths_csv(haul) == paths_csv(start)
+
+  for change in changes {
+    haul = attempt(haul, change) else continue
+    reopened = read_haul(write_haul(haul)) else panic("the page's own file was refused")
+    expect paths_csv(reopened) == paths_csv(haul)
   }
 }
