@@ -64,6 +64,20 @@ pub fn Haul.next_id(self) -> Int {
   (@root.entries().map(entry => entry.id).max() else haul_id) + 1
 }
 
+// The same haul, with its entries numbered from the top down.
+pub fn Haul.renumbered(self) -> Haul {
+  var next_id = haul_id
+  Haul { root: numbered_from(edit next_id, @root) }
+}
+
+fn numbered_from(edit next_id: Int, portion: Portion) -> Portion {
+  entry = Entry { ..portion.entry, id: next_id }
+  next_id += 1
+  var parts = List<Portion>()
+  for part in portion.parts { parts.push(numbered_from(edit next_id, part)) }
+  Portion(entry, parts) catch _ { panic("the weights are as they were") }
+}
+
 // Takes something new from a portion. The entry's own id is ignored.
 pub fn Haul.adding(self, source_id: Int, entry: Entry) -> Haul fails Refusal {
   spec path = path_of(@root, source_id)

@@ -10,7 +10,9 @@ import ./totals { by_species }
 import ./working
 
 const byte_order_mark = "\u{feff}"  // Excel needs this to read accents.
-const largest_id = 1_000_000_000
+
+// A haul with a larger id is numbered afresh as it's opened, so that it never runs out of them.
+const largest_kept_id = 1_000_000_000
 
 // A row for each species and fate.
 pub fn totals_csv(haul: Haul) -> Text {
@@ -93,12 +95,12 @@ pub fn read_haul(text: Str) -> Haul? {
     }
   }
 
-  haul
+  if entries.any(entry => entry.id > largest_kept_id) { haul.renumbered() } else { haul }
 }
 
 // A weight with more decimals than the page shows would make its arithmetic look wrong.
 fn could_be_typed(entry: Entry) -> Bool {
-  0 <= entry.id <= largest_id
+  0 <= entry.id < Int.max_value()
     and not entry.name.is_blank()
     and entry.weight.round(2, :down) == entry.weight
 }
