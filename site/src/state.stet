@@ -53,18 +53,25 @@ pub live balance = balance_of(@findings)
 
 live other_tabs = storage.watch("logbook", on.outside_change: recover())
 
-task recover_at_start { recover() }
+task recover_at_start { add_spared_hauls() }
 
-// A page that opens on a damaged logbook already has the hauls that were spared. This adds them in
-// a tab that had read an older one, and from a text that an earlier version of the page set aside.
 fn recover() {
   unread.search_again()
   @saved.read_again()
+  add_spared_hauls()
+}
+
+// A page that opens on a damaged logbook already has the hauls that were spared. This adds them in
+// a tab that had read an older one, and from a text that an earlier version of the page set aside.
+fn add_spared_hauls() {
   for damaged in copy unread.texts {
     if unread.is_recovered(damaged) { continue }
-    for spared in damaged.salvage.book?.sheets else [] {
-      if @sheets.any(it => it.haul == spared.haul) { continue }
-      _ = @saved.change(it => it.add(spared.haul))
+    spared = damaged.salvage.book?.sheets.map(it => it.haul) else []
+    missing = spared.filter(haul => not @sheets.any(it => it.haul == haul))
+    if not missing.is_empty() {
+      @saved.change(book => {
+        for haul in missing { _ = book.add(haul) }
+      })
       @history.clear()
     }
 
@@ -83,8 +90,7 @@ pub fn dismiss(digest: Str) {
   }
 }
 
-// A tab that was frozen may not have heard of damage, and mustn't save over the hauls that it
-// spared.
+// A frozen tab may not have heard of damage, and mustn't save over the hauls that were spared.
 fn save<R: Owned>(make_change: pure fn(edit Logbook) -> R) -> R {
   @saved.read_again()
   if @saved.is_unreadable { recover() }

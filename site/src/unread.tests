@@ -214,3 +214,16 @@ test "a frozen tab doesn't save over spared hauls that it never saw" {
   frozen.reload()
   expect hauls(frozen) == three_hauls and frozen.is_visible("To the hold, 4,900 kg")
 }
+
+test "hauls that were set aside are added to her work since, even two that are alike" {
+  var book = Logbook.of_examples()
+  for haul in [Haul("Tow", 1000), Haul("Tow", 1000), Haul("Tow", 777)] { _ = book.add(haul) }
+  tab = open_tab("/")
+  correct_weight(tab, "North Sea trawl, 8,400 kg", "9000")
+  tab.store(:unsent, "logbook.unread", logbook.to_text(book).replace("777", "0"), is_heard: false)
+  for _ in 0..2 { tab.reload() }
+  expect hauls(tab) == [
+    "North Sea trawl (9,000 kg)", "Bering Sea tow (42,000 kg)", "North Sea trawl (8,400 kg)",
+    "Tow (1,000 kg)", "Tow (1,000 kg)",
+  ]
+}
