@@ -15,7 +15,8 @@ has been tried only in Chromium.
 It opens with two made-up hauls. **New haul** starts your own.
 
 - **Press the + on a card** to take something from it: a sorted portion, a sample, a species, or
-  animals counted in full. Shift+Enter adds one and goes on to the next.
+  animals counted in full. Shift+Enter adds one, with the suggested name if one is highlighted, and
+  goes on to the next.
 - **Pick a card, or a species in the totals,** to light up its paths and see their arithmetic.
 - **Drag a card onto another portion** to rewire it, or pull a wire from a + to a card. The Rewire
   button does the same without a drag.
@@ -58,6 +59,8 @@ samples. Multipliers compound down a path. Where the brief was silent, these rul
 - A species has one spelling in a haul. A name that differs from it only in case, in the spaces
   between its words or in characters that can't be seen takes that spelling, even in a file.
 - A species can't be called "Unidentified". A file that breaks this or any other rule isn't opened.
+- A file of over 1 MB isn't opened either. That's some 9,000 entries, and is the one limit that a file
+  from the page itself could be over. A file's entries are numbered afresh if an id is very large.
 - A weight is from 0.01 to 1,000,000 kg, with at most two decimals, and a path has at most 16 steps.
 - Estimates are rounded only as they're shown: weights to 0.1 kg, a path's number to two decimals,
   and a total's to a whole fish. So a row or a column may be a little off its total. There are no
@@ -83,11 +86,14 @@ place to start.
   keep the same weight of animals counted in full, since that comes off the sample.
 - An estimate has the nearest fate on its path. The form and the outline are given the same one.
 
-**The totals** (totals.stet)
+**The totals** (totals.stet, promises.stet)
 
 - Each species' name has exactly one row, with just that species' estimates.
 - A row's kept, discarded and no-fate parts each have the weight, the number and the uncounted weight
   of just the estimates with that fate. So has the total for the haul.
+- A species has a warning just when the haul has it both counted in full and recorded as a species
+  inside a sample. The warning's two parts have just the estimates that are known in those two ways.
+  That its row shows it is only tested.
 - Each of the four parts of the bar at the top has just the estimates that are known in that way.
 
 **Changes** (portion.stet, haul.stet)
@@ -123,6 +129,12 @@ path is too long. The proofs about paths and changes rely on that.
 - Reading what's typed, giving a species one spelling, rounding, saving, Undo, files and the layout.
   Each kind of change is tried from a tab that has missed another's work. A test can't kill the
   browser, so it checks that the hauls are in the storage that outlasts that.
+- Reading a damaged logbook, and keeping its text until it's dismissed. A text is cut at random, and
+  given a wrong character at each place. The page meets damage as it opens, while it's open or frozen,
+  twice over, with a second tab and with storage full. A wrong digit or letter that breaks no rule
+  can't be noticed.
+- Bringing a card into view, and keeping words of up to 14 letters whole in the totals. Both are
+  measured in Chromium at 1440 by 900 and at 390 by 800. Where the figures don't fit, they wrap.
 - All that the page shows, such as the words "over 480 fish". Tests in Chromium read its figures
   back, and compare them with answers that were worked out by hand.
 
@@ -137,6 +149,7 @@ the first change, and is left alone unless it's damaged and dismissed. Both coun
 damaged text aside, its readable hauls are added to the logbook, once.
 
 It uses Stet's look, data_table, zoomable, panes, tree_view, undo, uploads, icons, dialog, toasts,
-tabs, menus, tooltips, shortcuts and combobox. It leaves tree_view's `movable`, which would drag rows
-of the outline: a move here depends on the weights, and the diagram and the Rewire menu already show
-just the portions that have room.
+tabs, menus, tooltips, shortcuts and combobox. The last is its list under a plain input, since
+`Combobox` doesn't say which suggestion is highlighted. It leaves tree_view's `movable`, which would
+drag rows of the outline: a move here depends on the weights, and the diagram and the Rewire menu
+already show just the portions that have room.
