@@ -59,7 +59,7 @@ samples. Multipliers compound down a path. Where the brief was silent, these rul
 - A species has one spelling in a haul. A name that differs from it only in case, in the spaces
   between its words or in characters that can't be seen takes that spelling, even in a file.
 - A species can't be called "Unidentified". A file that breaks this or any other rule isn't opened.
-- A file of over 1 MB isn't opened either. That's some 9,000 entries, and is the one limit that a file
+- A file of over 1 MB isn't opened either. That's some 8,000 entries, and is the one limit that a file
   from the page itself could be over. A file's entries are numbered afresh if an id is very large.
 - A weight is from 0.01 to 1,000,000 kg, with at most two decimals, and a path has at most 16 steps.
 - Estimates are rounded only as they're shown: weights to 0.1 kg, a path's number to two decimals,
