@@ -72,6 +72,7 @@ fn add_spared_hauls() {
       @saved.change(book => {
         for haul in missing { _ = book.add(haul) }
       })
+
       @history.clear()
     }
 
