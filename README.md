@@ -20,6 +20,9 @@ It opens with two made-up hauls. **New haul** starts your own.
 - **Pick a card, or a species in the totals,** to light up its paths and see their arithmetic.
 - **Drag a card onto another portion** to rewire it, or pull a wire from a + to a card. The Rewire
   button does the same without a drag.
+- **Fold a portion** by the arrow on its left edge, with the mouse, or with Tab and then Enter or Space.
+  Its card says how many entries it hides, however far down, and unfolds when something is added or
+  rewired anywhere inside it. Folding changes no figure, and lasts until you open another haul or reload.
 - A haul of up to about 14 rows opens whole. A taller one opens on its own card, at a size that can be
   read. A card comes into view when it's added, or when the keyboard gives it the focus.
 - Hauls are kept in the browser, and outlast its being killed. Undo goes back 200 steps, and lasts
@@ -55,7 +58,8 @@ samples. Multipliers compound down a path. Where the brief was silent, these rul
   fish. Nothing is refused, and the CSV files have no warning.
 - Whatever is left of a basket after its species is scaled up too, and stays unidentified.
 - The nearest fate on a path applies. Weight that has none is neither kept nor discarded.
-- A species may be weighed and not counted. Its number then reads "not counted", or "over 480 fish".
+- A species may be weighed and not counted. With no mean weight, its number then reads "not counted",
+  or "over 480 fish".
 - A species has one spelling in a haul. A name that differs from it only in case, in the spaces
   between its words or in characters that can't be seen takes that spelling, even in a file.
 - A species can't be called "Unidentified". A file that breaks this or any other rule isn't opened.
@@ -65,6 +69,35 @@ samples. Multipliers compound down a path. Where the brief was silent, these rul
 - Estimates are rounded only as they're shown: weights to 0.1 kg, a path's number to two decimals,
   and a total's to a whole fish. So a row or a column may be a little off its total. There are no
   error bars.
+
+### Mean weights
+
+4. **A worked-out figure rests only on typed figures of alike entries** in its own portion or pooled
+   samples, as they now stand.
+5. **A mean weight never changes a figure that you typed.**
+6. **With worked-out weights too, no portion is outweighed,** and the estimates add up to the haul.
+
+The page takes alike fish to be of one size, so different sizes belong in separate sorted portions.
+
+- Entries are alike if they have the same species, the same fate applies to them, and both are
+  recorded as a species or both counted in full.
+- An entry's mean weight is the total weight over the total number, unrounded, of the alike entries
+  that were taken straight from its portion and have both figures typed. If there are none and the
+  portion is a sample, it's of those taken straight from the samples pooled with it. Otherwise there's
+  none. Nothing comes from another portion, a subsample or another haul.
+- A species with no number gets its weight over its mean weight, which is scaled as a count is.
+- Animals counted in full may have their weight left empty. They weigh their number times their mean
+  weight, to the nearest 0.01 kg, with halves up, and at least 0.01 kg. That acts as a typed weight
+  does, and follows each change to the entries that it comes from. It's never saved, and is worked out
+  again whenever the haul is read.
+- A change that would leave such animals with no mean weight is refused, naming them. So is one that
+  would make them outweigh a portion, saying by how much. A change is judged by the weights that it
+  ends with. A file with either fault isn't opened.
+- A figure that includes a worked-out one reads "about", on a card and in a species' row and warning.
+  A number that also leaves some weight out reads "over". An estimate that only has a worked-out weight
+  taken off it, such as the cod beside unweighed halibut, isn't marked, and nor are the haul's own sums.
+- The totals CSV says whether each row "Uses a mean weight". The paths CSV gives the "Mean kg" that was
+  used, and leaves an "on deck" figure empty if it wasn't typed.
 
 ## What's proved
 
