@@ -45,3 +45,34 @@ pub fn ten_baskets() -> Haul {
 
   haul
 }
+
+// Most of its pollock weren't counted.
+pub fn pollock_tow() -> Haul {
+  pollock = Entry { id: 0, kind: :species, name: "Walleye pollock", weight: 20 }
+  Haul("Tow", 42_000, fate: :kept)
+    .adding(0, Entry { id: 1, kind: :sample, name: "Basket", weight: 40 })
+    .adding(1, pollock)
+    .adding(1, Entry { ..pollock, weight: 10, count: 12 })
+    .adding(1, Entry {
+      ..pollock,
+      name: "Arrowtooth flounder",
+      weight: 10,
+      count: 9,
+      fate: :discarded,
+    })
+}
+
+// The first basket's cod were partly counted, the second's wholly, and the third's not at all.
+pub fn cod_tow() -> Haul {
+  var haul = Haul("Tow", 9000, fate: :kept)
+  for id in 1..=3 {
+    haul = haul.adding(0, Entry { id, kind: :sample, name: "Basket {id}", weight: 30 })
+  }
+
+  cod = Entry { id: 0, kind: :species, name: "Cod", weight: 30 }
+  haul
+    .adding(1, Entry { ..cod, weight: 10, count: 5 })
+    .adding(1, Entry { ..cod, weight: 20 })
+    .adding(2, Entry { ..cod, count: 35 })
+    .adding(3, cod)
+}

@@ -41,6 +41,9 @@ pub Entry is Json
 // A tally names a species, and is the end of its branch.
 pub fn Kind.is_tally(self) -> Bool { self is :species | :counted }
 
+// Whether a mean weight would stand in for one of a tally's two figures.
+pub fn Entry.lacks_a_figure(self) -> Bool { @kind == :species and @count is none }
+
 // An entry with no fate of its own shares that of the portion that it came from.
 pub fn Entry.fate_within(self, source_fate: Fate) -> Fate {
   if @fate == :unrecorded { source_fate } else { @fate }

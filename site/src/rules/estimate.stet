@@ -1,6 +1,7 @@
 // Scales what was weighed on deck up to the whole haul.
 import ./division { can_stand_for, has_sample, rest_of, sampled_weight, share_of, share_out }
 import ./entry { Count, Entry, Fate, Fish, Kg, max_weight }
+import ./means { Mean, Setting }
 import ./portion { Portion }
 import ./proofs/paths { nearest_fate, one_if, path_of, times_in, way_to }
 
@@ -20,14 +21,16 @@ pub type Finding {
   pub readonly record: Record,
   pub readonly weight: Kg,
   pub readonly number: Fish?,
+  pub readonly mean: Mean?,  // The mean weight that was used, if any was.
 }
   // Only a sample is ever multiplied.
   claim @record.basis == :sampled
-    or (@weight == @record.weight and @number == as_fish(@record.count))
+    or (@weight == @record.weight
+      and (@number == as_fish(@record.count) or @is_number_worked_out()))
   // Nobody is told of less than the observer saw for herself.
   claim 0 < @record.weight <= @weight <= max_weight
   // A count is scaled as its weight is, so finely that adding many of them up loses no fish.
-  claim (@number is none) == (@record.count is none)
+  claim (@number is none) == (@record.count is none and @mean is none)
   claim if @number is some(number) and @record.count is some(count) {
     2 * (number.units * @record.weight.units - 10_000 * count * @weight.units).abs()
       <= @record.weight.units
@@ -37,6 +40,13 @@ pub type Finding {
     number.units
       == (20_000 * count * @weight.units + @record.weight.units) / (2 * @record.weight.units)
   }
+  // Fish that weren't counted are their weight over their mean weight, just as finely.
+  claim if @record.count is none and @number is some(number) and @mean is some(mean) {
+    number.units
+      == (20_000 * mean.count * @weight.units + mean.weight.units) / (2 * mean.weight.units)
+  }
+
+pub fn Finding.is_number_worked_out(self) -> Bool { @mean is not none and @record.count is none }
 
 spec fn as_fish(count: Count?) -> Fish? { count.map(it => Fish.units(10_000 * it)) }
 
@@ -192,11 +202,11 @@ pub fn estimate(haul: Portion) -> List<Finding> {
     if times_in(haul, id) <= 1 { finding.weight == handed_to(haul, haul.bulk(), id) }
   }
 
-  findings_in(haul, haul.bulk(), Context {})
+  findings_in(haul, haul.bulk(), Context {}, Setting {})
 }
 
 // `scaled` is the weight in the haul that this portion's bulk stands for.
-fn findings_in(portion: Portion, scaled: Kg, outer: Context) -> List<Finding> {
+fn findings_in(portion: Portion, scaled: Kg, outer: Context, setting: Setting) -> List<Finding> {
   proved require can_stand_for(portion, scaled) and outer.basis != :counted
   proved require outer.enter(portion.entry).basis == :sampled or scaled == portion.bulk()
   claim result.sum(finding => finding.weight) == scaled + portion.counted
@@ -211,10 +221,12 @@ fn findings_in(portion: Portion, scaled: Kg, outer: Context) -> List<Finding> {
 
   context = outer.enter(portion.entry)
   if portion.entry.kind.is_tally() {
-    return [Finding(context.tally(portion.entry), scaled + portion.counted)]
+    mean = setting.mean_for(portion.entry)
+    return [Finding(context.tally(portion.entry), scaled + portion.counted, mean)]
   }
 
   division = share_out(portion, scaled)
+  inside = setting.enter(portion.entry, portion.parts)
   var findings = List<Finding>()
   for at, part in portion.parts {
     invariant findings.sum(finding => finding.weight)
@@ -230,7 +242,7 @@ fn findings_in(portion: Portion, scaled: Kg, outer: Context) -> List<Finding> {
 
     invariant every finding in findings { is_traced(finding, portion, scaled, outer) }
 
-    found = findings_in(part, division.shares[at], context)
+    found = findings_in(part, division.shares[at], context, inside)
     prove every finding in found { is_traced(finding, portion, scaled, outer) } by {
       traced_from_source(finding, portion, scaled, at, outer)
     }
@@ -240,20 +252,18 @@ fn findings_in(portion: Portion, scaled: Kg, outer: Context) -> List<Finding> {
 
   prove findings.sum(finding => finding.weight) == division.shares.sum() + portion.counted
   if sampled_weight(portion) == 0 and portion.left() > 0 {
-    findings.push(Finding(context.unidentified(portion), division.rest))
+    findings.push(Finding(context.unidentified(portion), division.rest, none))
   }
 
   findings
 }
 
-fn Finding.new(take record: Record, weight: Kg) -> Finding {
+fn Finding.new(take record: Record, weight: Kg, mean: Mean?) -> Finding {
   proved require 0 < record.weight <= weight <= max_weight
   proved require record.basis == :sampled or weight == record.weight
-  claim result.record == record and result.weight == weight
+  claim result.record == record and result.weight == weight and result.mean == mean
 
-  seen = record.weight.units
-  number = record.count.map(
-    count => Fish.units(Int((20_000 * i128(count) * weight.units + seen) / (2 * seen)))
-  )
-  Finding { record, weight, number }
+  // Fish that were counted go by their own mean weight.
+  size = if record.count is some(count) { Mean { weight: record.weight, count } } else { mean }
+  Finding { record, weight, number: size?.fish_in(weight), mean }
 }

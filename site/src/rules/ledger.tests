@@ -2,7 +2,7 @@
 // it makes each change blindly, and then looks at whether the list still makes sense.
 import random
 import ./changes { Change, Request, carry_out, haul_after, long_haul, random_change, request_for }
-import ./entry { Entry }
+import ./entry { Entry, Fate, Kg }
 import ./haul { Haul }
 import ./portion { Portion }
 
@@ -19,6 +19,43 @@ fn reached(lines: [Line], source_id: Int?, steps_left: Int) -> List<Line> {
   lines
     .filter(line => line.source_id == source_id)
     .flat_map(line => [line] + reached(lines, line.entry.id, steps_left - 1))
+}
+
+fn source_of(lines: [Line], line: Line) -> Line? {
+  lines.first_where(it => it.entry.id == line.source_id)
+}
+
+fn fate_of(lines: [Line], line: Line) -> Fate {
+  if line.entry.fate != :unrecorded { return line.entry.fate }
+  source_of(lines, line).map(source => fate_of(lines, source)) else :unrecorded
+}
+
+fn are_pooled(a: Line?, b: Line?) -> Bool {
+  a?.entry.kind == :sample and b?.entry.kind == :sample and a?.source_id == b?.source_id
+}
+
+// The total weight and number that a line's mean weight comes from.
+fn mean_of(lines: [Line], line: Line) -> (Kg, Int)? {
+  alike = lines.filter(
+    it => it.entry.name == line.entry.name
+      and it.entry.kind == line.entry.kind
+      and it.entry.count is not none
+      and fate_of(lines, it) == fate_of(lines, line)
+  )
+  own = alike.filter(it => it.source_id == line.source_id)
+  pooled = alike.filter(it => are_pooled(source_of(lines, it), source_of(lines, line)))
+  givers = if own.is_empty() { pooled } else { own }
+  if givers.is_empty() { return none }
+  (givers.sum(it => it.entry.weight), givers.sum(it => it.entry.count else 0))
+}
+
+// The number of fish that a tally had on deck, whether they were counted or have a mean weight.
+pub fn plain_number(haul: Haul, id: Int) -> F64? {
+  lines = lines_of(haul.root, none)
+  line = try lines.first_where(it => it.entry.id == id and it.entry.kind is :species | :counted)
+  if line.entry.count is some(count) { return F64(count) }
+  (weight, count) = try mean_of(lines, line)
+  F64(line.entry.weight.units) / (F64(weight.units) / F64(count))
 }
 
 fn makes_sense(lines: [Line]) -> Bool {

@@ -1,6 +1,7 @@
 import ./builders { mixed_tow, ten_baskets }
 import ./changes { Change, attempt, haul_after }
 import ./examples
+import ./ledger { plain_number }
 
 fn lines(text: Str) -> List<Text> {
   (text.strip_prefix(byte_order_mark) else "").lines().map(line => line.trim().replace(`"`, ""))
@@ -84,7 +85,7 @@ test "the paths' numbers keep their fractions, so that a spreadsheet adds them u
   expect lines(totals_csv(ten_baskets()))[1..] == ["Small tow,Cod,kept,140,14,0"]
 }
 
-test "any total's number is the nearest fish to its counts times their multipliers" (
+test "any total's number is the nearest fish to its numbers on deck times their multipliers" (
   changes: List<Change>,
   seed: u32?,
 ) {
@@ -94,7 +95,7 @@ test "any total's number is the nearest fish to its counts times their multiplie
     var worked_out = 0.0, leeway = 0.5
     for record in estimate(haul.root).map(it => it.record) {
       if record.species != species or record.fate.name != fate { continue }
-      count = F64(record.count else continue)
+      count = plain_number(haul, record.id) else continue
       worked_out += count * working.multiplier(working.steps_to(haul.root, record.id))
 
       // A path's number is held to four decimals, and follows a weight that may be 34 mg off.

@@ -3,8 +3,12 @@ import fields
 import ./entry { Fate, Fish, Kg }
 import ./estimate { Basis, Finding }
 
-// `number` leaves out the fish that were weighed but not counted, whose weight is `uncounted`.
-pub data Amount { weight: Kg, number: Fish, uncounted: Kg }
+pub data Amount {
+  weight: Kg,
+  number: Fish,
+  uncounted: Kg,  // `number` leaves out these fish, which have no count and no mean weight.
+  has_worked_out_number: Bool = false,
+}
 
 // The unidentified catch has no species.
 pub data Total { species: Text?, kept: Amount, discarded: Amount, unrecorded: Amount, all: Amount }
@@ -25,6 +29,7 @@ pub fn amount_of(findings: [Finding], is_wanted: pure fn(Finding) -> Bool) -> Am
     weight: findings.sum(it => if is_wanted(it) { it.weight } else { 0 }),
     number: findings.sum(it => if is_wanted(it) { it.number else 0 } else { 0 }),
     uncounted: findings.sum(it => if is_wanted(it) and it.number is none { it.weight } else { 0 }),
+    has_worked_out_number: findings.any(it => is_wanted(it) and it.is_number_worked_out()),
   }
 }
 
@@ -33,6 +38,7 @@ spec fn is_sum_of(amount: Amount, findings: [Finding]) -> Bool {
   amount.weight == findings.sum(it => it.weight)
     and amount.number == findings.sum(it => it.number else 0)
     and amount.uncounted == findings.sum(it => if it.number is none { it.weight } else { 0 })
+    and amount.has_worked_out_number == findings.any(it => it.is_number_worked_out())
 }
 
 // Adds up these findings, whatever their species, under one name.

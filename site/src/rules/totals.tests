@@ -33,7 +33,7 @@ test "the balance says how each kilogram is known" {
 test "weight that wasn't counted stays under its own fate" {
   tallies = [
     fish("Cod", 1, 3, fate: :kept),
-    fish("Cod", 2, none, fate: :kept),
+    heap(2, [fish("Cod", 2, none, fate: :kept)]),
     fish("Cod", 4, 5, fate: :discarded),
     fish("Cod", 8, none),
   ]
@@ -59,4 +59,13 @@ test "there's no overlap without both parts of one species" {
   whole = [fish("Dab", 7, 9), fish("Ling", 7, 9), animals("Ling", 6, 1)]
   findings = estimate(heap(250, [sample] + whole))
   expect overlap_of(each("Dab", "Ling", "Cod"), findings) is none
+}
+
+test "a worked-out number marks its own fate and the total, and no other fate" {
+  counted = [fish("Cod", 1, 3), fish("Cod", 4, 5, fate: :discarded)]
+  haul = heap(70, [basket(7, counted + [fish("Cod", 2, none)])], fate: :kept)
+  [cod] = by_species(estimate(haul)) else panic("it's all cod")
+  expect cod.kept == Amount { weight: 30, number: 90, uncounted: 0, has_worked_out_number: true }
+  expect cod.discarded == Amount { weight: 40, number: 50, uncounted: 0 }
+  expect cod.all == Amount { weight: 70, number: 140, uncounted: 0, has_worked_out_number: true }
 }

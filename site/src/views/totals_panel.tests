@@ -91,13 +91,13 @@ test "Arrowtooth stays whole beside a long number" {
       .adding(1, Entry { ..flounder, weight: 10, count: 9 }),
   )
   expect rows(tab) == [
-    "Walleye pollock | 31,500.0 kg over 12,600 fish | – | 31,500.0 kg over 12,600 fish",
+    "Walleye pollock | 31,500.0 kg about 37,800 fish | – | 31,500.0 kg about 37,800 fish",
     "Arrowtooth flounder | – | 10,500.0 kg 9,450 fish | 10,500.0 kg 9,450 fish",
   ]
   expect name_box(tab, "Arrowtooth flounder").width >= word.width and shows_every_figure(tab)
 }
 
-// Every column has a weight and a number that leaves fish out, and the row has a warning.
+// Every column has a weight and a number that was worked out, and the row has a warning.
 fn crowded(name: Str, weight: Weight, sample: Weight, count: Count) -> Haul {
   var haul = Haul("Tow", weight)
     .adding(0, Entry { id: 1, kind: :sample, name: "Basket", weight: 6 * sample })

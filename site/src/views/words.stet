@@ -46,10 +46,15 @@ pub fn kg(weight: Kg) -> Text { "{figures.recorded(weight)} kg" }
 
 pub fn estimated_kg(weight: Kg) -> Text { "{figures.estimated(weight)} kg" }
 
+// A figure that rests on a mean weight mustn't pass for one that was typed.
+pub fn about_if(is_worked_out: Bool, figure: Str) -> Text {
+  if is_worked_out { "about {figure}" } else { figure }
+}
+
 // A number that leaves out fish that were only weighed mustn't pass for the whole number.
 pub fn number_of(amount: Amount) -> Text {
   fish = "{figures.whole_fish(amount.number)} fish"
-  if amount.uncounted == 0 { return fish }
+  if amount.uncounted == 0 { return about_if(amount.has_worked_out_number, fish) }
   if amount.number == 0 { "not counted" } else { "over {fish}" }
 }
 

@@ -1,0 +1,59 @@
+// The mean weight of alike fish, which stands in for a figure that wasn't typed.
+import ./entry { Entry, Fate, Fish, Kg }
+import ./portion { Portion }
+
+// It's kept as its two totals, so that it's never rounded.
+pub data Mean { weight: Kg, count: Int } where weight > 0, count > 0
+
+// All that a mean weight may come from, for the entries that were taken straight from one portion.
+pub data Setting {
+  fate: Fate = :unrecorded,
+  parts: [Portion] = [],
+  beside: [Portion] = [],  // For a sample, all of its source's parts. Its pool is among them.
+}
+
+// The setting inside one of this setting's parts.
+pub fn Setting.enter(self, entry: Entry, parts: [Portion]) -> Setting {
+  Setting {
+    fate: entry.fate_within(@fate),
+    parts,
+    beside: if entry.kind == :sample { @parts } else { [] },
+  }
+}
+
+// The entries that give an entry its mean weight.
+pub fn Setting.givers(self, entry: Entry) -> List<Entry> {
+  own = alike_among(@parts, entry, @fate)
+  if not own.is_empty() { return own }
+
+  // A sample has no fate of its own, so this one applies throughout the pool.
+  @beside.flat_map(part => if part.entry.kind == :sample {
+    alike_among(part.parts, entry, @fate)
+  } else {
+    []
+  })
+}
+
+fn alike_among(parts: [Portion], entry: Entry, fate: Fate) -> List<Entry> {
+  parts.filter(part => can_give(part.entry, entry, fate)).map(part => part.entry)
+}
+
+fn can_give(giver: Entry, entry: Entry, fate: Fate) -> Bool {
+  giver.count is not none
+    and giver.kind == entry.kind
+    and giver.name == entry.name
+    and giver.fate_within(fate) == entry.fate_within(fate)
+}
+
+// Returns none if the entry has no mean weight, or has no need of one.
+pub fn Setting.mean_for(self, entry: Entry) -> Mean? {
+  if not entry.lacks_a_figure() { return none }
+  givers = @givers(entry)
+  if givers.is_empty() { return none }
+  Mean { weight: givers.sum(it => it.weight), count: givers.sum(it => it.count else 0) }
+}
+
+// The number of fish in a weight.
+pub fn Mean.fish_in(self, weight: Kg) -> Fish {
+  Fish.units(Int((20_000 * i128(@count) * weight.units + @weight.units) / (2 * @weight.units)))
+}
