@@ -37,3 +37,34 @@ test "haddock go by the basket that's pooled with theirs, and not by a subsample
   expect total_for(tab, "Haddock")
     == "3,400.0 kg about 6,460 fish | 538.7 kg over 3,899 fish | 3,938.7 kg over 10,359 fish"
 }
+
+test "a card says that its number was worked out, and its arithmetic shows how" {
+  tab = open_with(pollock_tow())
+  expect tab.texts(css(".node .note:not(.basis)"))
+    == ["20 kg · about 24 fish", "10 kg · 12 fish", "10 kg · 9 fish"]
+
+  tab.click("Walleye pollock, 20 kg")
+  expect tab.texts(css(".givers li")) == ["Walleye pollock in Basket 10 kg · 12 fish"]
+  expect tab.texts(css(".mean .sum")) == ["10 kg over 12 fish ≈ 0.833333 kg each"]
+  expect tab.texts(css(".outcome p")) == [
+    "20 kg ÷ (10 kg ÷ 12) = 24 fish",
+    "20 kg × 1,050 = 21,000.0 kg",
+    "24 fish × 1,050 = 25,200 fish",
+  ]
+
+  tab.click("Walleye pollock in Basket")
+  expect tab.count(css(".givers")) == 0
+  expect tab.texts(css(".outcome p"))
+    == ["10 kg × 1,050 = 10,500.0 kg", "12 fish × 1,050 = 12,600 fish"]
+}
+
+test "the arithmetic names each pooled entry that gave the mean" {
+  tab = open_with(cod_tow())
+  expect tab.texts(css(".node .note:not(.basis)"))
+    == ["10 kg · 5 fish", "20 kg · about 10 fish", "30 kg · 35 fish", "30 kg · about 30 fish"]
+
+  tab.click(css(".node:last-of-type .body"))
+  expect tab.texts(css(".givers li"))
+    == ["Cod in Basket 1 10 kg · 5 fish", "Cod in Basket 2 30 kg · 35 fish"]
+  expect tab.texts(css(".mean .sum")) == ["40 kg over 40 fish = 1 kg each"]
+}

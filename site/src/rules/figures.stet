@@ -13,6 +13,9 @@ pub fn estimated(weight: Kg) -> Text {
   if tenths == 0 and weight > 0 { "<0.1" } else { with_places(tenths, 1) }
 }
 
+// A mean weight, to at most six decimals.
+pub fn fine(weight: Kg) -> Text { trimmed(weight.units, 6) }
+
 // A total's number, to the nearest fish.
 pub fn whole_fish(number: Fish) -> Text { rounded(number.units, 10_000).with_commas() }
 

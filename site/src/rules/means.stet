@@ -21,6 +21,12 @@ pub fn Setting.enter(self, entry: Entry, parts: [Portion]) -> Setting {
   }
 }
 
+// The setting inside the last portion of a path that starts in this one.
+pub fn Setting.after(self, path: [Portion]) -> Setting {
+  first = path.first() else return self
+  @enter(first.entry, first.parts).after(path[1..])
+}
+
 // The entries that give an entry its mean weight.
 pub fn Setting.givers(self, entry: Entry) -> List<Entry> {
   own = alike_among(@parts, entry, @fate)
@@ -52,6 +58,9 @@ pub fn Setting.mean_for(self, entry: Entry) -> Mean? {
   if givers.is_empty() { return none }
   Mean { weight: givers.sum(it => it.weight), count: givers.sum(it => it.count else 0) }
 }
+
+// The weight of one fish to the milligram, which is only for showing.
+pub fn Mean.rounded(self) -> Kg { Kg.units((2 * @weight.units + @count) / (2 * @count)) }
 
 // The number of fish in a weight.
 pub fn Mean.fish_in(self, weight: Kg) -> Fish {

@@ -24,6 +24,7 @@ pub fn totals_csv(haul: Haul) -> Text {
     "Estimated kg",
     "Estimated number",
     "Kg not in that number",
+    "Uses a mean weight",
   ])
   for total in by_species(estimate(haul.root)) {
     for (fate, amount) in [
@@ -39,6 +40,7 @@ pub fn totals_csv(haul: Haul) -> Text {
         plain(figures.recorded(amount.weight)),
         if amount.number == 0 { "" } else { plain(figures.whole_fish(amount.number)) },
         plain(figures.recorded(amount.uncounted)),
+        if amount.has_worked_out_number { "yes" } else { "no" },
       ])
     }
   }
@@ -51,7 +53,7 @@ pub fn paths_csv(haul: Haul) -> Text {
   var sheet = csv.Writer.for_people(',', [:words, :words, :words, :words])
   sheet.write_row([
     "Path", "Species", "Fate", "Basis", "Kg on deck", "Number on deck", "Multiplier",
-    "Estimated kg", "Estimated number",
+    "Estimated kg", "Estimated number", "Mean kg",
   ])
   for finding in estimate(haul.root) {
     record = finding.record
@@ -66,6 +68,7 @@ pub fn paths_csv(haul: Haul) -> Text {
       working.multiplier(steps).to_fixed(6),
       plain(figures.recorded(finding.weight)),
       finding.number.map(number => plain(figures.part_fish(number))) else "",
+      finding.mean?.rounded().text() else "",
     ])
   }
 

@@ -3,6 +3,7 @@
 import ./division { rest_weight, sampled_weight, weight_above, weight_below }
 import ./entry { Entry, Kg }
 import ./figures
+import ./means { Mean, Setting }
 import ./portion { Portion }
 import ./proofs/paths { path_of }
 
@@ -100,6 +101,13 @@ pub fn steps_to(haul: Portion, id: Int) -> List<Step> {
   })
 }
 
+// The entries that give the entry with this id its mean weight.
+pub fn givers_to(haul: Portion, id: Int) -> List<Entry> {
+  path = haul.path_to(id)
+  end = path.last() else return []
+  Setting {}.after(path[..path.size - 1]).givers(end.entry)
+}
+
 // The portions that a path goes through, such as "Haul 1 → Discards → Basket 2".
 pub fn route(steps: [Step]) -> Text {
   steps.filter(step => not step.entry.kind.is_tally()).map(step => step.entry.name).join(" → ")
@@ -122,8 +130,23 @@ pub fn equation(start: Str, factors: [F64], answer: Str, unit: Str) -> Text {
     product *= as_written(figures.factor(factor))
   }
 
-  sign = if (product - as_written(answer)).abs() <= product * 1e-12 { "=" } else { "≈" }
-  "{text} {sign} {answer} {unit}"
+  "{text} {sign_between(product, answer)} {answer} {unit}"
+}
+
+// Writes a sum such as "20 kg ÷ (10 kg ÷ 12) = 24 fish". The mean weight stays a fraction, since it
+// isn't rounded.
+pub fn number_equation(weight: Kg, mean: Mean) -> Text {
+  answer = figures.part_fish(mean.fish_in(weight))
+  sign = sign_between(figures.ratio(weight, mean.weight) * F64(mean.count), answer)
+  "{figures.recorded(weight)} kg ÷ {fraction_of(mean)} {sign} {answer} fish"
+}
+
+fn fraction_of(mean: Mean) -> Text {
+  "({figures.recorded(mean.weight)} kg ÷ {mean.count.with_commas()})"
+}
+
+fn sign_between(exact: F64, answer: Str) -> Str {
+  if (exact - as_written(answer)).abs() <= exact * 1e-12 { "=" } else { "≈" }
 }
 
 // A figure such as "<0.1" isn't a number, and so equals no product.

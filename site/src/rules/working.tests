@@ -73,3 +73,10 @@ test "any count, times the multipliers on its path, gives its number" (
     expect (worked_out - F64(number.units) / 10_000.0).abs() <= 0.00005 + fish_in_34_mg
   }
 }
+
+test "a number from a mean weight says when it's been rounded" {
+  mean = Mean { weight: 2, count: 3 }
+  expect number_equation(1, mean) == "1 kg ÷ (2 kg ÷ 3) = 1.5 fish"
+  expect number_equation(0.01, mean) == "0.01 kg ÷ (2 kg ÷ 3) ≈ 0.02 fish"
+  expect figures.fine(mean.rounded()) == "0.666667"
+}

@@ -1,8 +1,10 @@
 // The arithmetic along a path, from the haul down.
 import ../rules/estimate { Finding }
 import ../rules/figures
+import ../rules/means { Mean }
 import ../rules/working { Scaling, Step, equation }
 import ../selection
+import ../state
 import ./words { EntryIcon, kg }
 
 pub view Path(steps: List<Step>) {
@@ -60,15 +62,42 @@ fn explain(scaling: Scaling) -> Text {
   text
 }
 
+// An entry's mean weight, and the entries that it comes from.
+pub view MeanSum(id: Int, mean: Mean) {
+  <ul class="ledger givers">
+    for giver in working.givers_to(state.haul.root, id) key giver.id {
+      <li>
+        <button class="link" on.click={selection.pick(:card(:entry(giver.id)))}>
+          "{giver.name} in {state.haul.source_of(giver.id)?.entry.name else "the haul"}"
+        </button>
+        <span>"{kg(giver.weight)} · {giver.count?.with_commas() else "no"} fish"</span>
+      </li>
+    }
+  </ul>
+  <div class="scaling mean">
+    <div class="sum">
+      <span class="fraction">
+        <span>{kg(mean.weight)}</span>
+        <span class="sr-only">" over "</span>
+        <span>"{mean.count.with_commas()} fish"</span>
+      </span>
+      if mean.weight.units % mean.count == 0 { " = " } else { " ≈ " }
+      <b>"{figures.fine(mean.rounded())} kg each"</b>
+    </div>
+  </div>
+}
+
 // What the end of a path comes to, by weight and by number.
 pub view Outcome(finding: Finding, steps: List<Step>) {
   live record = finding.record
   live factors = working.factors(steps)
+  live on_deck = finding.number_on_deck().map(figures.part_fish)
 
   <div class="outcome">
+    if finding.mean is some(mean) { <p>{working.number_equation(@record.weight, mean)}</p> }
     if @factors.is_empty() {
       <p>"{kg(@record.weight)}, not multiplied"</p>
-      if @record.count is some(count) { <p>"{count.with_commas()} fish, not multiplied"</p> }
+      if @on_deck is some(count) { <p>"{count} fish, not multiplied"</p> }
     } else {
       <p>
         {equation(
@@ -78,8 +107,8 @@ pub view Outcome(finding: Finding, steps: List<Step>) {
           "kg",
         )}
       </p>
-      if @record.count is some(count) and finding.number is some(number) {
-        <p>{equation(count.with_commas(), @factors, figures.part_fish(number), "fish")}</p>
+      if @on_deck is some(count) and finding.number is some(number) {
+        <p>{equation(count, @factors, figures.part_fish(number), "fish")}</p>
       }
     }
   </div>

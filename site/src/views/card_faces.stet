@@ -3,7 +3,7 @@ import icons { Icon }
 import ../rules/estimate { Finding }
 import ../rules/figures
 import ../rules/layout { Card, end_height, end_width, portion_height, portion_width }
-import ./words { EntryIcon, KindIcon, estimated_kg, kg, shortened, species_label }
+import ./words { EntryIcon, KindIcon, about_if, estimated_kg, kg, shortened, species_label }
 
 pub view PortionFace(card: Card) {
   live is_sample = card.entry.kind == :sample
@@ -51,7 +51,9 @@ pub view EndFace(card: Card, finding: Finding) {
   <text class="name" x="36" y="20">{shortened(species_label(@record.species), 18)}</text>
   <text class="note" x="36" y="37">
     {kg(@record.weight)}
-    if @record.count is some(count) { " · {count.with_commas()} fish" }
+    if finding.number_on_deck() is some(number) {
+      " · {about_if(finding.is_number_worked_out(), "{figures.part_fish(number)} fish")}"
+    }
   </text>
   <text class="estimate" x={end_width - 12.0} y="20">{estimated_kg(finding.weight)}</text>
   <text class="note basis" x={end_width - 12.0} y="37">

@@ -6,7 +6,7 @@ import ../rules/portion { Portion }
 import ../rules/working
 import ../selection
 import ../state
-import ./arithmetic { Outcome, Path, ScalingSum }
+import ./arithmetic { MeanSum, Outcome, Path, ScalingSum }
 import ./card_actions { AddButtons, EntryButtons }
 import ./species_details { SpeciesDetails }
 import ./words { estimated_kg, fate_label, kg, kind_label, species_label }
@@ -53,6 +53,10 @@ view EndDetails(finding: Finding) {
   if remark_on(finding) is some(remark) { <p class="remark">{remark}</p> }
   <h3>"From the haul to here"</h3>
   <Path steps={@steps}/>
+  if finding.mean is some(mean) {
+    <h3>"Its mean weight"</h3>
+    <MeanSum id={finding.record.id} mean={mean}/>
+  }
   <h3>"In the whole haul"</h3>
   <Outcome finding={finding} steps={@steps}/>
   <button class="link" on.click={selection.pick(:species(finding.record.species))}>
