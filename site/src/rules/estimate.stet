@@ -50,7 +50,11 @@ pub fn Finding.is_number_worked_out(self) -> Bool { @mean is not none and @recor
 
 // The number of fish on deck, whether they were counted or worked out.
 pub fn Finding.number_on_deck(self) -> Fish? {
-  if @record.count is some(count) { Fish.units(10_000 * count) } else { @mean?.fish_in(@record.weight) }
+  if @record.count is some(count) {
+    Fish.units(10_000 * count)
+  } else {
+    @mean?.fish_in(@record.weight)
+  }
 }
 
 spec fn as_fish(count: Count?) -> Fish? { count.map(it => Fish.units(10_000 * it)) }

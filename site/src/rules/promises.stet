@@ -1,6 +1,7 @@
 // What holds for every haul, across the functions that the page puts together. None of this runs.
 import ./estimate { Finding, ends_in, estimate, handed_to, is_end, is_record_of }
-import ./haul { Haul, depth_is_limited, id_is_unique, max_steps }
+import ./haul { Haul, max_steps }
+import ./notes { depth_is_limited, id_is_unique }
 import ./portion { Portion }
 import ./proofs/multipliers { is_product, one, shown_multiplier }
 import ./proofs/neighbors { is_inside, is_same_outside }
@@ -19,7 +20,7 @@ pub proof fn each_end_has_one_estimate(haul: Haul, id: Int) {
       and every it in findings { it.record.id != id or is_record_of(it.record, path) }
   }
 
-  id_is_unique(haul, id)
+  id_is_unique(haul.notes, id)
   end_is_on_path(haul.root, id)
 }
 
@@ -33,13 +34,13 @@ pub proof fn multipliers_give_the_estimate(haul: Haul, finding: Finding) {
 
   spec id = finding.record.id
   spec path = path_of(haul.root, id)
-  id_is_unique(haul, id)
+  id_is_unique(haul.notes, id)
   prove is_record_of(finding.record, path)
   if finding.record.basis == :counted {
     multipliers.plain_steps_show_one(steps)
   } else {
     // The haul's own limit on its depth is what bounds the rounding.
-    depth_is_limited(haul)
+    depth_is_limited(haul.notes)
     paths.path_is_within(haul.root, id, max_steps)
     multipliers.path_keeps_to_multiplier(haul.root, haul.root.bulk(), id, one(), 0)
     multipliers.steps_show_multiplier(steps, path)
@@ -54,7 +55,7 @@ pub proof fn fates_agree(haul: Haul, finding: Finding) {
   claim finding.record.fate == nearest_fate(path_of(haul.root, finding.record.id))
   claim if haul.fate_of(finding.record.id) returns shown { finding.record.fate == shown }
 
-  id_is_unique(haul, finding.record.id)
+  id_is_unique(haul.notes, finding.record.id)
 }
 
 // The form's "As its source" is true: an entry with no fate of its own has that of its source.
@@ -66,7 +67,7 @@ pub proof fn fate_is_inherited(haul: Haul, id: Int) {
 
   spec path = path_of(haul.root, id)
   if path.size >= 2 {
-    id_is_unique(haul, path[path.size - 2].entry.id)
+    id_is_unique(haul.notes, path[path.size - 2].entry.id)
     paths.path_to_stop(haul.root, id, path.size - 2)
     paths.fate_of_longer_path(path)
   }
@@ -93,11 +94,11 @@ pub proof fn neighbors_are_untouched(before: Haul, after: Haul, id: Int, finding
 
   spec outer_id = finding.record.id
   spec (a, b) = (before.root, after.root)
-  id_is_unique(before, id)
-  id_is_unique(after, id)
+  id_is_unique(before.notes, id)
+  id_is_unique(after.notes, id)
   neighbors.path_shows_sorted_apart(a, b, id, false)
-  id_is_unique(before, outer_id)
-  id_is_unique(after, outer_id)
+  id_is_unique(before.notes, outer_id)
+  id_is_unique(after.notes, outer_id)
   neighbors.outside_gets_the_same(a, a.bulk(), b, b.bulk(), id, false, outer_id)
   neighbors.same_path_has_same_fate(path_of(a, outer_id), path_of(b, outer_id))
   prove is_due(finding, a) == is_due(finding, b)
@@ -114,7 +115,7 @@ pub proof fn warns_of_just_what_may_be_counted_twice(haul: Haul, species: Text) 
     (overlap is not none) == (is_counted and is_sampled)
   }
 
-  prove every id: Int { times_in(haul.root, id) <= 1 } by { id_is_unique(haul, id) }
+  prove every id: Int { times_in(haul.root, id) <= 1 } by { id_is_unique(haul.notes, id) }
   prove every id: Int {
     ends_in(haul.root, id) == one_if(path_of(haul.root, id).last() is some(end) and is_end(end))
   } by {

@@ -6,6 +6,7 @@ import ./entry { Entry, Fate }
 import ./estimate { estimate }
 import ./figures
 import ./haul { Haul }
+import ./notes { Notes }
 import ./totals { by_species }
 import ./working
 
@@ -83,8 +84,8 @@ pub fn write_haul(haul: Haul) -> Text {
 
 // Returns none unless the text is a haul that keeps every rule.
 pub fn read_haul(text: Str) -> Haul? {
-  var haul = try json.try_decode<Haul>(text)
-  entries = haul.root.entries()
+  var typed = try json.try_decode<Notes>(text)
+  entries = typed.root.entries()
   if not entries.all(could_be_typed) { return none }
 
   // The page itself once wrote files with names that look alike, so these are joined and not
@@ -93,12 +94,13 @@ pub fn read_haul(text: Str) -> Haul? {
   names = draft.respelled(tallies.map(entry => entry.name)) catch _ { return none }
   for at, entry in tallies {
     if entry.name == names[at] { continue }
-    haul = haul.correcting(Entry { ..entry, name: names[at] }) catch _ {
+    typed = typed.correcting(Entry { ..entry, name: names[at] }) catch _ {
       panic("a new name always fits")
     }
   }
 
-  if entries.any(entry => entry.id > largest_kept_id) { haul.renumbered() } else { haul }
+  if entries.any(entry => entry.id > largest_kept_id) { typed = typed.renumbered() }
+  Haul.of(typed)
 }
 
 // A weight with more decimals than the page shows would make its arithmetic look wrong.

@@ -12,7 +12,7 @@ proof fn estimate_has_what_is_due(haul: Haul, finding: Finding) {
   claim if estimate(haul.root) returns findings {
     findings.has(finding) == is_due(finding, haul.root)
   } by {
-    id_is_unique(haul, finding.record.id)
+    id_is_unique(haul.notes, finding.record.id)
     each_end_has_one_estimate(haul, finding.record.id)
     only_one_is_due(estimate(haul.root), finding, haul.root)
   }
