@@ -1,5 +1,5 @@
 // Short ways for tests to write a haul down.
-import ./entry { Count, Entry, Fate, Weight }
+import ./entry { Count, Entry, Fate, Weight, least_weight }
 import ./haul { Haul }
 import ./portion { Portion }
 
@@ -75,4 +75,33 @@ pub fn cod_tow() -> Haul {
     .adding(1, Entry { ..cod, weight: 20 })
     .adding(2, Entry { ..cod, count: 35 })
     .adding(3, cod)
+}
+
+pub fn on_scale(name: Str, weight: Weight, count: Count, id: Int = 0) -> Entry {
+  Entry { id, kind: :counted, name, weight, count }
+}
+
+pub fn unweighed(name: Str, count: Count, id: Int = 0) -> Entry {
+  Entry { id, kind: :counted, name, weight: least_weight, count, is_weighed: false }
+}
+
+// Three halibut (3) were weighed, and ten (4) weren't.
+pub fn halibut_tow() -> Haul {
+  Haul("Tow", 10_000, fate: :kept)
+    .adding(0, Entry { id: 1, kind: :sample, name: "Basket", weight: 50 })
+    .adding(1, Entry { id: 2, kind: :species, name: "Cod", weight: 50, count: 25 })
+    .adding(0, on_scale("Halibut", 64, 3))
+    .adding(0, unweighed("Halibut", 10))
+}
+
+// The skate in the first basket (2) was weighed, and the two in the second (3) weren't.
+pub fn skate_tow() -> Haul {
+  Haul("Tow", 1000, fate: :kept)
+    .adding(0, Entry { id: 1, kind: :sorted, name: "Bin", weight: 100 })
+    .adding(0, Entry { id: 2, kind: :sample, name: "Basket 1", weight: 30 })
+    .adding(0, Entry { id: 3, kind: :sample, name: "Basket 2", weight: 30 })
+    .adding(2, Entry { id: 4, kind: :species, name: "Cod", weight: 26 })
+    .adding(2, on_scale("Skate", 4, 1))
+    .adding(3, Entry { id: 6, kind: :species, name: "Cod", weight: 22 })
+    .adding(3, unweighed("Skate", 2))
 }

@@ -46,18 +46,18 @@ pub fn request_for(haul: Haul, change: Change) -> Request {
   }
 }
 
+pub fn changed_by(haul: Haul, request: Request) -> Haul {
+  match request {
+    :add(source_id, entry) => haul.adding(source_id, entry)
+    :correct(entry) => haul.correcting(entry)
+    :move(id, source_id) => haul.moving(id, source_id)
+    :remove(id) => haul.removing(id)
+  }
+}
+
 // Returns none if the request is refused.
 pub fn carry_out(haul: Haul, request: Request) -> Haul? {
-  {
-    match request {
-      :add(source_id, entry) => haul.adding(source_id, entry)
-      :correct(entry) => haul.correcting(entry)
-      :move(id, source_id) => haul.moving(id, source_id)
-      :remove(id) => haul.removing(id)
-    }
-  } catch _ {
-    return none
-  }
+  changed_by(haul, request) catch _ { return none }
 }
 
 pub fn attempt(haul: Haul, change: Change) -> Haul? { carry_out(haul, request_for(haul, change)) }

@@ -5,7 +5,11 @@ const milligrams_in_a_hundredth = 10_000
 const milligrams_in_a_tenth = 100_000
 
 // A weight from the scale, with no needless zeros, such as "1,250" or "3.05".
-pub fn recorded(weight: Kg) -> Text { trimmed(rounded(weight.units, milligrams_in_a_hundredth), 2) }
+pub fn recorded(weight: Kg) -> Text { recorded_milligrams(weight.units) }
+
+pub fn recorded_milligrams(milligrams: i128) -> Text {
+  trimmed(Int((milligrams + milligrams_in_a_hundredth / 2) / milligrams_in_a_hundredth), 2)
+}
 
 // An estimate, always to one decimal so that a column of them lines up.
 pub fn estimated(weight: Kg) -> Text {

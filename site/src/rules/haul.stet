@@ -5,15 +5,15 @@ import ./entry { Entry, Fate, Weight }
 import ./notes { Notes }
 import ./portion { Misfit, Portion }
 import ./proofs/paths { nearest_fate, path_of }
+import ./weighing { restated, weigh }
 
 pub const haul_id = 0
 
 // A real haul has five or six steps. A limit keeps a saved one shallow enough to read back.
 pub const max_steps = 16
 
-// A change is made to the notes, and `root` follows from them.
+// A change is made to the notes, and `root` is the same tree with its weights worked out.
 pub type Haul { pub readonly notes: Notes, pub readonly root: Portion }
-  claim @root == @notes.root
 
 // Only the notes are saved.
 pub Haul is Json
@@ -21,15 +21,26 @@ pub Haul is Json
 pub Haul is StandIn {
   fn stand_in(self) -> Notes { @notes }
 
-  fn from_stand_in(take value: Notes) -> Haul? { Haul.of(value) }
+  fn from_stand_in(take value: Notes) -> Haul? {
+    Haul.of(value) catch _ { return none }
+  }
 }
 
-pub type Refusal = misfit(Misfit) | missing | into_itself | too_deep | is_the_haul
+pub type Refusal =
+  | misfit(Misfit)
+  | missing
+  | into_itself
+  | too_deep
+  | is_the_haul
+  | no_mean(animals: List<Entry>)
+  | too_heavy(source: Entry, milligrams_taken: i128, animals: List<Entry>)
 
-pub fn Haul.of(take typed: Notes) -> Haul { Haul { root: typed.root, notes: typed } }
+pub fn Haul.of(take typed: Notes) -> Haul fails Refusal {
+  Haul { root: weigh(typed.root), notes: typed }
+}
 
 pub fn Haul.new(name: Str, weight: Weight, fate: Fate = :unrecorded) -> Haul {
-  Haul.of(Notes(name, weight, fate))
+  Haul.of(Notes(name, weight, fate)) catch _ { panic("there's nothing to work out") }
 }
 
 pub fn Haul.name(self) -> Str { @root.entry.name }
@@ -54,12 +65,14 @@ pub fn Haul.next_id(self) -> Int { @notes.next_id() }
 
 // Takes something new from a portion. The entry's own id is ignored.
 pub fn Haul.adding(self, source_id: Int, entry: Entry) -> Haul fails Refusal {
-  Haul.of(@notes.adding(source_id, entry))
+  Haul.of(@notes.adding(source_id, entry.as_typed()) catch refusal {
+    fail restated(refusal, @notes.root)
+  })
 }
 
 // Puts this entry in place of the one with its id, and keeps all that was taken from that.
 pub fn Haul.correcting(self, entry: Entry) -> Haul fails Refusal {
-  Haul.of(@notes.correcting(entry))
+  Haul.of(@notes.correcting(entry.as_typed()) catch refusal { fail restated(refusal, @notes.root) })
 }
 
 // Removes an entry, with all that was taken from it.
@@ -67,5 +80,5 @@ pub fn Haul.removing(self, id: Int) -> Haul fails Refusal { Haul.of(@notes.remov
 
 // Wires an entry to another source.
 pub fn Haul.moving(self, id: Int, source_id: Int) -> Haul fails Refusal {
-  Haul.of(@notes.moving(id, source_id))
+  Haul.of(@notes.moving(id, source_id) catch refusal { fail restated(refusal, @notes.root) })
 }

@@ -1,9 +1,11 @@
 // A haul as a plain list of lines, to check its changes against. It shares no code with the tree:
 // it makes each change blindly, and then looks at whether the list still makes sense.
+import json
 import random
-import ./changes { Change, Request, carry_out, haul_after, long_haul, random_change, request_for }
-import ./entry { Entry, Fate, Kg }
-import ./haul { Haul }
+import ./changes { Change, Request, changed_by, haul_after, long_haul, random_change, request_for }
+import ./entry { Entry, Fate, Kg, Kind }
+import ./estimate { estimate }
+import ./haul { Haul, Refusal }
 import ./portion { Portion }
 
 data Line { source_id: Int?, entry: Entry }
@@ -39,6 +41,7 @@ fn mean_of(lines: [Line], line: Line) -> (Kg, Int)? {
   alike = lines.filter(
     it => it.entry.name == line.entry.name
       and it.entry.kind == line.entry.kind
+      and it.entry.is_weighed
       and it.entry.count is not none
       and fate_of(lines, it) == fate_of(lines, line)
   )
@@ -58,16 +61,36 @@ pub fn plain_number(haul: Haul, id: Int) -> F64? {
   F64(line.entry.weight.units) / (F64(weight.units) / F64(count))
 }
 
-fn makes_sense(lines: [Line]) -> Bool {
-  reached(lines, none, 16).size == lines.size
-    and lines.any(line => line.source_id is none and line.entry.kind == :sorted)
-    and lines.all(line => {
-      taken = lines.filter(it => it.source_id == line.entry.id).sum(it => it.entry.weight)
-      taken <= if line.entry.kind is :species | :counted { 0 } else { line.entry.weight }
-    })
+// A line's weight in milligrams. It's none if that wasn't typed and there's no mean weight.
+fn milligrams_of(lines: [Line], line: Line) -> i128? {
+  if line.entry.is_weighed { return i128(line.entry.weight.units) }
+  (weight, count) = try mean_of(lines, line)
+  milligrams = i128(weight.units) * (try line.entry.count) / count
+  max(10_000, (milligrams + 5000) / 10_000 * 10_000)
 }
 
-// Returns none if the request should be refused.
+fn taken_from(lines: [Line], id: Int) -> i128? {
+  var taken: i128 = 0
+  for line in lines.filter(it => it.source_id == id) { taken += try milligrams_of(lines, line) }
+  taken
+}
+
+// Fills in the weights that weren't typed, or returns none if the lines make no sense.
+fn completed(lines: [Line]) -> List<Line>? {
+  if reached(lines, none, 16).size != lines.size { return none }
+  if not lines.any(line => line.source_id is none and line.entry.kind == :sorted) { return none }
+  for line in lines {
+    room = if line.entry.kind is :species | :counted { 0 } else { line.entry.weight.units }
+    if (try taken_from(lines, line.entry.id)) > room { return none }
+  }
+
+  reached(lines, none, 16).map(line => {
+    weight = Kg.units(Int(milligrams_of(lines, line) else panic("its source was added up")))
+    Line { ..line, entry: Entry { ..line.entry, weight } }
+  })
+}
+
+// Returns none if the request is about an entry that isn't there.
 fn lines_after(before: [Line], request: Request) -> List<Line>? {
   var lines = before.map(line => line)
   match request {
@@ -93,15 +116,31 @@ fn lines_after(before: [Line], request: Request) -> List<Line>? {
     }
   }
 
-  if makes_sense(lines) { reached(lines, none, 16) } else { none }
+  lines
 }
 
 // Makes the request of the haul and of its lines, and expects the same outcome.
 fn check(edit haul: Haul, request: Request) {
-  expected = lines_after(lines_of(haul.root, none), request)
-  changed = carry_out(haul, request)
-  expect changed.map(it => lines_of(it.root, none)) == expected
-  if changed is some(it) { haul = it }
+  lines = lines_after(lines_of(haul.root, none), request) else []
+  haul = changed_by(haul, request) catch refusal {
+    expect completed(lines) is none
+    return check_reason(lines, refusal)
+  }
+
+  expect lines_of(haul.root, none) == completed(lines)
+}
+
+// The weights and the animals that a refusal names are those that the change would have left.
+fn check_reason(lines: [Line], refusal: Refusal) {
+  if reached(lines, none, 16).size != lines.size { return }
+  stranded = lines.filter(line => milligrams_of(lines, line) is none).map(line => line.entry.id)
+  match refusal {
+    :no_mean(animals) => expect not animals.is_empty() and animals.all(it => stranded.has(it.id))
+    :too_heavy(source, taken, _) => expect taken_from(lines, source.id) == taken
+    :misfit(:outweighed(source, parts)) =>
+      expect taken_from(lines, source.id) == i128(parts.sum(part => part.entry.weight).units)
+    else => {}
+  }
 }
 
 test "each change does just what it would to a plain list, and is refused only if that would be" (
@@ -115,6 +154,51 @@ test "so does a day's work on a long haul" {
   seed = each(0..8)
   var haul = long_haul(u32(seed)), rng = random.new(seed)
   for _ in 0..100 { check(edit haul, request_for(haul, random_change(edit rng))) }
+}
+
+// The tallies are of one species and the portions are small, so that most entries are alike and
+// many changes only just fit.
+fn crowded_request(edit rng: random.Rng, haul: Haul) -> Request {
+  entries = haul.root.entries()
+  portions = entries.filter(it => not it.kind.is_tally())
+  (picked, source) = (entries[rng.below(entries.size)], portions[rng.below(portions.size)])
+  action = rng.below(10)
+  kinds = [Kind.sorted, :sample, :sample, :species, :species, :counted, :counted, :counted]
+  kind = if action is 5..=6 and rng.chance(0.8) { picked.kind } else { kinds[rng.below(8)] }
+  entry = Entry {
+    id: picked.id,
+    kind,
+    name: "Cod",
+    weight: Kg.units(10_000 * (1 + rng.below(if kind.is_tally() { 400 } else { 2000 }))),
+    count: if kind == :counted or rng.chance(0.5) { 1 + rng.below(6) } else { none },
+    fate: if kind == :sample or rng.chance(0.7) { :unrecorded } else { Fate.all[rng.below(2)] },
+    is_weighed: kind != :counted or rng.chance(0.5),
+  }
+
+  match action {
+    0..=4 => :add(source.id, entry)
+    5..=6 => :correct(entry)
+    7..=8 => :move(picked.id, source.id)
+    else => :remove(picked.id)
+  }
+}
+
+test "so does a day's work with mean weights, whose figures are all as the list has them" {
+  seed = each(0..24)
+  var haul = Haul("Tow", 60, fate: :kept), rng = random.new(seed), worked_out = 0
+  for _ in 0..250 {
+    check(edit haul, crowded_request(edit rng, haul))
+    lines = lines_of(haul.root, none)
+    for finding in estimate(haul.root).filter(it => it.record.species is not none) {
+      line = lines.first_where(it => it.entry.id == finding.record.id) else panic("it's an entry")
+      is_typed = line.entry.is_weighed and line.entry.count is not none
+      expect finding.mean.map(it => (it.weight, it.count))
+        == if is_typed { none } else { mean_of(lines, line) }
+      if finding.mean is not none { worked_out += 1 }
+    }
+  }
+
+  expect worked_out > 0 and json.try_decode<Haul>(json.encode_deep(haul)) == haul
 }
 
 test "a request about an entry that has gone is refused" {

@@ -1,5 +1,5 @@
 // The mean weight of alike fish, which stands in for a figure that wasn't typed.
-import ./entry { Entry, Fate, Fish, Kg }
+import ./entry { Count, Entry, Fate, Fish, Kg }
 import ./portion { Portion }
 
 // It's kept as its two totals, so that it's never rounded.
@@ -45,7 +45,8 @@ fn alike_among(parts: [Portion], entry: Entry, fate: Fate) -> List<Entry> {
 }
 
 fn can_give(giver: Entry, entry: Entry, fate: Fate) -> Bool {
-  giver.count is not none
+  giver.is_weighed
+    and giver.count is not none
     and giver.kind == entry.kind
     and giver.name == entry.name
     and giver.fate_within(fate) == entry.fate_within(fate)
@@ -65,4 +66,10 @@ pub fn Mean.rounded(self) -> Kg { Kg.units((2 * @weight.units + @count) / (2 * @
 // The number of fish in a weight.
 pub fn Mean.fish_in(self, weight: Kg) -> Fish {
   Fish.units(Int((20_000 * i128(@count) * weight.units + @weight.units) / (2 * @weight.units)))
+}
+
+// The weight of some fish, to the nearest 0.01 kg, with halves up.
+pub fn Mean.weight_of(self, count: Count) -> Kg {
+  step = 10_000 * @count
+  Kg.units(10_000 * Int((2 * i128(count) * @weight.units + step) / (2 * step)))
 }

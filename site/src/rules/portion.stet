@@ -29,7 +29,7 @@ pub Portion is StandIn {
   }
 }
 
-pub type Misfit = outweighed(source: Entry, taken: Kg) | tally_with_parts(tally: Entry)
+pub type Misfit = outweighed(source: Entry, parts: List<Portion>) | tally_with_parts(tally: Entry)
 
 pub fn Portion.new(take entry: Entry, take parts: List<Portion> = []) -> Portion {
   spec fits = old (parts.sum(part => part.entry.weight) <= entry.weight)
@@ -38,7 +38,7 @@ pub fn Portion.new(take entry: Entry, take parts: List<Portion> = []) -> Portion
 
   if entry.kind.is_tally() and not parts.is_empty() { fail Misfit.tally_with_parts(entry) }
   taken = parts.sum(part => part.entry.weight)
-  if taken > entry.weight { fail Misfit.outweighed(entry, taken) }
+  if taken > entry.weight { fail Misfit.outweighed(entry, parts) }
   counted = if entry.kind == :counted { entry.weight } else { parts.sum(part => part.counted) }
   Portion { entry, parts, counted }
 }

@@ -100,7 +100,9 @@ pub fn read_haul(text: Str) -> Haul? {
   }
 
   if entries.any(entry => entry.id > largest_kept_id) { typed = typed.renumbered() }
-  Haul.of(typed)
+
+  // Which entries are alike is only known once their names are joined.
+  Haul.of(typed) catch _ { return none }
 }
 
 // A weight with more decimals than the page shows would make its arithmetic look wrong.

@@ -1,4 +1,4 @@
-import ./builders { mixed_tow, pollock_tow, ten_baskets }
+import ./builders { halibut_tow, mixed_tow, pollock_tow, ten_baskets }
 import ./changes { Change, attempt, haul_after }
 import ./examples
 import ./ledger { plain_number }
@@ -135,5 +135,23 @@ test "whatever ids a file opens with, it opens again after any work, with the sa
     haul = attempt(haul, change) else continue
     reopened = read_haul(write_haul(haul)) else panic("the page's own file was refused")
     expect paths_csv(reopened) == paths_csv(haul)
+  }
+}
+
+test "a file has no worked-out weight, and isn't opened unless one can be worked out and fits" {
+  text = write_haul(halibut_tow())
+  expect read_haul(text) == halibut_tow() and not text.contains("213")
+  expect read_haul(text.replace("64.000000", "90"))?.find(4)?.entry.weight == 300
+  expect read_haul(text.replace(`"Halibut","count"`, `"halibut ","count"`)) == halibut_tow()
+
+  for (from, to) in [
+    ("64.000000", "2400"),
+    (`"weight":64.000000,`, ""),
+    (`"Halibut","count"`, `"Skate","count"`),
+    (`"weight":50.000000,"count"`, `"count"`),
+    (`"count":10,`, ""),
+  ] {
+    expect text.contains(from) and read_haul(text.replace(from, to)) is none
+    expect json.try_decode<Haul>(text.replace(from, to)) is none
   }
 }
