@@ -63,7 +63,9 @@ fn entry_id(job: Job) -> Int {
 
 // Makes the change, and returns the entry as it was recorded.
 pub fn submit(job: Job, draft: Draft) -> Entry fails Problem {
-  if job is :add(seen) | :correct(seen) and state.haul.find(seen.id)?.entry != seen {
+  // A worked-out weight may have moved with another entry, and the form doesn't hold that.
+  if job is :add(seen) | :correct(seen)
+      and state.haul.find(seen.id)?.entry.as_typed() != seen.as_typed() {
     fail Problem {
       field: :weight,
       message: "Another tab has changed or removed {seen.name}. Close this form, and look again.",
@@ -81,7 +83,7 @@ pub fn submit(job: Job, draft: Draft) -> Entry fails Problem {
     state.change_to(changed) catch _ { fail Problem { field: :weight, message: outdated } }
   }
 
-  entry
+  changed.find(entry.id)?.entry else panic("it was just recorded")
 }
 
 fn changed_by(job: Job, entry: Entry) -> Haul fails Refusal {

@@ -1,6 +1,6 @@
 // An entry as it's typed into a form, and how that's read.
 import unicode
-import ./entry { Count, Entry, Fate, Kg, Kind, Weight, max_count, max_weight }
+import ./entry { Count, Entry, Fate, Kg, Kind, Weight, least_weight, max_count, max_weight }
 import ./figures
 
 pub data Draft {
@@ -18,7 +18,7 @@ pub fn Draft.of(entry: Entry) -> Draft {
   Draft {
     kind: entry.kind,
     name: entry.name,
-    weight: figures.recorded(entry.weight),
+    weight: if entry.is_weighed { figures.recorded(entry.weight) } else { "" },
     count: entry.count?.with_commas() else "",
     fate: entry.fate,
   }
@@ -36,7 +36,8 @@ pub fn Draft.read(self, id: Int, usual_name: Str, known_species: [Text]) -> Entr
     typed
   }
 
-  weight = read_weight(@weight)
+  is_weighed = @kind != :counted or not @weight.is_blank()
+  weight: Weight = if is_weighed { read_weight(@weight) } else { least_weight }
 
   // The form hides the fields that don't apply, so what was left in them mustn't count.
   count = if @kind.is_tally() { read_count(@count, @kind) } else { none }
@@ -47,6 +48,7 @@ pub fn Draft.read(self, id: Int, usual_name: Str, known_species: [Text]) -> Entr
     weight,
     count,
     fate: if @kind == :sample { :unrecorded } else { @fate },
+    is_weighed,
   }
 }
 

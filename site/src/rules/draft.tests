@@ -49,6 +49,16 @@ test "only animals that are counted in full need a count" {
   expect read(Draft { ..draft, kind: :counted }) fails Problem { field: :count, .. }
 }
 
+test "only animals that are counted in full may have no weight, and their form shows none" {
+  draft = Draft { kind: :counted, name: "Cod", count: "2" }
+  expect not read(Draft { ..draft, weight: " " }).is_weighed and Draft.of(read(draft)) == draft
+  expect read(Draft { ..draft, weight: "0.01" }).is_weighed
+  expect read(Draft { ..draft, weight: "0" }) fails Problem { field: :weight, .. }
+  expect read(Draft { ..draft, count: "" }) fails Problem { field: :count, .. }
+  kind = each(Kind.sorted, :sample, :species)
+  expect read(Draft { ..draft, kind }) fails Problem { field: :weight, .. }
+}
+
 test "what was left in a hidden field is dropped" {
   entry = read(Draft { kind: :sample, weight: "5", count: "many", fate: :kept })
   expect entry.count is none and entry.fate == :unrecorded

@@ -48,6 +48,10 @@ pub type Finding {
 
 pub fn Finding.is_number_worked_out(self) -> Bool { @mean is not none and @record.count is none }
 
+pub fn Finding.is_weight_worked_out(self) -> Bool {
+  @mean is not none and @record.count is not none
+}
+
 // The number of fish on deck, whether they were counted or worked out.
 pub fn Finding.number_on_deck(self) -> Fish? {
   if @record.count is some(count) {

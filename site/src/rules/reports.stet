@@ -41,7 +41,7 @@ pub fn totals_csv(haul: Haul) -> Text {
         plain(figures.recorded(amount.weight)),
         if amount.number == 0 { "" } else { plain(figures.whole_fish(amount.number)) },
         plain(figures.recorded(amount.uncounted)),
-        if amount.has_worked_out_number { "yes" } else { "no" },
+        if amount.has_worked_out_number or amount.has_worked_out_weight { "yes" } else { "no" },
       ])
     }
   }
@@ -64,7 +64,7 @@ pub fn paths_csv(haul: Haul) -> Text {
       record.species else "Unidentified",
       record.fate.name,
       record.basis.name,
-      plain(figures.recorded(record.weight)),
+      if finding.is_weight_worked_out() { "" } else { plain(figures.recorded(record.weight)) },
       record.count.map(count => "{count}") else "",
       working.multiplier(steps).to_fixed(6),
       plain(figures.recorded(finding.weight)),

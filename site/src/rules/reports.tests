@@ -101,6 +101,15 @@ test "both files say where a mean weight gave a number" {
   ]
 }
 
+test "both files say where a mean weight gave a weight" {
+  expect lines(totals_csv(halibut_tow()))[1..]
+    == ["Tow,Cod,kept,9722.67,4861,0,no", "Tow,Halibut,kept,277.33,13,0,yes"]
+  expect lines(paths_csv(halibut_tow()))[2..] == [
+    "Tow,Halibut,kept,counted,64,3,1.000000,64,3,",
+    "Tow,Halibut,kept,counted,,10,1.000000,213.33,10,21.333333",
+  ]
+}
+
 test "any total's number is the nearest fish to its numbers on deck times their multipliers" (
   changes: List<Change>,
   seed: u32?,

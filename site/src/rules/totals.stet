@@ -8,6 +8,7 @@ pub data Amount {
   number: Fish,
   uncounted: Kg,  // `number` leaves out these fish, which have no count and no mean weight.
   has_worked_out_number: Bool = false,
+  has_worked_out_weight: Bool = false,
 }
 
 // The unidentified catch has no species.
@@ -30,6 +31,7 @@ pub fn amount_of(findings: [Finding], is_wanted: pure fn(Finding) -> Bool) -> Am
     number: findings.sum(it => if is_wanted(it) { it.number else 0 } else { 0 }),
     uncounted: findings.sum(it => if is_wanted(it) and it.number is none { it.weight } else { 0 }),
     has_worked_out_number: findings.any(it => is_wanted(it) and it.is_number_worked_out()),
+    has_worked_out_weight: findings.any(it => is_wanted(it) and it.is_weight_worked_out()),
   }
 }
 
@@ -39,6 +41,7 @@ spec fn is_sum_of(amount: Amount, findings: [Finding]) -> Bool {
     and amount.number == findings.sum(it => it.number else 0)
     and amount.uncounted == findings.sum(it => if it.number is none { it.weight } else { 0 })
     and amount.has_worked_out_number == findings.any(it => it.is_number_worked_out())
+    and amount.has_worked_out_weight == findings.any(it => it.is_weight_worked_out())
 }
 
 // Adds up these findings, whatever their species, under one name.

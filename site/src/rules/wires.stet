@@ -1,4 +1,5 @@
 // A wire that's being drawn, with one end on a card and the other under the pointer.
+import ./entry { Entry }
 import ./haul { Haul, Refusal }
 import ./layout { Frame, Layout, Point }
 
@@ -25,6 +26,20 @@ pub fn Wire.targets(self, haul: Haul) -> List<Int> {
     joined = @join(haul, id) catch _ { return false }
     joined != haul
   })
+}
+
+// Why a portion that may have room isn't among the targets, if that's for want of a mean weight.
+pub fn Wire.stranded_animals(self, haul: Haul) -> List<Entry> {
+  entries = haul.root.entries()
+  if entries.all(entry => entry.is_weighed) { return [] }
+  for entry in entries {
+    _ = @join(haul, entry.id) catch refusal {
+      if refusal is :no_mean(animals) { return animals }
+      continue
+    }
+  }
+
+  []
 }
 
 pub fn Wire.held_id(self) -> Int {

@@ -141,6 +141,13 @@ pub fn number_equation(weight: Kg, mean: Mean) -> Text {
   "{figures.recorded(weight)} kg ÷ {fraction_of(mean)} {sign} {answer} fish"
 }
 
+// Writes a sum such as "10 fish × (64 kg ÷ 3) ≈ 213.33 kg".
+pub fn weight_equation(count: Int, mean: Mean, weight: Kg) -> Text {
+  answer = figures.recorded(weight)
+  sign = sign_between(figures.ratio(mean.weight, 1) * F64(count) / F64(mean.count), answer)
+  "{count.with_commas()} fish × {fraction_of(mean)} {sign} {answer} kg"
+}
+
 fn fraction_of(mean: Mean) -> Text {
   "({figures.recorded(mean.weight)} kg ÷ {mean.count.with_commas()})"
 }

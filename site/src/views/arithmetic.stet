@@ -5,7 +5,7 @@ import ../rules/means { Mean }
 import ../rules/working { Scaling, Step, equation }
 import ../selection
 import ../state
-import ./words { EntryIcon, kg }
+import ./words { EntryIcon, kg, weight_on_deck }
 
 pub view Path(steps: List<Step>) {
   <ol class="path">
@@ -20,7 +20,7 @@ pub view Path(steps: List<Step>) {
           >
             {step.entry.name}
           </button>
-          <span class="muted">{kg(step.entry.weight)}</span>
+          <span class="muted">{weight_on_deck(step.entry)}</span>
         </div>
         if step.scaling is some(scaling) { <ScalingSum scaling={scaling}/> }
       </li>
@@ -94,7 +94,14 @@ pub view Outcome(finding: Finding, steps: List<Step>) {
   live on_deck = finding.number_on_deck().map(figures.part_fish)
 
   <div class="outcome">
-    if finding.mean is some(mean) { <p>{working.number_equation(@record.weight, mean)}</p> }
+    if finding.mean is some(mean) {
+      <p>
+        match @record.count {
+          some(count) => "{working.weight_equation(count, mean, @record.weight)}"
+          none => "{working.number_equation(@record.weight, mean)}"
+        }
+      </p>
+    }
     if @factors.is_empty() {
       <p>"{kg(@record.weight)}, not multiplied"</p>
       if @on_deck is some(count) { <p>"{count} fish, not multiplied"</p> }

@@ -4,6 +4,7 @@ import widgets/menus
 import ../editing
 import ../rules/entry { Entry, Kind }
 import ../rules/haul { haul_id }
+import ../rules/refusals
 import ../rules/wires { Wire }
 import ../state
 import ./words { KindIcon, kg }
@@ -44,9 +45,15 @@ view MoveMenu(id: Int) {
       </menus.MenuItem>
     }
     if @sources.is_empty() {
-      <menus.MenuItem disabled on.click={}>"No other portion has room for it"</menus.MenuItem>
+      <menus.MenuItem disabled on.click={}>{why_none(id)}</menus.MenuItem>
     }
   </menus.Menu>
+}
+
+fn why_none(id: Int) -> Text {
+  animals = Wire.to(id).stranded_animals(state.haul)
+  if animals.is_empty() { return "No other portion has room for it" }
+  "That would leave {refusals.listed(animals)} with no mean weight"
 }
 
 pub view AddButtons(source_id: Int) {

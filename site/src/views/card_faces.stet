@@ -50,12 +50,14 @@ pub view EndFace(card: Card, finding: Finding) {
   </g>
   <text class="name" x="36" y="20">{shortened(species_label(@record.species), 18)}</text>
   <text class="note" x="36" y="37">
-    {kg(@record.weight)}
+    {about_if(finding.is_weight_worked_out(), kg(@record.weight))}
     if finding.number_on_deck() is some(number) {
       " · {about_if(finding.is_number_worked_out(), "{figures.part_fish(number)} fish")}"
     }
   </text>
-  <text class="estimate" x={end_width - 12.0} y="20">{estimated_kg(finding.weight)}</text>
+  <text class="estimate" x={end_width - 12.0} y="20">
+    {about_if(finding.is_weight_worked_out(), estimated_kg(finding.weight))}
+  </text>
   <text class="note basis" x={end_width - 12.0} y="37">
     {basis_label(finding, card.multiplier)}
   </text>

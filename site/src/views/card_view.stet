@@ -6,7 +6,7 @@ import ../rules/layout { Card }
 import ../selection
 import ../wiring
 import ./card_faces { EndFace, PortionFace }
-import ./words { kg }
+import ./words { weight_on_deck }
 
 // `on.reach` is told when the keyboard brings the focus to the card or its +.
 pub view CardView(card: Card, on.reach) {
@@ -93,7 +93,7 @@ view Port(card: Card, on.focus) {
 
 fn label_of(card: Card) -> Text {
   match card.subject {
-    :entry(_) => "{card.entry.name}, {kg(card.entry.weight)}"
+    :entry(_) => "{card.entry.name}, {weight_on_deck(card.entry)}"
     :leftover(_) => "Unidentified in {card.entry.name}"
   }
 }

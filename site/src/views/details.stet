@@ -9,7 +9,7 @@ import ../state
 import ./arithmetic { MeanSum, Outcome, Path, ScalingSum }
 import ./card_actions { AddButtons, EntryButtons }
 import ./species_details { SpeciesDetails }
-import ./words { estimated_kg, fate_label, kg, kind_label, species_label }
+import ./words { estimated_kg, fate_label, kg, kind_label, species_label, weight_on_deck }
 
 pub view Details() {
   match selection.focus else :card(:entry(haul_id)) {
@@ -70,6 +70,8 @@ fn remark_on(finding: Finding) -> Text? {
   }
 
   match finding.record.basis {
+    :counted if finding.is_weight_worked_out() =>
+      "These animals weren't weighed, so their weight is worked out. It enters the total once."
     :counted => "Animals counted in full enter the total once, just as they were weighed."
     :weighed => "These fish weren't in a sample, so they stand only for themselves."
     :sampled => none
@@ -81,7 +83,7 @@ view PortionDetails(card: Card, portion: Portion) {
   <ul class="ledger">
     <li class="opening"><span>"Weighed"</span> <span>{kg(portion.entry.weight)}</span></li>
     for part in portion.parts key part.entry.id {
-      <li><span>{part.entry.name}</span> <span>"− {kg(part.entry.weight)}"</span></li>
+      <li><span>{part.entry.name}</span> <span>"− {weight_on_deck(part.entry)}"</span></li>
     }
     <li class="closing"><span>"Left"</span> <span>{kg(portion.left())}</span></li>
   </ul>

@@ -5,7 +5,7 @@ import ../rules/draft { Draft, Problem }
 import ../rules/entry { Entry }
 import ../state
 import ./form_fields { CountField, FateField, KindField, NameField, SpeciesField, WeightField }
-import ./words { kg }
+import ./words { weight_on_deck }
 
 pub view EntryForm(form: Form) {
   var draft = form.first_draft
@@ -53,7 +53,7 @@ pub view EntryForm(form: Form) {
         <p id="problem" class="alert danger" role="alert">{problem.message}</p>
       }
       if @problem is none and @last_added is some(entry) {
-        <p class="alert success" role="status">"Added {entry.name}, {kg(entry.weight)}."</p>
+        <p class="alert success" role="status">"Added {entry.name}, {weight_on_deck(entry)}."</p>
       }
       <footer>
         <button type="button" class="ghost" on.click={editing.close()}>
@@ -94,6 +94,7 @@ view Fields(job: Job, edit draft: Draft, edit problem: Problem?) {
     <WeightField
       weight={edit @draft.weight}
       room={@room}
+      is_optional={@draft.kind == :counted}
       problem={@problem}
       on.fill={@problem = none}
     />

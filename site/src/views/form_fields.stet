@@ -73,7 +73,7 @@ pub view SpeciesField(edit name: Text, known: List<Text>, problem: Problem?) {
 }
 
 // `room` is the most that the source has left to give. The haul itself has no source.
-pub view WeightField(edit weight: Text, room: Kg?, problem: Problem?, on.fill) {
+pub view WeightField(edit weight: Text, room: Kg?, is_optional: Bool, problem: Problem?, on.fill) {
   <div>
     <label>
       "Weight in kg"
@@ -81,6 +81,7 @@ pub view WeightField(edit weight: Text, room: Kg?, problem: Problem?, on.fill) {
         id="field-weight"
         inputmode="decimal"
         autocomplete="off"
+        placeholder={if is_optional { "Not weighed" } else { "" }}
         aria-invalid={is_at_fault(problem, :weight)}
         value={edit @weight}
       />

@@ -29,6 +29,12 @@ pub view Help() {
         "A portion with no sample stays unidentified, and borrows nothing from its neighbors."
       </li>
     </ul>
+    <h3>"Mean weights"</h3>
+    <p>
+      "Leave out a species' number, or the weight of animals counted in full, and it's worked out from "
+      "alike fish that have both, in the same portion or else its pooled samples. It then reads “about”. "
+      "Alike fish are taken to be of one size, so put different sizes in separate sorted portions."
+    </p>
     <h3>"Keys"</h3>
     <shortcuts.Sheet commands={commands.all}/>
     <footer>

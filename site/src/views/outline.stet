@@ -3,7 +3,7 @@ import extra/tree_view { Item }
 import ../rules/portion { Portion }
 import ../selection
 import ../state
-import ./words { EntryIcon, kg }
+import ./words { EntryIcon, weight_on_deck }
 
 pub view Outline() {
   live picked = if selection.focus is some(:card(:entry(id))) { "{id}" } else { "" }
@@ -32,7 +32,7 @@ fn item_of(portion: Portion) -> Item {
   Item {
     id: "{portion.entry.id}",
     label: portion.entry.name,
-    detail: kg(portion.entry.weight),
+    detail: weight_on_deck(portion.entry),
     children: portion.parts.map(item_of),
   }
 }

@@ -5,7 +5,7 @@ import ../rules/working
 import ../selection
 import ../state
 import ./arithmetic { Outcome }
-import ./words { estimated_kg, fate_label, number_of, species_label }
+import ./words { fate_label, number_of, species_label, weight_of }
 
 pub view SpeciesDetails(species: Text?) {
   live findings = state.findings.filter(it => it.record.species == species)
@@ -22,7 +22,7 @@ pub view SpeciesDetails(species: Text?) {
     </ol>
     <p class="grand-total">
       <span>"In all "</span>
-      <b>"{estimated_kg(total.all.weight)} · {number_of(total.all)}"</b>
+      <b>"{weight_of(total.all)} · {number_of(total.all)}"</b>
     </p>
   </article>
 }

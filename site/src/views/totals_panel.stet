@@ -6,7 +6,7 @@ import ../rules/figures
 import ../rules/totals { Amount, Overlap, Total, overlap_of }
 import ../selection
 import ../state
-import ./words { estimated_kg, fate_label, number_of, species_label }
+import ./words { estimated_kg, fate_label, number_of, species_label, weight_of }
 
 const columns: List<Column> = [
   data_table.column("species", "Species", cell_class: "wrap"),
@@ -93,7 +93,7 @@ view NameAndBar(total: Total) {
     ></span>
   </span>
   if total.unrecorded.weight > 0 {
-    <small>"{estimated_kg(total.unrecorded.weight)} has no fate"</small>
+    <small>"{weight_of(total.unrecorded)} has no fate"</small>
   }
 }
 
@@ -107,15 +107,13 @@ view OverlapWarning(overlap: Overlap) {
   </p>
 }
 
-fn weight_and_number(amount: Amount) -> Text {
-  "{estimated_kg(amount.weight)} ({number_of(amount)})"
-}
+fn weight_and_number(amount: Amount) -> Text { "{weight_of(amount)} ({number_of(amount)})" }
 
 view AmountCell(amount: Amount) {
   if amount.weight == 0 {
     <span class="muted">"–"</span>
   } else {
-    "{estimated_kg(amount.weight)} "
+    "{weight_of(amount)} "
     <small>{number_of(amount)}</small>
   }
 }

@@ -1,4 +1,5 @@
 import test_tabs { BoundingBox, BrowserTab, css, open_tab }
+import ../rules/builders { on_scale, unweighed }
 import ../rules/entry { Count, Entry, Fate, Weight }
 import ../rules/haul { Haul }
 import ../steps { add, open_file, open_with, rows, total_for }
@@ -36,6 +37,23 @@ test "a warning says when fish weren't counted, and goes with the part that was 
   tab.click("Atlantic halibut, 64 kg")
   tab.click("Remove")
   expect warnings(tab).is_empty()
+}
+
+test "a warning says which of its figures were worked out" {
+  skate = Entry { id: 0, kind: :species, name: "Skate", weight: 4 }
+  tab = open_with(
+    Haul("Tow", 109)
+      .adding(0, Entry { id: 1, kind: :sample, name: "Basket", weight: 10 })
+      .adding(1, skate)
+      .adding(1, Entry { ..skate, weight: 6, count: 3 })
+      .adding(0, on_scale("Skate", 3, 1))
+      .adding(0, unweighed("Skate", 2))
+  )
+  expect warnings(tab)[1].starts_with(
+    "about 9.0 kg (3 fish) was counted in full and 100.0 kg (about 50 fish) was scaled"
+  )
+  expect tab.is_visible("about 109.0 kg has no fate")
+  expect tab.texts(css(".totals td.sum")) == ["about 109.0 kg about 53 fish"]
 }
 
 test "a species that's counted in full and weighed whole has no warning" {
@@ -97,7 +115,7 @@ test "Arrowtooth stays whole beside a long number" {
   expect name_box(tab, "Arrowtooth flounder").width >= word.width and shows_every_figure(tab)
 }
 
-// Every column has a weight and a number that was worked out, and the row has a warning.
+// Every column has a weight and a number that were worked out, and the row has a warning.
 fn crowded(name: Str, weight: Weight, sample: Weight, count: Count) -> Haul {
   var haul = Haul("Tow", weight)
     .adding(0, Entry { id: 1, kind: :sample, name: "Basket", weight: 6 * sample })
@@ -105,6 +123,9 @@ fn crowded(name: Str, weight: Weight, sample: Weight, count: Count) -> Haul {
   for fate in Fate.all {
     fish = Entry { id: 0, kind: :species, name, weight: sample, fate }
     haul = haul.adding(1, fish).adding(1, Entry { ..fish, count })
+    haul = haul
+      .adding(0, Entry { ..on_scale(name, 1, 1), fate })
+      .adding(0, Entry { ..unweighed(name, 1), fate })
   }
 
   haul

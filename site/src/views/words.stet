@@ -51,6 +51,12 @@ pub fn about_if(is_worked_out: Bool, figure: Str) -> Text {
   if is_worked_out { "about {figure}" } else { figure }
 }
 
+pub fn weight_on_deck(entry: Entry) -> Text { about_if(not entry.is_weighed, kg(entry.weight)) }
+
+pub fn weight_of(amount: Amount) -> Text {
+  about_if(amount.has_worked_out_weight, estimated_kg(amount.weight))
+}
+
 // A number that leaves out fish that were only weighed mustn't pass for the whole number.
 pub fn number_of(amount: Amount) -> Text {
   fish = "{figures.whole_fish(amount.number)} fish"
