@@ -8,7 +8,7 @@ import ./working
 
 pub const portion_width = 158.0
 pub const portion_height = 58.0
-pub const end_width = 280.0
+pub const end_width = 316.0
 pub const end_height = 46.0
 
 const column_gap = 56.0

@@ -5,6 +5,12 @@ import ../rules/figures
 import ../rules/layout { Card, end_height, end_width, portion_height, portion_width }
 import ./words { EntryIcon, KindIcon, about_if, estimated_kg, kg, shortened, species_label }
 
+// This many characters show "Arrowtooth flounder", the longest name that the form suggests.
+const longest_name = 19
+
+// A portion's card is narrower, so a name with more characters than this is drawn condensed.
+const longest_plain_name = 15
+
 pub view PortionFace(card: Card) {
   live is_sample = card.entry.kind == :sample
   live tag = match card.entry.fate {
@@ -22,7 +28,15 @@ pub view PortionFace(card: Card) {
 
   <rect class="face" width={portion_width} height={portion_height} rx="10"/>
   <g class="symbol" transform="translate(12 11)"><EntryIcon entry={card.entry}/></g>
-  <text class="name" x="34" y="24">{shortened(card.entry.name, 15)}</text>
+  <text
+    class="name"
+    x="34"
+    y="24"
+    textLength={if card.entry.name.char_count() > longest_plain_name { portion_width - 46.0 } else { none }}
+    lengthAdjust="spacingAndGlyphs"
+  >
+    {shortened(card.entry.name, longest_name)}
+  </text>
   <text class="weight" x="12" y="46" font-size={@weight_size}>{@weight}</text>
   if @is_sample {
     <g class="multiplier" transform="translate({@tag_x} 31)">
@@ -48,7 +62,7 @@ pub view EndFace(card: Card, finding: Finding) {
       <KindIcon kind={card.entry.kind}/>
     }
   </g>
-  <text class="name" x="36" y="20">{shortened(species_label(@record.species), 18)}</text>
+  <text class="name" x="36" y="20">{shortened(species_label(@record.species), longest_name)}</text>
   <text class="note" x="36" y="37">
     {about_if(finding.is_weight_worked_out(), kg(@record.weight))}
     if finding.number_on_deck() is some(number) {

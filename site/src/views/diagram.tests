@@ -1,4 +1,5 @@
 import test_tabs { BoundingBox, BrowserTab, css, open_tab, wait }
+import ../rules/builders { on_scale, unweighed }
 import ../rules/entry { Entry }
 import ../rules/haul { Haul, haul_id }
 import ../steps { open_file }
@@ -140,4 +141,28 @@ test "a press on a card at the edge doesn't move it from under the pointer" {
   wait(1s)
   expect tab.count(css(".node:focus-within")) == 1
   expect tab.bounding_boxes(css(".node .face")) == before
+}
+
+test "Arrowtooth flounder is whole on any card, and clear of long figures" {
+  name = "Arrowtooth flounder"
+  fish = Entry { id: 0, kind: :species, name, weight: 10 }
+  tab = open_at(
+    desktop,
+    Haul("Tow", 1_000_000)
+      .adding(0, Entry { id: 1, kind: :sorted, name, weight: 900_000 })
+      .adding(1, Entry { id: 2, kind: :sample, name: "Basket", weight: 30.01 })
+      .adding(2, Entry { ..fish, count: 1234 })
+      .adding(2, Entry { ..fish, weight: 20.01 })
+      .adding(0, on_scale(name, 31.01, 3))
+      .adding(0, unweighed(name, 1000)),
+  )
+  expect tab.texts(css(".node .name")).count(it => it == name) == 5
+
+  label = tab.bounding_box(css(".kind-sorted .name", text: name))
+  plus = tab.bounding_box(css(`[aria-label="Take from Arrowtooth flounder"] .knob`))
+  expect label.x + label.width <= plus.x
+  texts = tab.bounding_boxes(css(".node.end :is(.name, .note:not(.basis))"))
+  for figure in tab.bounding_boxes(css(".node.end :is(.estimate, .basis)")) {
+    expect texts.all(text => are_apart(text, figure))
+  }
 }
