@@ -1,6 +1,7 @@
 // The logbook, the haul that's open in it, and all that follows from that.
 import storage
 import extra/undo
+import ./folding
 import ./rules/estimate { estimate }
 import ./rules/haul { Haul }
 import ./rules/layout { lay_out }
@@ -44,8 +45,12 @@ pub live can_redo = @history.can_redo()
 pub live haul = @sheet.haul
 pub live findings = estimate(@haul.root)
 
-pub live layout =
-  lay_out(@haul.root, @findings, least_width: if screen.is_narrow { 0.0 } else { 900.0 })
+pub live layout = lay_out(
+  @haul.root,
+  @findings,
+  least_width: if screen.is_narrow { 0.0 } else { 900.0 },
+  folded: folding.folded,
+)
 
 pub live species_totals = by_species(@findings)
 pub live grand_total = total_of(none, @findings)

@@ -21,6 +21,7 @@
 .node .name { font-size: 14px; font-weight: 600 }
 .node .fate { font-size: 12px; text-anchor: end; fill: var(--tone) }
 .node .note { font-size: 12.5px; fill: var(--faint-ink) }
+.node .hides { font-size: 12.5px; font-style: italic; fill: var(--faint-ink) }
 .node .estimate { font-size: 15px; font-weight: 700; text-anchor: end; fill: var(--tone) }
 .node .basis { text-anchor: end }
 .node .multiplier rect { fill: var(--tone) }
@@ -43,12 +44,13 @@
 .node .body:focus-visible .face { stroke: var(--ink); stroke-width: 3 }
 
 .port { cursor: crosshair; outline: none }
-.port .reach { fill: transparent }
-.port .knob { fill: var(--face); stroke: var(--tone); stroke-width: 1.5 }
-.port path { stroke: var(--tone); stroke-width: 2; stroke-linecap: round }
-.port:is(:hover, :focus-visible) .knob { fill: var(--tone) }
-.port:is(:hover, :focus-visible) path { stroke: var(--face) }
-.port:focus-visible .knob { stroke: var(--ink); stroke-width: 3 }
+.fold { cursor: pointer; outline: none }
+:is(.port, .fold) .reach { fill: transparent }
+:is(.port, .fold) .knob { fill: var(--face); stroke: var(--tone); stroke-width: 1.5 }
+:is(.port, .fold) path { fill: none; stroke: var(--tone); stroke-width: 2; stroke-linecap: round }
+:is(.port, .fold):is(:hover, :focus-visible) .knob { fill: var(--tone) }
+:is(.port, .fold):is(:hover, :focus-visible) path { stroke: var(--face) }
+:is(.port, .fold):focus-visible .knob { stroke: var(--ink); stroke-width: 3 }
 
 .is-wiring, .is-wiring .node .body { cursor: grabbing }
 .node.hovered .body .face { stroke: var(--ink); stroke-width: 3.5 }

@@ -8,6 +8,7 @@ import ./working
 
 pub const portion_width = 158.0
 pub const portion_height = 58.0
+const folded_height = 76.0
 pub const end_width = 316.0
 pub const end_height = 46.0
 
@@ -32,6 +33,8 @@ pub data Card {
   stands_for: Kg,
   finding: Finding? = none,  // Only the end of a branch has one.
   multiplier: F64 = 1.0,     // On an end it's the whole path's, and on a sample just that step's.
+  can_fold: Bool = false,
+  hidden_entries: Int = 0,  // It's folded if there are any.
 }
 
 // A ribbon is as thick as the share of the haul that its branch stands for.
@@ -42,6 +45,7 @@ pub data Layout { cards: List<Card>, ribbons: List<Ribbon>, ends_at: Point, fram
 // A layout in progress. Its rows are filled from the top, and `y` is where the next one goes.
 type Planner {
   findings: Map<Int, Finding>,
+  folded: Set<Int>,
   end_x: F64,
   y: F64 = 0.0,
   cards: List<Card> = [],
@@ -49,9 +53,14 @@ type Planner {
 }
 
 // The frame is at least `least_width` wide, so that a small haul's cards aren't drawn enormous.
-pub fn lay_out(haul: Portion, findings: [Finding], least_width: F64 = 0.0) -> Layout {
-  end_x = column_x(portion_columns(haul))
-  var planner = Planner { findings: Map.of(findings, it => (it.record.id, it)), end_x }
+pub fn lay_out(
+  haul: Portion,
+  findings: [Finding],
+  least_width: F64 = 0.0,
+  folded: Set<Int> = Set(),
+) -> Layout {
+  end_x = column_x(portion_columns(haul, folded))
+  var planner = Planner { findings: Map.of(findings, it => (it.record.id, it)), folded, end_x }
   _ = planner.place(haul, haul, 0, :unrecorded)
 
   content = Frame {
@@ -71,9 +80,14 @@ pub fn lay_out(haul: Portion, findings: [Finding], least_width: F64 = 0.0) -> La
 
 fn column_x(column: Int) -> F64 { F64(column) * (portion_width + column_gap) }
 
-fn portion_columns(portion: Portion) -> Int {
+fn portion_columns(portion: Portion, folded: Set<Int>) -> Int {
   if portion.entry.kind.is_tally() { return 0 }
-  1 + (portion.parts.map(portion_columns).max() else 0)
+  if is_folded(portion, folded) { return 1 }
+  1 + (portion.parts.map(part => portion_columns(part, folded)).max() else 0)
+}
+
+fn is_folded(portion: Portion, folded: Set<Int>) -> Bool {
+  folded.has(portion.entry.id) and not portion.parts.is_empty()
 }
 
 fn padded(content: Frame, least_width: F64) -> Frame {
@@ -92,9 +106,11 @@ fn Planner.place(
 ) -> Card {
   entry = portion.entry
   if entry.kind.is_tally() { return @place_end(haul, entry, :entry(entry.id)) }
+  fate = entry.fate_within(source_fate)
+  if is_folded(portion, @folded) { return @place_folded(haul, portion, column, fate) }
 
   // A portion's card comes before its parts', which is the order that Tab goes through them in.
-  (position, fate) = (@cards.size, entry.fate_within(source_fate))
+  position = @cards.size
   spare = if portion.parts.size <= 1 { (portion_height - end_height) / 2.0 } else { 0.0 }
   @y += spare
   var parts = List<Card>()
@@ -114,12 +130,42 @@ fn Planner.place(
       height: portion_height,
     },
     stands_for: parts.sum(part => part.stands_for),
-    multiplier: working.steps_to(haul, entry.id).last()?.scaling?.factor() else 1.0,
+    multiplier: own_multiplier(haul, entry.id),
+    can_fold: not portion.parts.is_empty(),
   }
 
   @cards.insert(position, card)
   @ribbons.append(ribbons_from(card, parts, haul.entry.weight))
   card
+}
+
+// A folded portion has a row to itself, and still stands for all that it hides.
+fn Planner.place_folded(
+  edit self,
+  haul: Portion,
+  portion: Portion,
+  column: Int,
+  fate: Fate,
+) -> Card {
+  entries = portion.entries()
+  card = Card {
+    subject: :entry(portion.entry.id),
+    entry: portion.entry,
+    fate,
+    frame: Frame { x: column_x(column), y: @y, width: portion_width, height: folded_height },
+    stands_for: entries.filter_map(entry => @findings.get(entry.id)?.weight).sum(),
+    multiplier: own_multiplier(haul, portion.entry.id),
+    can_fold: true,
+    hidden_entries: entries.size - 1,
+  }
+
+  @y += folded_height + row_gap
+  @cards.push(card)
+  card
+}
+
+fn own_multiplier(haul: Portion, id: Int) -> F64 {
+  working.steps_to(haul, id).last()?.scaling?.factor() else 1.0
 }
 
 fn Planner.place_end(edit self, haul: Portion, entry: Entry, subject: Subject) -> Card {

@@ -1,4 +1,4 @@
-import ./changes { Change, haul_after }
+import ./changes { Change, Pick, haul_after, id_at }
 import ./estimate { estimate }
 import ./examples
 
@@ -21,6 +21,27 @@ test "every entry has one card, which is in the frame and clear of the others" (
   layout = lay_out(haul, estimate(haul))
   expect layout.cards.filter(it => it.subject is :entry(_)).map(it => it.entry) == haul.entries()
   for at, card in layout.cards {
+    expect is_inside(card.frame, layout.frame)
+    expect layout.cards[..at].all(other => are_apart(card.frame, other.frame))
+  }
+}
+
+test "folding hides just the entries that it says, and changes no other card's figures" (
+  changes: List<Change>,
+  seed: u32?,
+  picks: List<Pick>,
+) {
+  haul = haul_after(changes, seed)
+  (findings, folded) = (estimate(haul.root), Set.of(picks.map(pick => id_at(haul, pick))))
+  (whole, layout) = (lay_out(haul.root, findings), lay_out(haul.root, findings, folded: folded))
+  expect layout.cards.count(it => it.subject is :entry(_))
+      + layout.cards.sum(it => it.hidden_entries)
+    == haul.root.entries().size
+  expect layout.ribbons.size == layout.cards.size - 1
+
+  for at, card in layout.cards {
+    expect (card.hidden_entries > 0) == (card.can_fold and folded.has(card.entry.id))
+    expect whole.cards.any(it => it == Card { ..card, frame: it.frame, hidden_entries: 0 })
     expect is_inside(card.frame, layout.frame)
     expect layout.cards[..at].all(other => are_apart(card.frame, other.frame))
   }

@@ -11,6 +11,9 @@ const legible_scale = 12.0 / 14.0
 // A portion's + reaches this far beyond its card.
 const port_reach = 20.0
 
+// Its fold button reaches this far on the other side.
+const fold_reach = 14.0
+
 // In pixels: the room that's left round a card, and the corner that the zoom buttons cover.
 const clearance = 8.0
 const buttons_width = 52.0
@@ -50,7 +53,7 @@ pub fn Viewport.continuing(self, earlier: Viewport, zoom: Zoom) -> Zoom {
 
 // Moves only as far as it takes to show all of a card, and zooms out only if that can't fit.
 pub fn Viewport.showing(self, card: Frame, zoom: Zoom) -> Zoom {
-  width = card.width + port_reach
+  (x, width) = (card.x - fold_reach, fold_reach + card.width + port_reach)
   var sight = @sight_of(zoom)
   largest =
     min((@width - buttons_width - clearance) / width, (@height - 2.0 * clearance) / card.height)
@@ -58,12 +61,12 @@ pub fn Viewport.showing(self, card: Frame, zoom: Zoom) -> Zoom {
 
   (across, down) = (@width / 2.0, @height / 2.0)
   sight.middle.x = min(
-    max(sight.middle.x, card.x + width - (across - clearance) / sight.scale),
-    card.x + (across - buttons_width) / sight.scale,
+    max(sight.middle.x, x + width - (across - clearance) / sight.scale),
+    x + (across - buttons_width) / sight.scale,
   )
 
   // The diagram's left edge can hold a card in line with the buttons, and it then goes above them.
-  left = across + (card.x - @sight_of(@zoom_of(sight)).middle.x) * sight.scale
+  left = across + (x - @sight_of(@zoom_of(sight)).middle.x) * sight.scale
   below = if left < buttons_width - 1.0 { buttons_height } else { clearance }
   sight.middle.y = min(
     max(sight.middle.y, card.y + card.height - (down - below) / sight.scale),

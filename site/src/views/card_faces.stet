@@ -2,7 +2,7 @@
 import icons { Icon }
 import ../rules/estimate { Finding }
 import ../rules/figures
-import ../rules/layout { Card, end_height, end_width, portion_height, portion_width }
+import ../rules/layout { Card, end_height, end_width, portion_width }
 import ./words { EntryIcon, KindIcon, about_if, estimated_kg, kg, shortened, species_label }
 
 // This many characters show "Arrowtooth flounder", the longest name that the form suggests.
@@ -26,13 +26,15 @@ pub view PortionFace(card: Card) {
   live weight = kg(card.entry.weight)
   live weight_size = min(15.0, (@tag_x - 14.0) / text_width(@weight, 1.0))
 
-  <rect class="face" width={portion_width} height={portion_height} rx="10"/>
+  <rect class="face" width={portion_width} height={card.frame.height} rx="10"/>
   <g class="symbol" transform="translate(12 11)"><EntryIcon entry={card.entry}/></g>
   <text
     class="name"
     x="34"
     y="24"
-    textLength={if card.entry.name.char_count() > longest_plain_name { portion_width - 46.0 } else { none }}
+    textLength={
+      if card.entry.name.char_count() > longest_plain_name { portion_width - 46.0 } else { none }
+    }
     lengthAdjust="spacingAndGlyphs"
   >
     {shortened(card.entry.name, longest_name)}
@@ -46,7 +48,12 @@ pub view PortionFace(card: Card) {
   } else {
     <text class="fate" x={portion_width - 14.0} y="46">{@tag}</text>
   }
+  if card.hidden_entries > 0 {
+    <text class="hides" x="12" y="66">"Hides {hidden_in(card)}"</text>
+  }
 }
+
+pub fn hidden_in(card: Card) -> Text { card.hidden_entries.with_noun("entry", "entries") }
 
 // This is a guess from the width of a digit, since nothing is measured.
 fn text_width(text: Str, font_size: F64) -> F64 { 0.52 * font_size * F64(text.char_count()) }

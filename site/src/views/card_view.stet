@@ -1,14 +1,15 @@
 // One card of the diagram, which can be picked, dragged or taken from.
 import page
 import ../editing
+import ../folding
 import ../rules/haul { haul_id }
 import ../rules/layout { Card }
 import ../selection
 import ../wiring
-import ./card_faces { EndFace, PortionFace }
+import ./card_faces { EndFace, PortionFace, hidden_in }
 import ./words { weight_on_deck }
 
-// `on.reach` is told when the keyboard brings the focus to the card or its +.
+// `on.reach` is told when the keyboard brings the focus to the card or one of its buttons.
 pub view CardView(card: Card, on.reach) {
   live is_entry = card.subject is :entry(_)
   live is_target = @is_entry and wiring.targets.has(card.entry.id)
@@ -35,6 +36,7 @@ pub view CardView(card: Card, on.reach) {
   >
     <CardBody card={card} on.focus={focused()}/>
     if card.finding is none { <Port card={card} on.focus={focused()}/> }
+    if card.can_fold { <FoldButton card={card} on.focus={focused()}/> }
   </g>
 }
 
@@ -88,6 +90,36 @@ view Port(card: Card, on.focus) {
     <circle class="reach" r="20"/>
     <circle class="knob" r="10"/>
     <path d="M -5 0 H 5 M 0 -5 V 5"/>
+  </g>
+}
+
+// The arrow on a portion's other edge, which hides or shows all that was taken from it.
+view FoldButton(card: Card, on.focus) {
+  live is_folded = card.hidden_entries > 0
+  live label = if @is_folded {
+    "Unfold {card.entry.name}, which hides {hidden_in(card)}"
+  } else {
+    "Fold {card.entry.name}"
+  }
+
+  <g
+    class="fold"
+    role="button"
+    tabindex="0"
+    aria-label={@label}
+    aria-expanded={not @is_folded}
+    transform="translate(0 {card.frame.height / 2.0})"
+    on.focus={on.focus()}
+    on.click={folding.toggle(card.entry.id)}
+    on.keydown.enter.prevent={folding.toggle(card.entry.id)}
+    on.keydown.space.prevent={folding.toggle(card.entry.id)}
+  >
+    <title>{@label}</title>
+    <circle class="reach" r="14"/>
+    <circle class="knob" r="8"/>
+    <path
+      d={if @is_folded { "M -1.5 -3.5 L 2 0 L -1.5 3.5" } else { "M -3.5 -1.5 L 0 2 L 3.5 -1.5" }}
+    />
   </g>
 }
 

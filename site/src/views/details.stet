@@ -1,7 +1,7 @@
 // The panel for one card: what it is, and the arithmetic that leads to it.
 import ../rules/estimate { Finding }
 import ../rules/haul { haul_id }
-import ../rules/layout { Card, Subject }
+import ../rules/layout { Card, Subject, lay_out }
 import ../rules/portion { Portion }
 import ../rules/working
 import ../selection
@@ -19,7 +19,7 @@ pub view Details() {
 }
 
 view CardDetails(subject: Subject) {
-  card = state.layout.cards.first_where(it => it.subject == subject) else return
+  card = card_for(subject) else return
   portion = state.haul.find(card.entry.id) else return
 
   <article class="details fate-{card.fate.name}">
@@ -40,6 +40,12 @@ view CardDetails(subject: Subject) {
       <PortionDetails card={card} portion={portion}/>
     }
   </article>
+}
+
+// A card that's folded away can still be picked, as from the outline.
+fn card_for(subject: Subject) -> Card? {
+  if state.layout.cards.first_where(it => it.subject == subject) is some(card) { return card }
+  lay_out(state.haul.root, state.findings).cards.first_where(it => it.subject == subject)
 }
 
 fn role_of(card: Card) -> Text {

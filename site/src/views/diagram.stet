@@ -1,6 +1,7 @@
 // The tree itself: a card for everything that was weighed, joined by ribbons.
 import page
 import extra/zoomable { Zoom, Zoomable }
+import ../folding
 import ../rules/layout { Frame, Point, Ribbon, end_width }
 import ../rules/viewport { Viewport }
 import ../selection
@@ -15,9 +16,10 @@ pub view Diagram() {
   // What the zoom was last set for.
   var last_viewport: Viewport? = none
   var last_ids = Set<Int>()
+  var last_folded = Set<Int>()
 
   live frame = state.layout.frame
-  live ids = Set.of(state.layout.cards.map(card => card.entry.id))
+  live ids = Set.of(state.haul.root.entries().map(entry => entry.id))
   live viewport = if @canvas is some(box) and box.width > 0.0 and box.height > 0.0 {
     Viewport { frame: @frame, width: box.width, height: box.height }
   } else {
@@ -27,7 +29,7 @@ pub view Diagram() {
   task measure { await page.watch_rect(".canvas", box => @canvas = box) }
 
   task keep_in_view {
-    restart on @viewport, @ids
+    restart on @viewport, @ids, folding.folded
 
     now = copy (@viewport else return)
     if @last_viewport is some(earlier) {
@@ -40,11 +42,12 @@ pub view Diagram() {
 
     // A form that closes gives the focus back to a card, and the new card has to come after that.
     await next_draw()
-    if state.layout.cards.first_where(card => not @last_ids.has(card.entry.id)) is some(added) {
-      show(added.frame)
-    }
-
-    @last_ids = @ids
+    added = state.layout.cards.first_where(card => not @last_ids.has(card.entry.id))?.frame
+    toggled = state.layout.cards.first_where(
+      card => @last_folded.has(card.entry.id) != folding.folded.has(card.entry.id)
+    )?.frame
+    if added is some(card) { show(card) } else if toggled is some(card) { show(card) }
+    (@last_ids, @last_folded) = (@ids, folding.folded)
   }
 
   fn show(card: Frame) {
@@ -68,7 +71,9 @@ pub view Diagram() {
       on.pointerup={wiring.drop(event)}
       on.pointercancel={wiring.cancel()}
     >
-      <Headings at={state.layout.ends_at}/>
+      if state.layout.cards.any(card => card.finding is not none) {
+        <Headings at={state.layout.ends_at}/>
+      }
       for ribbon in state.layout.ribbons { <RibbonView ribbon={ribbon}/> }
       for card in state.layout.cards { <CardView card={card} on.reach={show(card.frame)}/> }
       <LooseWire/>

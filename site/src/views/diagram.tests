@@ -2,7 +2,7 @@ import test_tabs { BoundingBox, BrowserTab, css, open_tab, wait }
 import ../rules/builders { on_scale, unweighed }
 import ../rules/entry { Entry }
 import ../rules/haul { Haul, haul_id }
-import ../steps { open_file }
+import ../steps { open_file, rows }
 
 with test_tabs
 
@@ -59,8 +59,8 @@ test "Tab brings each card of six baskets wholly into view" {
   tab = open_at(each(desktop, phone), tall_haul(6, 6))
   tab.focus("Tall tow, 42,000 kg")
 
-  // There are 43 cards, and seven of them have a +.
-  for _ in 1..50 {
+  // There are 43 cards, and seven of them have a + and a fold button.
+  for _ in 1..57 {
     tab.press("tab")
     expect is_in_view(tab, css(".node:focus-within"))
   }
@@ -102,7 +102,7 @@ test "the focus is brought into view going backward too, however far she has zoo
   for _ in 0..each(0, 3) { tab.click("Zoom in") }
   wait(1s)
   tab.focus("Unidentified in Part 7")
-  for _ in 0..42 {
+  for _ in 0..53 {
     tab.press("shift+tab")
     expect is_in_view(tab, css(".node:focus-within"))
   }
@@ -165,4 +165,68 @@ test "Arrowtooth flounder is whole on any card, and clear of long figures" {
   for figure in tab.bounding_boxes(css(".node.end :is(.estimate, .basis)")) {
     expect texts.all(text => are_apart(text, figure))
   }
+}
+
+fn downloads(tab: BrowserTab) -> List<List<u8>> {
+  for item in ["Totals, as CSV", "Each path's arithmetic, as CSV"] {
+    tab.click("Download")
+    tab.click(item)
+  }
+
+  files = tab.downloads()
+  files[files.size - 2..].map(it => it.body)
+}
+
+// Six baskets, which each hold 4 kg of six species.
+fn six_baskets() -> Haul {
+  var haul = tall_haul(6, 6)
+  for entry in haul.root.entries().filter(it => it.kind == :species) {
+    haul = haul.correcting(Entry { ..entry, weight: 4 })
+  }
+
+  haul
+}
+
+test "six baskets are folded with no figure changed, and one unfolds when it's added to" {
+  set_time_limit(120s)
+  tab = open_at(each(desktop, phone), six_baskets())
+  before = (rows(tab), downloads(tab))
+  for number in 1..=6 {
+    tab.press_in("Fold Basket {number}", if number < 4 { "enter" } else { "space" })
+  }
+
+  wait(1s)
+  expect tab.count(css(".node")) == 7
+  expect tab.texts(css(".node .hides")) == List.filled(6, Text("Hides 6 entries"))
+  expect (rows(tab), downloads(tab)) == before and tab.texts(css(".multiplier")).size == 6
+
+  tab.click("Take from Basket 2")
+  tab.type("Species name", "Ling")
+  tab.type("Weight in kg", "1")
+  tab.press("enter")
+  wait(1s)
+  expect is_in_view(tab, "Ling, 1 kg") and tab.is_visible("Fold Basket 2")
+  expect (tab.count(css(".node")), tab.count(css(".node .hides"))) == (15, 5)
+}
+
+test "a card stays in view as it's folded and unfolded, and keeps the focus" {
+  set_time_limit(120s)
+  tab = open_at(each(desktop, phone), tall_haul(4, 6))
+  tab.press_in("Take from Basket 4", "tab")
+  for label in ["Unfold Basket 4, which hides 6 entries", "Fold Basket 4"] {
+    tab.press("enter")
+    wait(1s)
+    expect tab.is_focused(label) and is_in_view(tab, css(".node:focus-within"))
+  }
+}
+
+test "a card that's added to a folded basket of a tall haul comes into view" {
+  tab = open_at(phone, six_baskets())
+  tab.press_in("Fold Basket 6", "enter")
+  tab.press_in("Take from Basket 6", "enter")
+  tab.type("Species name", "Ling")
+  tab.type("Weight in kg", "1")
+  tab.press("enter")
+  wait(1s)
+  expect is_in_view(tab, "Ling, 1 kg")
 }
