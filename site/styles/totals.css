@@ -22,6 +22,7 @@
 .totals :is(thead, tbody, tr) { display: grid; grid-column: 1 / -1; grid-template-columns: subgrid }
 .totals colgroup { display: none }
 .totals :is(th, td) { width: auto !important; min-width: 0; height: auto; align-content: center; white-space: normal; overflow-wrap: break-word }
+.totals td { text-wrap: balance }
 
 /* A warning is in the name's cell, which stretches so that it runs under the figures too. */
 .totals tr:has(.overlap) > :first-child { grid-area: 1 / 1 / 3 / -1; display: grid; grid-template: subgrid / subgrid }
