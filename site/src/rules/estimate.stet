@@ -3,6 +3,7 @@ import ./division { can_stand_for, has_sample, rest_of, sampled_weight, share_of
 import ./entry { Count, Entry, Fate, Fish, Kg, max_weight }
 import ./means { Mean, Setting }
 import ./portion { Portion }
+import ./proofs/givers { givers_in, is_mean_due, setting_of }
 import ./proofs/paths { nearest_fate, one_if, path_of, times_in, way_to }
 
 part proofs/estimate
@@ -188,6 +189,14 @@ pub spec fn handed_to(portion: Portion, scaled: Kg, id: Int) -> Kg {
   handed_to(portion.parts[at], share_of(portion, scaled, at), id)
 }
 
+// Whether a finding has the mean weight that's handed down its path, if it needs one.
+pub spec fn has_mean_due(finding: Finding, portion: Portion, setting: Setting) -> Bool {
+  id = finding.record.id
+  if times_in(portion, id) > 1 { return true }
+  end = path_of(portion, id).last() else return false
+  is_mean_due(finding.mean, end.entry, givers_in(setting_of(portion, setting, id), end.entry))
+}
+
 pub fn estimate(haul: Portion) -> List<Finding> {
   // No fish is counted twice, and none is lost.
   claim result.sum(finding => finding.weight) == haul.entry.weight
@@ -215,6 +224,8 @@ pub fn estimate(haul: Portion) -> List<Finding> {
     if times_in(haul, id) <= 1 { finding.weight == handed_to(haul, haul.bulk(), id) }
   }
 
+  claim every finding in result { has_mean_due(finding, haul, Setting {}) }
+
   findings_in(haul, haul.bulk(), Context {}, Setting {})
 }
 
@@ -231,6 +242,7 @@ fn findings_in(portion: Portion, scaled: Kg, outer: Context, setting: Setting) -
   }
 
   claim every finding in result { is_traced(finding, portion, scaled, outer) }
+  claim every finding in result { has_mean_due(finding, portion, setting) }
 
   context = outer.enter(portion.entry)
   if portion.entry.kind.is_tally() {
@@ -254,10 +266,15 @@ fn findings_in(portion: Portion, scaled: Kg, outer: Context, setting: Setting) -
     }
 
     invariant every finding in findings { is_traced(finding, portion, scaled, outer) }
+    invariant every finding in findings { has_mean_due(finding, portion, setting) }
 
     found = findings_in(part, division.shares[at], context, inside)
     prove every finding in found { is_traced(finding, portion, scaled, outer) } by {
       traced_from_source(finding, portion, scaled, at, outer)
+    }
+
+    prove every finding in found { has_mean_due(finding, portion, setting) } by {
+      mean_is_from_source(finding, portion, setting, at)
     }
 
     findings.append(found)

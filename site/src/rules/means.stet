@@ -1,6 +1,7 @@
 // The mean weight of alike fish, which stands in for a figure that wasn't typed.
 import ./entry { Count, Entry, Fate, Fish, Kg }
 import ./portion { Portion }
+import ./proofs/givers { alike_in, givers_in, is_mean_due }
 
 // It's kept as its two totals, so that it's never rounded.
 pub data Mean { weight: Kg, count: Int } where weight > 0, count > 0
@@ -29,6 +30,8 @@ pub fn Setting.after(self, path: [Portion]) -> Setting {
 
 // The entries that give an entry its mean weight.
 pub fn Setting.givers(self, entry: Entry) -> List<Entry> {
+  claim if entry.kind.is_tally() { result == givers_in(self, entry) }
+
   own = alike_among(@parts, entry, @fate)
   if not own.is_empty() { return own }
 
@@ -41,7 +44,9 @@ pub fn Setting.givers(self, entry: Entry) -> List<Entry> {
 }
 
 fn alike_among(parts: [Portion], entry: Entry, fate: Fate) -> List<Entry> {
-  parts.filter(part => can_give(part.entry, entry, fate)).map(part => part.entry)
+  claim if entry.kind.is_tally() { result == alike_in(parts, entry, fate) }
+
+  parts.flat_map(part => if can_give(part.entry, entry, fate) { [part.entry] } else { [] })
 }
 
 fn can_give(giver: Entry, entry: Entry, fate: Fate) -> Bool {
@@ -54,6 +59,8 @@ fn can_give(giver: Entry, entry: Entry, fate: Fate) -> Bool {
 
 // Returns none if the entry has no mean weight, or has no need of one.
 pub fn Setting.mean_for(self, entry: Entry) -> Mean? {
+  claim is_mean_due(result, entry, givers_in(self, entry))
+
   if not entry.lacks_a_figure() { return none }
   givers = @givers(entry)
   if givers.is_empty() { return none }
@@ -70,6 +77,10 @@ pub fn Mean.fish_in(self, weight: Kg) -> Fish {
 
 // The weight of some fish, to the nearest 0.01 kg, with halves up.
 pub fn Mean.weight_of(self, count: Count) -> Kg {
+  spec excess = result.units * @count - count * @weight.units
+  claim result.units % 10_000 == 0 and -5000 * @count < excess <= 5000 * @count
+  claim result.units == 10_000 * ((2 * count * @weight.units + 10_000 * @count) / (20_000 * @count))
+
   step = 10_000 * @count
   Kg.units(10_000 * Int((2 * i128(count) * @weight.units + step) / (2 * step)))
 }

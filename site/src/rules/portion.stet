@@ -77,11 +77,11 @@ pub fn Portion.depth(self) -> Int {
 pub fn Portion.path_to(self, id: Int) -> List<Portion> {
   claim result == path_of(self, id)
 
-  if @entry.id == id { return [self] }
+  if @entry.id == id { return [copy self] }
   for part in @parts {
     var path = part.path_to(id)
     if path.is_empty() { continue }
-    path.insert(0, self)
+    path.insert(0, copy self)
     return path
   }
 

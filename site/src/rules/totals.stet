@@ -102,6 +102,7 @@ pub fn by_species(findings: [Finding]) -> List<Total> {
     total == total_of(total.species, findings.filter(it => it.record.species == total.species))
   }
 
+  prove every total in totals { findings.any(it => it.record.species == total.species) }
   totals.sort_by(total => (total.species is none, -total.all.weight.units))
   totals
 }
@@ -120,8 +121,11 @@ pub fn overlap_of(species: Str, findings: [Finding]) -> Overlap? {
   if not own.any(it => it.record.basis == :counted) { return none }
   if not own.any(it => it.record.basis == :sampled) { return none }
   Overlap {
-    counted: amount_of(own, it => it.record.basis == :counted),
-    scaled: amount_of(own, it => it.record.basis == :sampled),
+    counted: amount_of(
+      findings,
+      it => it.record.species == species and it.record.basis == :counted,
+    ),
+    scaled: amount_of(findings, it => it.record.species == species and it.record.basis == :sampled),
   }
 }
 

@@ -3,16 +3,25 @@ import ./entry { Entry, Kg, least_weight }
 import ./haul { Refusal }
 import ./means { Setting }
 import ./portion { Portion }
+import ./proofs/givers { givers_in }
+import ./proofs/weights { can_be_weighed, has_room, has_weight, is_weighing, milligrams_in }
 
 // The same haul, with a weight worked out for each entry that has none.
 pub fn weigh(typed: Portion) -> Portion fails Refusal {
+  claim succeeds == can_be_weighed(typed, Setting {})
+  claim if succeeds { is_weighing(typed, Setting {}, result) }
+
   weighed(typed, Setting {}) catch :no_mean(_) {
     fail Refusal.no_mean(without_mean(typed, Setting {}))
   }
 }
 
 fn weighed(typed: Portion, setting: Setting) -> Portion fails Refusal {
+  claim succeeds == can_be_weighed(typed, setting)
+  claim if succeeds { is_weighing(typed, setting, result) }
+
   // Most portions have no animals counted in full, and so have nothing to work out.
+  proof if typed.counted == 0 { weights.nothing_to_work_out(typed, setting) }
   if typed.counted == 0 { return copy typed }
   inside = setting.enter(typed.entry, typed.parts)
   check_room(typed.entry, inside)
@@ -23,15 +32,23 @@ fn weighed(typed: Portion, setting: Setting) -> Portion fails Refusal {
 
 // Returns none if the entry wasn't weighed and has no mean weight.
 fn weight_of(entry: Entry, setting: Setting) -> Kg? {
+  claim (result is not none) == has_weight(entry, givers_in(setting, entry))
+  claim if result is some(weight) { weight.units == milligrams_in(entry, setting) }
+
   if entry.is_weighed { return entry.weight }
   max((try setting.mean_for(entry)).weight_of(try entry.count), least_weight)
 }
 
 // Fails unless each of a portion's parts has a weight, and they fit in it together.
 fn check_room(source: Entry, inside: Setting) fails Refusal {
+  claim succeeds == has_room(source, inside)
+
   // A million animals may each come out at a thousand tonnes, and a few such sums overflow an Int.
   var milligrams: i128 = 0
-  for part in inside.parts {
+  for at, part in inside.parts {
+    invariant milligrams == inside.parts[..at].sum(it => milligrams_in(it.entry, inside))
+    invariant every it in inside.parts[..at] { has_weight(it.entry, givers_in(inside, it.entry)) }
+
     weight = weight_of(part.entry, inside) else fail Refusal.no_mean([part.entry])
     milligrams += weight.units
   }

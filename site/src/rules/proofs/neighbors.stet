@@ -4,9 +4,12 @@ import ../division {
 }
 import ../entry { Kg }
 import ../estimate { handed_to }
+import ../means { Setting }
 import ../portion { Portion }
+import ./givers { has_same_tallies, is_like, setting_of }
 import ./lines { is_replaced }
-import ./paths { only_way, path_of, times_in, way_to }
+import ./paths { only_way, path_of, size_of, times_in, way_to }
+import ./weights { is_weighing }
 
 // Whether two hauls differ only inside the portion with this id, or in its name or its fate.
 pub spec fn is_same_outside(a: Portion, b: Portion, id: Int) -> Bool {
@@ -225,6 +228,115 @@ pub proof fn path_shows_sorted_apart(a: Portion, b: Portion, id: Int, is_in_samp
     spec is_below = is_in_sample or a.entry.kind == :sample
     prove every i in 0..a.parts.size { is_sorted_apart(a.parts[i], b.parts[i], id, is_below) } by {
       path_shows_sorted_apart(a.parts[i], b.parts[i], id, is_below)
+    }
+  }
+}
+
+// Whether any portion with this id is a sorted one, which no mean weight comes out of.
+pub spec fn is_sorted_in(portion: Portion, id: Int) -> Bool {
+  if portion.entry.id == id { return portion.entry.kind == :sorted }
+  every part in portion.parts { is_sorted_in(part, id) }
+}
+
+pub proof fn path_shows_sorted(portion: Portion, id: Int) {
+  require times_in(portion, id) <= 1
+  require if path_of(portion, id).last() is some(end) { end.entry.kind == :sorted }
+  claim is_sorted_in(portion, id)
+
+  if portion.entry.id != id {
+    prove every i in 0..portion.parts.size { is_sorted_in(portion.parts[i], id) } by {
+      if times_in(portion.parts[i], id) > 0 { only_way(portion, i, id) }
+      path_shows_sorted(portion.parts[i], id)
+    }
+  }
+}
+
+proof fn outside_keeps_tallies(a: Portion, b: Portion, id: Int) {
+  require a.entry.id != id, is_same_outside(a, b, id), is_sorted_in(a, id)
+  claim has_same_tallies(a.parts, b.parts)
+
+  prove every i in 0..a.parts.size {
+    is_same_outside(a.parts[i], b.parts[i], id) and is_sorted_in(a.parts[i], id)
+  }
+}
+
+proof fn outside_keeps_setting(a: Portion, in_a: Setting, b: Portion, in_b: Setting, id: Int) {
+  require a.entry.id != id, is_same_outside(a, b, id), is_sorted_in(a, id), is_like(in_a, in_b)
+  claim is_like(in_a.enter(a.entry, a.parts), in_b.enter(b.entry, b.parts))
+
+  outside_keeps_tallies(a, b, id)
+  prove every i in 0..a.parts.size {
+    a.parts[i].entry.kind == b.parts[i].entry.kind
+      and (a.parts[i].entry.kind != :sample or has_same_tallies(a.parts[i].parts, b.parts[i].parts))
+  } by {
+    if a.parts[i].entry.id != id { outside_keeps_tallies(a.parts[i], b.parts[i], id) }
+  }
+}
+
+pub proof fn outside_has_like_setting(
+  a: Portion,
+  in_a: Setting,
+  b: Portion,
+  in_b: Setting,
+  id: Int,
+  outer_id: Int,
+) {
+  decreases size_of(a)
+
+  require is_same_outside(a, b, id), is_sorted_in(a, id), is_like(in_a, in_b)
+  require not is_inside(a, id, outer_id), times_in(a, outer_id) <= 1, times_in(b, outer_id) <= 1
+  claim is_like(setting_of(a, in_a, outer_id), setting_of(b, in_b, outer_id))
+
+  if a.entry.id != outer_id
+      and a.parts.find_where(part => not is_inside(part, id, outer_id)) is some(at) {
+    same_entries_are_inside(a.parts[at], b.parts[at], id, outer_id)
+    outside_is_present(a.parts[at], id, outer_id)
+    outside_is_present(b.parts[at], id, outer_id)
+    only_way(a, at, outer_id)
+    only_way(b, at, outer_id)
+    outside_keeps_setting(a, in_a, b, in_b, id)
+    outside_has_like_setting(
+      a.parts[at],
+      in_a.enter(a.entry, a.parts),
+      b.parts[at],
+      in_b.enter(b.entry, b.parts),
+      id,
+      outer_id,
+    )
+  }
+}
+
+pub proof fn weighing_stays_inside(
+  a: Portion,
+  in_a: Setting,
+  weighed_a: Portion,
+  b: Portion,
+  in_b: Setting,
+  weighed_b: Portion,
+  id: Int,
+) {
+  decreases size_of(a)
+
+  require is_same_outside(a, b, id), is_sorted_in(a, id), is_like(in_a, in_b)
+  require is_weighing(a, in_a, weighed_a), is_weighing(b, in_b, weighed_b)
+  claim is_same_outside(weighed_a, weighed_b, id)
+
+  if a.entry.id != id {
+    givers.like_settings_give_alike(in_a, in_b, a.entry, b.entry)
+    prove weighed_a.entry == weighed_b.entry
+    outside_keeps_setting(a, in_a, b, in_b, id)
+    prove every i in 0..a.parts.size {
+      is_same_outside(weighed_a.parts[i], weighed_b.parts[i], id)
+    } by {
+      weighing_stays_inside(
+        a.parts[i],
+        in_a.enter(a.entry, a.parts),
+        weighed_a.parts[i],
+        b.parts[i],
+        in_b.enter(b.entry, b.parts),
+        weighed_b.parts[i],
+        id,
+      )
     }
   }
 }

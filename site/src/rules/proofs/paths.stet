@@ -13,6 +13,13 @@ pub spec fn times_in(portion: Portion, id: Int) -> Int {
   one_if(portion.entry.id == id) + portion.parts.sum(part => times_in(part, id))
 }
 
+// This shows that a recursion ends, where it also hands a setting down.
+pub spec fn size_of(portion: Portion) -> Int {
+  claim result >= 1 and every part in portion.parts { size_of(part) < result }
+
+  1 + portion.parts.sum(part => size_of(part))
+}
+
 pub spec fn entries_in(portion: Portion) -> [Entry] {
   [portion.entry] + portion.parts.flat_map(part => entries_in(part))
 }

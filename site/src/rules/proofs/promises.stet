@@ -6,13 +6,14 @@ spec fn is_due(finding: Finding, haul: Portion) -> Bool {
   id = finding.record.id
   is_record_of(finding.record, path_of(haul, id))
     and finding.weight == handed_to(haul, haul.bulk(), id)
+    and has_mean_due(finding, haul, Setting {})
 }
 
 proof fn estimate_has_what_is_due(haul: Haul, finding: Finding) {
   claim if estimate(haul.root) returns findings {
     findings.has(finding) == is_due(finding, haul.root)
   } by {
-    id_is_unique(haul.notes, finding.record.id)
+    id_is_unique(haul, finding.record.id)
     each_end_has_one_estimate(haul, finding.record.id)
     only_one_is_due(estimate(haul.root), finding, haul.root)
   }
@@ -21,6 +22,7 @@ proof fn estimate_has_what_is_due(haul: Haul, finding: Finding) {
 proof fn only_one_is_due(findings: [Finding], finding: Finding, haul: Portion) {
   spec id = finding.record.id
 
+  require times_in(haul, id) <= 1
   require every it in findings { it.record.id != id or is_due(it, haul) }
   require if is_due(finding, haul) { findings.count(it => it.record.id == id) > 0 }
 

@@ -73,6 +73,8 @@ pub proof fn parts_fit(portion: Portion, changed: Portion, parts: [Portion]) {
     only_way(portion, at, id)
     prove parts.map(part => part.entry.weight)
       == portion.parts.map(part => part.entry.weight).with_item_at(at, parts[at].entry.weight)
+    prove parts.sum(part => part.entry.weight) - parts[at].entry.weight
+      == portion.parts.sum(part => part.entry.weight) - portion.parts[at].entry.weight
   } else {
     prove every part in portion.parts { times_in(part, id) == 0 }
     prove parts.map(part => part.entry.weight) == portion.parts.map(part => part.entry.weight)
