@@ -45,6 +45,4 @@ proof fn mean_is_from_source(finding: Finding, portion: Portion, setting: Settin
   require 0 <= at < portion.parts.size
   require has_mean_due(finding, portion.parts[at], setting.enter(portion.entry, portion.parts))
   claim has_mean_due(finding, portion, setting)
-
-  if times_in(portion, finding.record.id) <= 1 { paths.only_way(portion, at, finding.record.id) }
 }

@@ -121,7 +121,6 @@ proof fn setting_follows_path(portion: Portion, outer: Setting, above: [Portion]
   claim is_at(setting_of(portion, outer, id), above + path[..path.size - 1])
 
   if portion.entry.id != id and way_to(portion, id) is some(at) {
-    spec below = path_of(portion.parts[at], id)
     fate_of_part(above, portion)
     setting_follows_path(
       portion.parts[at],
@@ -129,15 +128,11 @@ proof fn setting_follows_path(portion: Portion, outer: Setting, above: [Portion]
       above + [portion],
       id,
     )
-    prove above + [portion] + below[..below.size - 1] == above + path[..path.size - 1]
   }
 }
 
 proof fn fate_of_part(above: [Portion], part: Portion) {
   claim nearest_fate(above + [part]) == part.entry.fate_within(nearest_fate(above))
-
-  paths.fate_of_longer_path(above + [part])
-  prove (above + [part])[..above.size] == above
 }
 
 proof fn alike_agree(place: [Portion], path: [Portion]) {
@@ -164,15 +159,10 @@ proof fn givers_agree(setting: Setting, path: [Portion]) {
   if path.size >= 2 { alike_agree(path[..path.size - 1], path) }
   if path.size >= 3 and path[path.size - 2].entry.kind == :sample {
     spec outer = path[..path.size - 2]
-    prove outer + [path[path.size - 2]] == path[..path.size - 1]
-    fate_of_part(outer, path[path.size - 2])
     prove every part in path[path.size - 3].parts {
       if part.entry.kind == :sample {
         alike_under(outer + [part], path) == alike_in(part.parts, entry, setting.fate)
       }
-    } by {
-      fate_of_part(outer, part)
-      alike_agree(outer + [part], path)
     }
   }
 }
@@ -202,13 +192,6 @@ pub spec fn is_like(a: Setting, b: Setting) -> Bool {
 proof fn same_tallies_are_alike(a: [Portion], b: [Portion], one: Entry, other: Entry, fate: Fate) {
   require has_same_tallies(a, b), one.as_typed() == other.as_typed()
   claim alike_in(a, one, fate) == alike_in(b, other, fate)
-
-  flat_map_same(
-    a,
-    part => if_alike(part.entry, one, fate),
-    b,
-    part => if_alike(part.entry, other, fate),
-  )
 }
 
 pub proof fn like_settings_give_alike(a: Setting, b: Setting, one: Entry, other: Entry) {

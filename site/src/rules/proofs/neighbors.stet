@@ -245,32 +245,14 @@ pub proof fn path_shows_sorted(portion: Portion, id: Int) {
 
   if portion.entry.id != id {
     prove every i in 0..portion.parts.size { is_sorted_in(portion.parts[i], id) } by {
-      if times_in(portion.parts[i], id) > 0 { only_way(portion, i, id) }
       path_shows_sorted(portion.parts[i], id)
     }
-  }
-}
-
-proof fn outside_keeps_tallies(a: Portion, b: Portion, id: Int) {
-  require a.entry.id != id, is_same_outside(a, b, id), is_sorted_in(a, id)
-  claim has_same_tallies(a.parts, b.parts)
-
-  prove every i in 0..a.parts.size {
-    is_same_outside(a.parts[i], b.parts[i], id) and is_sorted_in(a.parts[i], id)
   }
 }
 
 proof fn outside_keeps_setting(a: Portion, in_a: Setting, b: Portion, in_b: Setting, id: Int) {
   require a.entry.id != id, is_same_outside(a, b, id), is_sorted_in(a, id), is_like(in_a, in_b)
   claim is_like(in_a.enter(a.entry, a.parts), in_b.enter(b.entry, b.parts))
-
-  outside_keeps_tallies(a, b, id)
-  prove every i in 0..a.parts.size {
-    a.parts[i].entry.kind == b.parts[i].entry.kind
-      and (a.parts[i].entry.kind != :sample or has_same_tallies(a.parts[i].parts, b.parts[i].parts))
-  } by {
-    if a.parts[i].entry.id != id { outside_keeps_tallies(a.parts[i], b.parts[i], id) }
-  }
 }
 
 pub proof fn outside_has_like_setting(
@@ -323,7 +305,6 @@ pub proof fn weighing_stays_inside(
 
   if a.entry.id != id {
     givers.like_settings_give_alike(in_a, in_b, a.entry, b.entry)
-    prove weighed_a.entry == weighed_b.entry
     outside_keeps_setting(a, in_a, b, in_b, id)
     prove every i in 0..a.parts.size {
       is_same_outside(weighed_a.parts[i], weighed_b.parts[i], id)

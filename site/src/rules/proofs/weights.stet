@@ -98,10 +98,6 @@ pub proof fn weighing_keeps_depth(typed: Portion, setting: Setting, weighed: Por
 proof fn weighing_keeps_tallies(typed: Portion, setting: Setting, weighed: Portion) {
   require is_weighing(typed, setting, weighed)
   claim has_same_tallies(typed.parts, weighed.parts)
-
-  prove every i in 0..typed.parts.size {
-    weighed.parts[i].entry.as_typed() == typed.parts[i].entry.as_typed()
-  }
 }
 
 // A path goes through the same entries in both trees, and leads to the same typed figures.
@@ -125,8 +121,6 @@ pub proof fn weighing_keeps_path(
   weighing_keeps_ids(typed, a, weighed, id)
   if typed.entry.id != id and way_to(typed, id) is some(at) {
     spec inside = a.enter(typed.entry, typed.parts)
-    weighing_keeps_ids(typed.parts[at], inside, weighed.parts[at], id)
-    paths.only_way(typed, at, id)
     paths.only_way(weighed, at, id)
     weighing_keeps_setting(typed, a, weighed, b)
     weighing_keeps_path(
@@ -146,10 +140,4 @@ proof fn weighing_keeps_setting(typed: Portion, a: Setting, weighed: Portion, b:
   claim is_like(inside, b.enter(weighed.entry, weighed.parts))
 
   weighing_keeps_tallies(typed, a, weighed)
-  prove every i in 0..typed.parts.size {
-    typed.parts[i].entry.kind == weighed.parts[i].entry.kind
-      and has_same_tallies(typed.parts[i].parts, weighed.parts[i].parts)
-  } by {
-    weighing_keeps_tallies(typed.parts[i], inside, weighed.parts[i])
-  }
 }
