@@ -1,4 +1,4 @@
-import ./builders { halibut_tow, mixed_tow, pollock_tow, ten_baskets }
+import ./builders { cod_tow, halibut_tow, mixed_tow, pollock_tow, ten_baskets }
 import ./changes { Change, attempt, haul_after }
 import ./examples
 import ./ledger { plain_number }
@@ -99,6 +99,7 @@ test "both files say where a mean weight gave a number" {
     "Tow → Basket,Walleye pollock,kept,sampled,10,12,1050.000000,10500,12600,",
     "Tow → Basket,Arrowtooth flounder,discarded,sampled,10,9,1050.000000,10500,9450,",
   ]
+  expect lines(paths_csv(cod_tow()))[4].ends_with(",30,,100.000000,3000,3000,1.000000")
 }
 
 test "both files say where a mean weight gave a weight" {

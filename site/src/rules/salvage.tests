@@ -1,3 +1,4 @@
+import ./builders { halibut_tow, on_scale }
 import ./changes { Change, haul_after }
 
 fn hauls_in(book: Logbook?) -> List<Haul> { book?.sheets.map(it => it.haul) else [] }
@@ -47,4 +48,12 @@ test "a wrong character anywhere costs at most the haul that it's in" {
 test "a text with no haul in it gives none" {
   text = each("", "[", "null", `{"sheets":[]}`, `{"sheets":7}`, "[".repeat(20_000))
   expect salvage(text).book is none and salvage(text).lost == 0
+}
+
+test "a weight whose field is damaged isn't taken for one that was left empty" {
+  haul = halibut_tow().adding(0, on_scale("Halibut", 17, 1))
+  text = logbook.to_text(book_with(haul))
+  damaged = text.replace(`"weight":17`, `"wxight":17`)
+  expect logbook.read(damaged) is none and salvage(damaged).lost == 1
+  expect hauls_in(salvage(text.replace("777", "7x7")).book).has(haul)
 }

@@ -35,7 +35,8 @@ pub view Diagram() {
     if @last_viewport is some(earlier) {
       @zoom = now.continuing(earlier, @zoom)
     } else {
-      (@zoom, @last_ids) = (now.opening_on(state.layout.cards[0].frame), @ids)
+      @zoom = now.opening_on(state.layout.cards[0].frame)
+      (@last_ids, @last_folded) = (@ids, folding.folded)
     }
 
     @last_viewport = now

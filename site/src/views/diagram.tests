@@ -230,3 +230,14 @@ test "a card that's added to a folded basket of a tall haul comes into view" {
   wait(1s)
   expect is_in_view(tab, "Ling, 1 kg")
 }
+
+test "a click folds a basket of a tall haul, which still opens on its own card in a narrow window" {
+  tab = open_at(desktop, tall_haul(8, 6))
+  tab.click("Fold Basket 4")
+  tab.press_in("Fold Basket 1", "enter")
+  wait(1s)
+  expect tab.count(css(".node .hides")) == 2
+  tab.resize(phone.0, phone.1)
+  wait(1s)
+  expect is_in_view(tab, "Tall tow, 42,000 kg")
+}
