@@ -34,6 +34,7 @@ It opens with two made-up hauls. **New haul** starts your own.
   page says that they couldn't be saved.
 - A tab that has missed another's work, as a frozen one does, never writes over it. It catches up, and
   asks you to look again. So does a form, if another tab has changed the entry that it was opened on.
+- A card shows up to 19 characters of a name.
 - Press ? for the keys.
 
 ## The rules
@@ -116,27 +117,40 @@ place to start.
   wherever it is in the tree, and its path has no fractions. Nothing outside a sample is multiplied.
 - Adding, correcting, rewiring or removing inside one sorted portion leaves every estimate outside it
   just as it was, while that portion keeps its weight. If it came out of a sample, it also has to
-  keep the same weight of animals counted in full, since that comes off the sample.
+  keep the same weight of animals counted in full, since that comes off the sample. That covers the
+  worked-out figures outside it too.
 - An estimate has the nearest fate on its path. The form and the outline are given the same one.
+
+**Mean weights** (promises.stet, means.stet, weighing.stet)
+
+- An estimate uses a mean weight just when its entry lacks a figure and the rule above gives it one.
+  That mean has the total weight and number of just the entries that the rule names, as they now stand.
+- A species with no number gets its estimated weight over that mean, to four decimals.
+- No haul can exist in which unweighed animals have no mean weight, or any weight but their number
+  times it, rounded as above. All that's proved of the estimate holds with that as their weight.
+- Every entry is just as it was typed, and in the same place, but for a weight that was left empty.
 
 **The totals** (totals.stet, promises.stet)
 
 - Each species' name has exactly one row, with just that species' estimates.
 - A row's kept, discarded and no-fate parts each have the weight, the number and the uncounted weight
-  of just the estimates with that fate. So has the total for the haul.
+  of just the estimates with that fate. So has the total for the haul. Each is marked as having a
+  worked-out weight or number just when one of those estimates has. The word "about" is only tested.
 - A species has a warning just when the haul has it both counted in full and recorded as a species
   inside a sample. The warning's two parts have just the estimates that are known in those two ways.
   That its row shows it is only tested.
 - Each of the four parts of the bar at the top has just the estimates that are known in that way.
 
-**Changes** (portion.stet, haul.stet)
+**Changes** (portion.stet, notes.stet, haul.stet)
 
 - No portion can exist that's outweighed by its parts.
-- Adding puts in just that entry, under that source. Correcting changes just that entry, and rewiring
-  just its source. Removing takes out just that entry and all that was taken from it.
-- A change is refused just when it wouldn't fit by weight or in 16 steps, or makes no sense: an entry
-  is missing, something would be taken from a species or from itself, or the haul itself would be
-  moved, removed or made into another kind of entry.
+- In what was typed, adding puts in just that entry, under that source. Correcting changes just that
+  entry, and rewiring just its source. Removing takes out just that entry and all that was taken from it.
+- A change is refused just when it wouldn't fit by weight or in 16 steps, would leave unweighed animals
+  with no mean weight, or makes no sense: an entry is missing, something would be taken from a species
+  or from itself, or the haul itself would be moved, removed or made into another kind of entry. It has
+  to fit with unweighed animals at 0.01 kg, and then at their worked-out weights. That the first of
+  those never refuses what the second would allow is only tested.
 
 **The logbook** (logbook.stet)
 
@@ -158,7 +172,11 @@ path is too long. The proofs about paths and changes rely on that.
   compared with a calculation in floats. So is each total's number, to the nearest fish.
 - The fates of the portions' cards and of the ribbons, and the weight that a portion stands for.
 - The order of a portion's parts, and that a change doesn't panic. Random changes are compared with a
-  plain list, on short hauls and on ones of 60 to 90 entries. The reason for a refusal has examples.
+  plain list, on short hauls and on ones of 60 to 90 entries. The list has its own mean weights, and
+  checks the excess that a refusal gives. The rest of the reason for a refusal has examples.
+- A card's worked-out number on deck, the entries that its arithmetic names, and both CSV files.
+- Folding. On random hauls, a folded card hides as many entries as it says, and no card's figures
+  change. When it unfolds has examples.
 - Reading what's typed, giving a species one spelling, rounding, saving, Undo, files and the layout.
   Each kind of change is tried from a tab that has missed another's work. A test can't kill the
   browser, so it checks that the hauls are in the storage that outlasts that.
@@ -176,6 +194,10 @@ path is too long. The proofs about paths and changes rely on that.
 site/src/rules has plain functions, site/src has the state, and site/src/views has the views.
 site/src/rules/proofs has lemmas and the words that claims use. None of that runs.
 
+A haul has its notes, which are what was typed and all that's saved, and the same tree with its weights
+worked out. A change is made to the notes, and the weights are then worked out afresh. A version from
+before mean weights won't open a haul that has unweighed animals.
+
 The logbook is saved in the `:unsent` area. One in `:local`, from an earlier version, is read until
 the first change, and is left alone unless it's damaged and dismissed. Both count toward the browser's
 5 MB, as does a damaged text, and 200 hauls of 80 entries take 1.8 MB. If an earlier version set a
@@ -185,4 +207,4 @@ It uses Stet's look, data_table, zoomable, panes, tree_view, undo, uploads, icon
 tabs, menus, tooltips, shortcuts and combobox. The last is its list under a plain input, since
 `Combobox` doesn't say which suggestion is highlighted. It leaves tree_view's `movable`, which would
 drag rows of the outline: a move here depends on the weights, and the diagram and the Rewire menu
-already show just the portions that have room.
+already show just the portions that can take it.
