@@ -40,7 +40,8 @@ It opens with two made-up hauls. **New haul** starts your own.
 ## The rules
 
 1. **A sample never outweighs the portion that it came from.** Nor do all of a portion's parts
-   together. A change that would break this is refused, and the page says by how much.
+   together. A change that would break this is refused, and the page says by how much, unless it
+   can [raise a sample](#raising-a-sample) to fit.
 2. **Animals counted in full enter the total exactly once, and are never multiplied.**
 3. **A portion with no sample stays unidentified,** and borrows nothing from its neighbors.
 
@@ -92,13 +93,35 @@ The page takes alike fish to be of one size, so different sizes belong in separa
   does, and follows each change to the entries that it comes from. It's never saved, and is worked out
   again whenever the haul is read.
 - A change that would leave such animals with no mean weight is refused, naming them. So is one that
-  would make them outweigh a portion, saying by how much. A change is judged by the weights that it
-  ends with. A file with either fault isn't opened.
+  would make them outweigh a portion that it can't raise, saying by how much. A change is judged by the
+  weights that it ends with. A file with either fault isn't opened.
 - A figure that includes a worked-out one reads "about", on a card and in a species' row and warning.
   A number that also leaves some weight out reads "over". An estimate that only has a worked-out weight
   taken off it, such as the cod beside unweighed halibut, isn't marked, and nor are the haul's own sums.
 - The totals CSV says whether each row "Uses a mean weight". The paths CSV gives the "Mean kg" that was
   used, and leaves an "on deck" figure empty if it wasn't typed.
+
+### Raising a sample
+
+7. **A change raises one sample at most, by 2% at most,** and the page always says so.
+8. **A change and its raise are one step of Undo.** If the change is refused, neither is made.
+
+A deck scale wanders, so a basket's species may come to a little more than the basket did.
+
+- When you add or correct a species, or animals counted in full, taken straight from a sample or a
+  subsample, its parts may exceed it by up to 2% of its weight, unrounded. It's then raised to exactly
+  their sum. A larger excess is refused, and the page gives all of it.
+- The new weight is the sample's own, as if you had corrected it. It doesn't fall again when an entry
+  is made lighter or removed.
+- Each change is judged against the sample's weight as it then stands, so **several small raises can
+  add up** to more than 2%.
+- A sorted portion or the haul is never raised. Nor is a sample raised by rewiring, removing, opening
+  a file, or adding or correcting a portion or a sample. A correction that changes an entry's kind goes
+  by the kind that it ends with.
+- The sum includes worked-out weights, as the change leaves them. Only the sample that the entry was
+  taken from is raised, so a change whose mean weight overfills a pooled sample is still refused.
+- A raised sample has to fit in its own source, even if that's a sample too, and within 1,000,000 kg.
+  Otherwise the change is refused.
 
 ## What's proved
 
