@@ -105,3 +105,10 @@ pub fn skate_tow() -> Haul {
     .adding(3, Entry { id: 6, kind: :species, name: "Cod", weight: 22 })
     .adding(3, unweighed("Skate", 2))
 }
+
+// Its basket (1) has 10 kg left beside the cod (2).
+pub fn basket_tow() -> Haul {
+  Haul("Tow", 9030, fate: :kept)
+    .adding(0, Entry { id: 1, kind: :sample, name: "Basket 1", weight: 30 })
+    .adding(1, Entry { id: 2, kind: :species, name: "Cod", weight: 20, count: 10 })
+}

@@ -2,6 +2,7 @@
 import ./entry { Entry }
 import ./figures
 import ./haul { Refusal, max_steps }
+import ./raising { Refused }
 
 // `id` is the entry that was being changed.
 pub fn explain(refusal: Refusal, id: Int) -> Text {
@@ -25,6 +26,12 @@ pub fn explain(refusal: Refusal, id: Int) -> Text {
     :too_deep => "A path can have at most {max_steps} steps."
     :is_the_haul => "The haul itself can't be removed or rewired, since everything comes from it."
   }
+}
+
+pub fn explain_recording(refused: Refused, id: Int) -> Text {
+  reason = explain(refused.reason, id)
+  raise = refused.blocked else return reason
+  "{reason} So {raise.sample.name} can't be raised to {figures.recorded(raise.weight)} kg."
 }
 
 fn too_much(source: Entry, milligrams_taken: i128) -> Text {
