@@ -3,10 +3,11 @@
 import json
 import random
 import ./changes { Change, Request, changed_by, haul_after, long_haul, random_change, request_for }
-import ./entry { Entry, Fate, Kg, Kind }
+import ./entry { Entry, Fate, Kg, Kind, Weight }
 import ./estimate { estimate }
 import ./haul { Haul, Refusal }
 import ./portion { Portion }
+import ./raising { Recording, record }
 
 data Line { source_id: Int?, entry: Entry }
 
@@ -214,4 +215,71 @@ test "a request about an entry that has gone is refused" {
   ]
   for request in requests { check(edit haul, request) }
   expect haul == long_haul(0)
+}
+
+// The lines with a tally's sample raised to the sum of its parts, if that's at most 2% more.
+fn with_raise(lines: [Line], id: Int) -> List<Line>? {
+  line = try lines.first_where(it => it.entry.id == id and it.entry.kind is :species | :counted)
+  sample = (try source_of(lines, line)).entry
+  taken = try taken_from(lines, sample.id)
+  most = sample.weight.units + sample.weight.units / 50
+  if sample.kind != :sample or taken <= sample.weight.units or taken > most { return none }
+  raised = Entry { ..sample, weight: Kg.units(Int(taken)) }
+  lines.map(it => if it.entry == sample { Line { ..it, entry: raised } } else { it })
+}
+
+type Outcome = as_typed | raised | refused | refused_with_its_raise
+
+// As `check`, but an entry is added or corrected as the form does it.
+fn check_from_form(edit haul: Haul, request: Request) -> Outcome? {
+  (recording, id) = match request {
+    :add(source_id, entry) => (Recording.add(source_id, entry), haul.next_id())
+    :correct(entry) => (Recording.correct(entry), entry.id)
+    else => {
+      check(edit haul, request)
+      return none
+    }
+  }
+
+  typed = lines_after(lines_of(haul.root, none), request) else []
+  lines = with_raise(typed, id) else typed
+  recorded = record(haul, recording) catch refused {
+    expect completed(lines) is none
+    check_reason(lines, refused.reason)
+    return if lines == typed { :refused } else { :refused_with_its_raise }
+  }
+
+  haul = recorded.haul
+  expect lines_of(haul.root, none) == completed(lines)
+  expect recorded.raise?.sample == typed.first_where(it => not lines.has(it))?.entry
+  expect recorded.raise?.weight == lines.first_where(it => not typed.has(it))?.entry.weight
+  if lines == typed { :as_typed } else { :raised }
+}
+
+// The same request, with a weight that overfills its source by up to 3%.
+fn brimming(edit rng: random.Rng, haul: Haul, request: Request) -> Request? {
+  (entry, source, freed) = match request {
+    :add(source_id, added) => (added, try haul.find(source_id), Kg.units(0))
+    :correct(it) => (it, try haul.source_of(it.id), try haul.find(it.id)?.entry.weight)
+    else => return none
+  }
+
+  excess = Kg.units(10_000 * rng.below(2 + source.entry.weight.units / 10_000 * 3 / 100))
+  heavy = Entry { ..entry, weight: try Weight.of(source.left() + freed + excess) }
+  if request is :add(source_id, _) { :add(source_id, heavy) } else { :correct(heavy) }
+}
+
+test "the form raises a sample just when the list would, and to the same weight" {
+  set_time_limit(120s)
+  var outcomes = Set<Outcome>()
+  for seed in 0..40 {
+    var haul = Haul("Tow", 60, fate: :kept), rng = random.new(seed)
+    for _ in 0..200 {
+      var request = crowded_request(edit rng, haul)
+      if rng.chance(0.4) and brimming(edit rng, haul, request) is some(heavy) { request = heavy }
+      if check_from_form(edit haul, request) is some(outcome) { _ = outcomes.add(outcome) }
+    }
+  }
+
+  expect outcomes == Set.of(Outcome.all)
 }
