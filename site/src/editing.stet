@@ -2,8 +2,9 @@
 import widgets/toasts
 import ./rules/draft { Draft, Problem }
 import ./rules/entry { Entry, Kind }
-import ./rules/haul { Haul, Refusal, haul_id }
+import ./rules/haul { Haul, haul_id }
 import ./rules/names
+import ./rules/raising { Raise, Recorded, Refused, record }
 import ./rules/refusals
 import ./selection
 import ./state
@@ -61,8 +62,8 @@ fn entry_id(job: Job) -> Int {
   }
 }
 
-// Makes the change, and returns the entry as it was recorded.
-pub fn submit(job: Job, draft: Draft) -> Entry fails Problem {
+// Makes the change, and returns the entry as it was recorded, with any raise of its sample.
+pub fn submit(job: Job, draft: Draft) -> (Entry, Raise?) fails Problem {
   // A worked-out weight may have moved with another entry, and the form doesn't hold that.
   if job is :add(seen) | :correct(seen)
       and state.haul.find(seen.id)?.entry.as_typed() != seen.as_typed() {
@@ -73,24 +74,29 @@ pub fn submit(job: Job, draft: Draft) -> Entry fails Problem {
   }
 
   entry = draft.read(entry_id(job), usual_name(job, draft), known_species(job))
-  changed = changed_by(job, entry) catch refusal {
-    fail Problem { field: :weight, message: refusals.explain(refusal, entry.id) }
+  changed = changed_by(job, entry) catch refused {
+    fail Problem { field: :weight, message: refusals.explain_recording(refused, entry.id) }
   }
 
   if job is :new_haul {
-    state.add_haul(changed)
+    state.add_haul(changed.haul)
   } else {
-    state.change_to(changed) catch _ { fail Problem { field: :weight, message: outdated } }
+    state.change_to(changed.haul) catch _ { fail Problem { field: :weight, message: outdated } }
   }
 
-  changed.find(entry.id)?.entry else panic("it was just recorded")
+  // A form that stays open mustn't take its own raise for another tab's change.
+  if changed.raise is some(raise) and job is :add(_) and edit @form is some(open) {
+    open.job = :add(raise.raised())
+  }
+
+  (changed.haul.find(entry.id)?.entry else panic("it was just recorded"), changed.raise)
 }
 
-fn changed_by(job: Job, entry: Entry) -> Haul fails Refusal {
+fn changed_by(job: Job, entry: Entry) -> Recorded fails Refused {
   match job {
-    :new_haul => Haul(entry.name, entry.weight, fate: entry.fate)
-    :add(source) => state.haul.adding(source.id, entry)
-    :correct(_) => state.haul.correcting(entry)
+    :new_haul => Recorded { haul: Haul(entry.name, entry.weight, fate: entry.fate) }
+    :add(source) => record(state.haul, :add(source.id, entry))
+    :correct(_) => record(state.haul, :correct(entry))
   }
 }
 

@@ -2,6 +2,7 @@ dialog.entry-form { width: min(31rem, 100vw - 1rem); max-width: none; margin-top
 .entry-form form { display: grid; gap: 14px; max-width: none }
 .entry-form h2 { margin: 0; overflow-wrap: anywhere }
 .entry-form p { margin: 0 }
+.entry-form .success { flex-wrap: wrap; row-gap: 0 }
 .entry-form input:not([type=radio]) { width: 100% }
 .entry-form .hint { font-size: .85rem; color: var(--faint-ink) }
 .entry-form label[for] { margin-bottom: -8px }

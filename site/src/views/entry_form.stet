@@ -1,16 +1,19 @@
 // The dialog in which an entry is added or corrected.
 import widgets/dialog
+import widgets/toasts
 import ../editing { Form, Job }
 import ../rules/draft { Draft, Problem }
 import ../rules/entry { Entry }
+import ../rules/raising { Raise }
 import ../state
 import ./form_fields { CountField, FateField, KindField, NameField, SpeciesField, WeightField }
-import ./words { weight_on_deck }
+import ./words { raise_notice, weight_on_deck }
 
 pub view EntryForm(form: Form) {
   var draft = form.first_draft
   var problem: Problem? = none
   var last_added: Entry? = none
+  var last_raise: Raise? = none
 
   live job = form.job
   live title = match @job {
@@ -20,14 +23,18 @@ pub view EntryForm(form: Form) {
   }
 
   fn submit(adds_another: Bool) {
-    entry = editing.submit(@job, @draft) catch problem {
+    (entry, raise) = editing.submit(@job, @draft) catch problem {
       Window.focus("field-{problem.field.name}")
       @problem = problem
       return
     }
 
-    if not adds_another { return editing.close() }
-    (@draft, @problem, @last_added) = (Draft { kind: @draft.kind }, none, entry)
+    if not adds_another {
+      if raise is some(made) { toasts.show(raise_notice(made), duration: 10s) }
+      return editing.close()
+    }
+
+    (@draft, @problem, @last_added, @last_raise) = (Draft { kind: @draft.kind }, none, entry, raise)
     Window.focus("field-name")
   }
 
@@ -52,8 +59,12 @@ pub view EntryForm(form: Form) {
       if @problem is some(problem) {
         <p id="problem" class="alert danger" role="alert">{problem.message}</p>
       }
-      if @problem is none and @last_added is some(entry) {
-        <p class="alert success" role="status">"Added {entry.name}, {weight_on_deck(entry)}."</p>
+      // A raise stays in sight even if a second press sends the empty form.
+      if (@problem is none or @last_raise is not none) and @last_added is some(entry) {
+        <p class="alert success" role="status">
+          "Added {entry.name}, {weight_on_deck(entry)}."
+          if @last_raise is some(raise) { " " <strong>{raise_notice(raise)}</strong> }
+        </p>
       }
       <footer>
         <button type="button" class="ghost" on.click={editing.close()}>

@@ -3,6 +3,7 @@ import widgets/dialog
 import widgets/shortcuts
 import ../commands
 import ../rules/entry { Kind }
+import ../rules/raising { max_raise_percent }
 import ./words { KindIcon, kind_hint, kind_label }
 
 pub view Help() {
@@ -34,6 +35,11 @@ pub view Help() {
       "Leave out a species' number, or the weight of animals counted in full, and it's worked out from "
       "alike fish that have both, in the same portion or else its pooled samples. It then reads “about”. "
       "Alike fish are taken to be of one size, so put different sizes in separate sorted portions."
+    </p>
+    <h3>"A basket's weight gives a little"</h3>
+    <p>
+      "If a species, or animals counted in full, overfill their sample by {max_raise_percent}% or less as you add "
+      "or correct them, the sample is raised to the sum of its parts, and the page says so."
     </p>
     <h3>"Keys"</h3>
     <shortcuts.Sheet commands={commands.all}/>

@@ -3,6 +3,7 @@ import icons
 import ../rules/entry { Entry, Fate, Kg, Kind }
 import ../rules/figures
 import ../rules/haul { haul_id }
+import ../rules/raising { Raise }
 import ../rules/totals { Amount }
 
 pub table fate_label(fate: Fate) -> Str {
@@ -52,6 +53,10 @@ pub fn about_if(is_worked_out: Bool, figure: Str) -> Text {
 }
 
 pub fn weight_on_deck(entry: Entry) -> Text { about_if(not entry.is_weighed, kg(entry.weight)) }
+
+pub fn raise_notice(raise: Raise) -> Text {
+  "Raised {raise.sample.name} from {kg(raise.sample.weight)} to {kg(raise.weight)}."
+}
 
 pub fn weight_of(amount: Amount) -> Text {
   about_if(amount.has_worked_out_weight, estimated_kg(amount.weight))
