@@ -93,8 +93,8 @@ The page takes alike fish to be of one size, so different sizes belong in separa
   does, and follows each change to the entries that it comes from. It's never saved, and is worked out
   again whenever the haul is read.
 - A change that would leave such animals with no mean weight is refused, naming them. So is one that
-  would make them outweigh a portion that it can't raise, saying by how much. A change is judged by the
-  weights that it ends with. A file with either fault isn't opened.
+  would make them outweigh a portion, saying by how much. A change is judged by the weights that it
+  ends with. A file with either fault isn't opened.
 - A figure that includes a worked-out one reads "about", on a card and in a species' row and warning.
   A number that also leaves some weight out reads "over". An estimate that only has a worked-out weight
   taken off it, such as the cod beside unweighed halibut, isn't marked, and nor are the haul's own sums.
@@ -118,8 +118,9 @@ A deck scale wanders, so a basket's species may come to a little more than the b
 - A sorted portion or the haul is never raised. Nor is a sample raised by rewiring, removing, opening
   a file, or adding or correcting a portion or a sample. A correction that changes an entry's kind goes
   by the kind that it ends with.
-- The sum includes worked-out weights, as the change leaves them. Only the sample that the entry was
-  taken from is raised, so a change whose mean weight overfills a pooled sample is still refused.
+- A sample isn't raised if the change leaves unweighed animals taken straight from it, since their mean
+  weight would then change a weight that you typed, against rule 5. The excess is refused. Type their
+  weight, or correct the sample yourself. A mean weight that overfills a pooled sample is refused too.
 - A raised sample has to fit in its own source, even if that's a sample too, and within 1,000,000 kg.
   Otherwise the change is refused.
 

@@ -217,10 +217,12 @@ test "a request about an entry that has gone is refused" {
   expect haul == long_haul(0)
 }
 
-// The lines with a tally's sample raised to the sum of its parts, if that's at most 2% more.
+// The lines with a tally's sample raised to the sum of its parts, if they were all weighed and
+// that's at most 2% more.
 fn with_raise(lines: [Line], id: Int) -> List<Line>? {
   line = try lines.first_where(it => it.entry.id == id and it.entry.kind is :species | :counted)
   sample = (try source_of(lines, line)).entry
+  if lines.any(it => it.source_id == sample.id and not it.entry.is_weighed) { return none }
   taken = try taken_from(lines, sample.id)
   most = sample.weight.units + sample.weight.units / 50
   if sample.kind != :sample or taken <= sample.weight.units or taken > most { return none }

@@ -27,10 +27,10 @@ pub fn Notes.new(name: Str, weight: Weight, fate: Fate) -> Notes {
   Notes { root: Portion(entry) catch _ { panic("a portion with no parts always fits") } }
 }
 
-fn Notes.find(self, id: Int) -> Portion? { @root.path_to(id).last() }
+pub fn Notes.find(self, id: Int) -> Portion? { @root.path_to(id).last() }
 
 // The portion that this one was taken from.
-fn Notes.source_of(self, id: Int) -> Portion? {
+pub fn Notes.source_of(self, id: Int) -> Portion? {
   path = @root.path_to(id)
   path.get(path.size - 2)
 }

@@ -1,6 +1,7 @@
 // A deck scale wanders, so a sample's weight gives a little when its species come to more.
-import ./entry { Entry, Kg, Weight }
+import ./entry { Entry, Weight }
 import ./haul { Haul, Refusal }
+import ./portion
 
 pub const max_raise_percent = 2
 
@@ -21,42 +22,45 @@ pub data Refused { reason: Refusal, blocked: Raise? = none }
 
 // Adds or corrects an entry, after raising the sample that it's taken from if that's called for.
 pub fn record(haul: Haul, recording: Recording) -> Recorded fails Refused {
-  changed = recording.made_in(haul) catch refusal {
-    raise = raise_for(haul, recording, refusal) else fail Refused { reason: refusal }
-    roomier = haul.correcting(raise.raised()) catch reason {
-      fail Refused { reason, blocked: raise }
-    }
-
-    filled = recording.made_in(roomier) catch reason { fail Refused { reason } }
-    return Recorded { haul: filled, raise }
-  }
-
-  Recorded { haul: changed }
+  raise = raise_for(haul, recording) else return Recorded { haul: recording.made_in(haul) }
+  roomier = haul.correcting(raise.raised()) catch reason { fail Refused { reason, blocked: raise } }
+  Recorded { haul: recording.made_in(roomier), raise }
 }
 
-fn Recording.made_in(self, haul: Haul) -> Haul fails Refusal {
+fn Recording.made_in(self, haul: Haul) -> Haul fails Refused {
   match self {
     :add(source_id, entry) => haul.adding(source_id, entry)
     :correct(entry) => haul.correcting(entry)
+  } catch reason {
+    fail Refused { reason }
   }
 }
 
-// Returns none unless a tally was refused for overfilling its own sample, and only by a little.
-fn raise_for(haul: Haul, recording: Recording, refusal: Refusal) -> Raise? {
-  (kind, source) = match recording {
-    :add(source_id, entry) => (entry.kind, try haul.find(source_id)?.entry)
-    :correct(entry) => (entry.kind, try haul.source_of(entry.id)?.entry)
-  }
+// Returns none unless a tally would overfill its own sample, and only by a little.
+fn raise_for(haul: Haul, recording: Recording) -> Raise? {
+  entry = recording.entry()
+  source = try recording.source_in(haul)
+  if not entry.kind.is_tally() or source.entry.kind != :sample { return none }
+  others = source.parts.filter(part => recording is :add(_, _) or part.entry.id != entry.id)
 
-  if not kind.is_tally() or source.kind != :sample { return none }
-  milligrams: i128 = match refusal {
-    :misfit(:outweighed(full, parts)) if full.id == source.id =>
-      parts.sum(part => part.entry.weight).units
-    :too_heavy(full, taken, _) if full.id == source.id => taken
-    else => return none
-  }
+  // A mean weight never changes a figure that was typed, such as the sample's weight.
+  if not entry.is_weighed or others.any(part => not part.entry.is_weighed) { return none }
+  weight = try Weight.of(entry.weight + others.sum(part => part.entry.weight))
+  excess = weight - source.entry.weight
+  if not (0 < 100 * excess.units <= max_raise_percent * source.entry.weight.units) { return none }
+  Raise { sample: source.entry, weight }
+}
 
-  excess = milligrams - source.weight.units
-  if not (0 < 100 * excess <= max_raise_percent * source.weight.units) { return none }
-  Raise { sample: source, weight: try Weight.of(Kg.units(Int(milligrams))) }
+fn Recording.entry(self) -> Entry {
+  match self {
+    :add(_, entry) | :correct(entry) => entry
+  }
+}
+
+// The portion that the entry is taken straight from, as it was typed.
+fn Recording.source_in(self, haul: Haul) -> portion.Portion? {
+  match self {
+    :add(source_id, _) => haul.notes.find(source_id)
+    :correct(entry) => haul.notes.source_of(entry.id)
+  }
 }

@@ -75,16 +75,32 @@ test "no sample is raised past the largest weight" {
   expect excess(haul, :add(1, entry_of(:species, 0.01))) == "0.01"
 }
 
-test "the sum includes worked-out weights, as the change leaves them" {
+test "a sample isn't raised to a sum that has a worked-out weight in it" {
   haul = basket_tow().adding(1, on_scale("Skate", 3.4, 1))
-  expect outcome(haul, :add(1, unweighed("Skate", 2))) == "Basket 1 to 30.2"
+  expect outcome(haul, :add(1, unweighed("Skate", 2)))
+    == "That's 0.2 kg too much. Basket 1 weighs 30 kg, and 30.2 kg would be taken from it. "
+      + "That includes the weight that's worked out for 2 Skate."
 
   two = haul.adding(1, unweighed("Skate", 1))
-  expect outcome(two, :correct(on_scale("Skate", 5.3, 1, id: 3))) == "Basket 1 to 30.6"
-  expect excess(two, :correct(on_scale("Skate", 5.31, 1, id: 3))) == "0.62"
+  expect excess(two, :correct(on_scale("Skate", 5.3, 1, id: 3))) == "0.6"
+  expect excess(two, :add(1, entry_of(:species, 3.3))) == "0.1"
 
   // Here the typed weights alone are too much.
-  expect outcome(two, :correct(on_scale("Skate", 10.2, 51, id: 3))) == "Basket 1 to 30.4"
+  expect excess(two, :correct(on_scale("Skate", 10.2, 51, id: 3))) == "0.4"
+
+  // This change leaves every weight typed.
+  expect outcome(two, :correct(on_scale("Skate", 6.7, 1, id: 4))) == "Basket 1 to 30.1"
+}
+
+test "unweighed animals in a pooled sample, or further down, don't stop a raise" {
+  expect outcome(skate_tow().removing(6), :correct(on_scale("Skate", 4.1, 1, id: 5)))
+    == "Basket 1 to 30.1"
+
+  haul = basket_tow()
+    .adding(1, entry_of(:sorted, 10))
+    .adding(3, on_scale("Skate", 3, 1))
+    .adding(3, unweighed("Skate", 2))
+  expect outcome(haul, :add(1, entry_of(:species, 0.1))) == "Basket 1 to 30.1"
 }
 
 test "a mean weight doesn't raise a pooled sample, whether or not its own could be raised" {
