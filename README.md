@@ -111,6 +111,8 @@ A deck scale wanders, so a basket's species may come to a little more than the b
 - When you add or correct a species, or animals counted in full, taken straight from a sample or a
   subsample, its parts may exceed it by up to 2% of its weight, unrounded. It's then raised to exactly
   their sum. A larger excess is refused, and the page gives all of it.
+- The page says "Raised Basket 1 from 30 kg to 30.1 kg." in the form if that stays open, and otherwise
+  in a notice that lasts ten seconds.
 - The new weight is the sample's own, as if you had corrected it. It doesn't fall again when an entry
   is made lighter or removed.
 - Each change is judged against the sample's weight as it then stands, so **several small raises can
@@ -165,7 +167,7 @@ place to start.
   That its row shows it is only tested.
 - Each of the four parts of the bar at the top has just the estimates that are known in that way.
 
-**Changes** (portion.stet, notes.stet, haul.stet)
+**Changes,** apart from any raise (portion.stet, notes.stet, haul.stet)
 
 - No portion can exist that's outweighed by its parts.
 - In what was typed, adding puts in just that entry, under that source. Correcting changes just that
@@ -175,6 +177,15 @@ place to start.
   or from itself, or the haul itself would be moved, removed or made into another kind of entry. It has
   to fit with unweighed animals at 0.01 kg, and then at their worked-out weights. That the first of
   those never refuses what the second would allow is only tested.
+
+**Raising** (raising.stet)
+
+- Adding or correcting in the form is just the change above, after at most one correction that raises
+  a sample. It gives one haul with both, or is refused just when either is.
+- A raise is tried just when the rules above call for one. It's of the sample that the entry is taken
+  straight from, by 2% at most, to exactly the sum of its parts, all of whose weights were typed.
+- Every entry stays as it was typed, but for the one that you corrected and the sample that the page is
+  given to tell you of. That it does tell you, and that one Undo takes both back, are only tested.
 
 **The logbook** (logbook.stet)
 
@@ -196,8 +207,8 @@ path is too long. The proofs about paths and changes rely on that.
   compared with a calculation in floats. So is each total's number, to the nearest fish.
 - The fates of the portions' cards and of the ribbons, and the weight that a portion stands for.
 - The order of a portion's parts, and that a change doesn't panic. Random changes are compared with a
-  plain list, on short hauls and on ones of 60 to 90 entries. The list has its own mean weights, and
-  checks the excess that a refusal gives. The rest of the reason for a refusal has examples.
+  plain list, on short hauls and on ones of 60 to 90 entries. The list has its own mean weights and
+  raises, and checks the excess that a refusal gives. The rest of the reason for a refusal has examples.
 - A card's worked-out number on deck, the entries that its arithmetic names, and both CSV files.
 - Folding. On random hauls, a folded card hides as many entries as it says, and no card's figures
   change. When it unfolds has examples.

@@ -39,7 +39,8 @@ pub view Help() {
     <h3>"A basket's weight gives a little"</h3>
     <p>
       "If a species, or animals counted in full, overfill their sample by {max_raise_percent}% or less as you add "
-      "or correct them, the sample is raised to the sum of its parts, and the page says so."
+      "or correct them, the sample is raised to the sum of its parts, and the page says so. "
+      "That takes a typed weight for each of those parts."
     </p>
     <h3>"Keys"</h3>
     <shortcuts.Sheet commands={commands.all}/>
