@@ -131,69 +131,70 @@ A deck scale wanders, so a basket's species may come to a little more than the b
 `stet prove` shows these for every haul. The claims are in site/src/rules, and promises.stet is the
 place to start.
 
+The proofs cover the calculations. **Passing what you type to them, showing their answers and saving
+your work are only tested.** Nor is it proved that a calculation never stops with an error, as it would
+if a sum overflowed. The largest haul and the smallest sample are tested for that.
+
 **The estimate** (promises.stet, estimate.stet, working.stet)
 
-- The estimates add up to exactly the weight of the haul, so that nothing is counted twice or lost.
-- Each recorded species gives one estimate, which is never less than was weighed. So does what's left
-  of each portion with no sample, and that has no species. Nothing else gives one.
-- Each estimate is its recorded weight times the fractions that the page is given for its path, to
-  within 34 mg. Each fraction is the one in the rule above, and there's one only at a step into a
-  sample. A count is scaled as its weight is, to four decimals.
-- Each entry of animals counted in full is among the estimates once, with its own weight and count,
-  wherever it is in the tree, and its path has no fractions. Nothing outside a sample is multiplied.
-- Adding, correcting, rewiring or removing inside one sorted portion leaves every estimate outside it
-  just as it was, while that portion keeps its weight. If it came out of a sample, it also has to
-  keep the same weight of animals counted in full, since that comes off the sample. That covers the
-  worked-out figures outside it too.
-- An estimate has the nearest fate on its path. The form and the outline are given the same one.
+- The estimates add up to exactly the weight of the haul. A fish that you write down twice is still
+  counted twice, at the cost of the other estimates.
+- Each entry of a species gives one estimate, which is never less than was weighed. What's left of a
+  portion with no sample gives one too, which is unidentified.
+- Each of those is its weight on deck times the multipliers on its path, to within 34 mg. A count is
+  scaled as its weight is, to four decimals.
+- Each multiplier follows the rule above, and nothing outside a sample is multiplied.
+- Animals counted in full enter once, with their own weight and count, wherever they are in the tree.
+  There are no other estimates.
+- Work inside a sorted portion changes no estimate outside it, as long as that portion keeps its
+  weight. If it came out of a sample, its animals counted in full have to keep their total weight too.
+- An estimate has the nearest fate on its path.
 
 **Mean weights** (promises.stet, means.stet, weighing.stet)
 
-- An estimate uses a mean weight just when its entry lacks a figure and the rule above gives it one.
-  That mean has the total weight and number of just the entries that the rule names, as they now stand.
+- An estimate uses a mean weight just when its entry lacks a figure and the rules above give it one.
+  The mean comes from just the entries that those rules name, as they now stand.
 - A species with no number gets its estimated weight over that mean, to four decimals.
-- No haul can exist in which unweighed animals have no mean weight, or any weight but their number
-  times it, rounded as above. All that's proved of the estimate holds with that as their weight.
-- Every entry is just as it was typed, and in the same place, but for a weight that was left empty.
+- Unweighed animals always have a mean weight, and weigh their number times it, rounded as above. All
+  that's proved of the estimate holds with that weight.
+- Working out a weight changes nothing that you typed.
 
 **The totals** (totals.stet, promises.stet)
 
-- Each species' name has exactly one row, with just that species' estimates.
-- A row's kept, discarded and no-fate parts each have the weight, the number and the uncounted weight
-  of just the estimates with that fate. So has the total for the haul. Each is marked as having a
-  worked-out weight or number just when one of those estimates has. The word "about" is only tested.
-- A species has a warning just when the haul has it both counted in full and recorded as a species
-  inside a sample. The warning's two parts have just the estimates that are known in those two ways.
-  That its row shows it is only tested.
-- Each of the four parts of the bar at the top has just the estimates that are known in that way.
+- Each species' name has exactly one row, which adds up just that species' estimates.
+- In a row, and in the haul's total, each weight and number goes under its own fate. So does the weight
+  of the fish that have no number.
+- A total's weight or number is marked as worked out just when one of its estimates' is.
+- A species has a warning just when it's both counted in full and recorded as a species inside a
+  sample. The warning's two figures add up just the estimates of those two kinds.
+- Each of the four parts of the bar at the top adds up just the estimates of its kind.
 
 **Changes,** apart from any raise (portion.stet, notes.stet, haul.stet)
 
-- No portion can exist that's outweighed by its parts.
-- In what was typed, adding puts in just that entry, under that source. Correcting changes just that
-  entry, and rewiring just its source. Removing takes out just that entry and all that was taken from it.
-- A change is refused just when it wouldn't fit by weight or in 16 steps, would leave unweighed animals
-  with no mean weight, or makes no sense: an entry is missing, something would be taken from a species
-  or from itself, or the haul itself would be moved, removed or made into another kind of entry. It has
-  to fit with unweighed animals at 0.01 kg, and then at their worked-out weights. That the first of
-  those never refuses what the second would allow is only tested.
+- A portion's parts never outweigh it.
+- Adding puts in just that entry, under the portion that you chose. Correcting changes just that entry,
+  and rewiring just its source. Removing takes out just that entry and all that was taken from it.
+- A change is refused just when one of these is so:
+  - It wouldn't fit by weight, or in 16 steps. Unweighed animals have to fit at 0.01 kg first, and then
+    at their worked-out weights. That the first check never refuses a change that fits is only tested.
+  - It would leave unweighed animals with no mean weight.
+  - Its entry is missing, or something would be taken from a species or from itself.
+  - It would move or remove the haul itself, or make that another kind of entry.
 
 **Raising** (raising.stet)
 
-- Adding or correcting in the form is just the change above, after at most one correction that raises
-  a sample. It gives one haul with both, or is refused just when either is.
-- A raise is tried just when the rules above call for one. It's of the sample that the entry is taken
-  straight from, by 2% at most, to exactly the sum of its parts, all of whose weights were typed.
-- Every entry stays as it was typed, but for the one that you corrected and the sample that the page is
-  given to tell you of. That it does tell you, and that one Undo takes both back, are only tested.
+- A change raises one sample at most, by 2% at most.
+- A raise is tried just when the rules above call for one, and is to exactly the sum of the sample's
+  parts, all of whose weights were typed. Finding the sample that the entry is in is only tested.
+- A change and its raise are both made, or neither is. No other entry changes.
+- That you're told of a raise, and that one Undo takes both back, are only tested.
 
-**The logbook** (logbook.stet)
+**The list of hauls** (logbook.stet)
 
-- Saving or deleting a haul loses no other, and is refused if that haul isn't as the tab saw it. Undo
-  and Redo are refused if any haul isn't. That the page passes on what it really saw is only tested.
-
-The proofs end at the values that the views are given. They say nothing about a call that panics, as
-one would if a sum overflowed. The largest haul and the smallest sample are tested for that.
+- Changing or deleting one haul keeps every other in the list. It's refused if that haul isn't as the
+  tab last saw it, and Undo and Redo are refused if any haul isn't.
+- This doesn't show that the list is saved in the browser, or that a tab learns of another's work. Both
+  are only tested, and both can fail once storage has been full. REVIEWS.md has those cases.
 
 ## What's checked as it runs
 
