@@ -75,3 +75,76 @@ Each was tried, and may be meant.
   8,000, which is far more than a real haul has.
 
 Killing the browser, and browsers other than Chromium, weren't tried.
+
+## 2027-01-09, of aa2bba2
+
+Two more bugs, and again none in the arithmetic. Both were seen in Chromium, in the built page. The code
+hasn't changed since the review above, so its three bugs and its questions stand.
+
+### Bugs, worst first
+
+**1. A pinch to zoom can rewire the haul, and the change is saved.**
+
+- Input: a touch screen of 390 by 800, with the North Sea trawl as it opens, too small to read. Put one
+  finger on the + of To the hold, at (127, 220), and another at (100, 170). Spread them to (170, 297),
+  which is on Basket 3, and (80, 130), and lift them. It's the same if the + gets the second finger.
+- Right: the diagram zooms, as it does if that finger starts at (120, 225), and no figure changes. Two
+  fingers spreading are a pinch, and nobody means to edit a haul by one.
+- Seen: there's no zoom, and Basket 3 moves from the Discard chute to the hold. Cod goes from 1,080.0 kg
+  to 609.7 kg, 1,080.0 kg of discarded whiting becomes 1,219.4 kg kept, and the unidentified weight goes
+  from 460.0 kg to 2,620.0 kg. The line under the diagram says "Let go to take Basket 3 from To the
+  hold." while her fingers are down, and Basket 3 is then picked, with no notice. After a reload the
+  wrong figures stay, and Undo is gone.
+- A rewiring needs the finger to end on a card that fits, so it's rare. Of 200 random pinches on that
+  screen, none rewired, but 10 opened the form for a new entry and another 12 didn't zoom.
+
+**2. After a new haul is undone, the tab jumps to the next haul that another tab adds, and drops its form.**
+
+- Input: make a new haul, Oops, of 5 kg, and press Undo. The North Sea trawl shows. Press the + on the
+  Discard chute, and type 2 ling of 12 kg, counted in full, without adding them yet. In a second tab,
+  make a new haul, Night tow, of 700 kg. Go back to the first.
+- Right: the first tab is still on the North Sea trawl, with the form as she left it, since nothing in
+  that haul has changed. It is so if Oops was deleted from the menu instead.
+- Seen: the first tab shows Night tow, which she never opened there. The form and what she typed are
+  gone, and nothing is said. No saved work is harmed.
+
+### For the owner to decide
+
+Each was tried, and may be meant.
+
+- **Should the totals CSV carry the warning about fish counted twice?** README.md says that it has none,
+  but it's the file that gets passed on. A 1,000 kg haul has a 20 kg skate counted in full, and the same
+  skate as a species in its 40 kg basket. The page warns, and the CSV gives 510 kg and 26 fish.
+- **Should an estimate be marked when it mostly rests on a mean weight beside it?** README.md says that
+  it isn't. A 1,000 kg haul has one 60 kg halibut, 14 unweighed ones and a basket of cod. Cod reads
+  100.0 kg with no "about", and "Uses a mean weight" is "no". At 50 kg a halibut, it would be 240 kg.
+- **Should Undo and Redo say when they take away a haul that isn't showing?** Delete a haul, Undo, open
+  another and press Redo. The first is deleted again, with no notice and no change to the diagram.
+  Undoing a new haul while another is open is as silent. A reload makes either final.
+- **Should the page load with no network?** She's on a boat. An open tab goes on working, but a reload
+  gives the browser's error page, and the page won't run from a file. Her hauls are then out of reach.
+- **Should a name that's typed in full be among the suggestions?** "Sole" offers only Lemon sole and
+  Rock sole, over the weight field, so a tap meant for the weight changes the name to Rock sole.
+  "Haddock" gets "No matches", as if it were misspelled.
+- **Should a phone show which haul is open?** On a touch screen the top bar reads "N…" at 390 pixels
+  wide, and half a letter at 360. Sideways, at 844 by 390, the diagram gets 63 pixels of height.
+- **Should the page print?** A haul of 45 species prints as one page, with most of its totals cut off.
+- **Should a file of over 1 MB be refused in those words?** A sound one gets "That file isn't a haul from
+  this page, or its weights don't add up."
+
+### What else was tried, with no fault found
+
+- Killing the browser some 20 times, from 0 to 3 s after a change: with two tabs, after an Undo, with the
+  clock set back, and with a damaged logbook or an earlier version's. The one entry lost was with 2.3 MB
+  of hauls and a kill in the same instant. At 0.1 s it was kept.
+- A tab brought back by the Back button or unfrozen after another's work, and storage that's blocked.
+- 150 random hauls with pooled samples, subsamples, fates and mean weights, against a model in exact
+  fractions written from README.md. All 1,291 paths matched on the cards and in the paths CSV, and so did
+  each species' total and the = or ≈ of 768 written sums. Another 29 broke a rule, and weren't opened.
+- 1,902 random clicks, drags, keys, entries and resizes, some in mid-drag. Nothing panicked.
+- Dragging while zoomed in, the suggestions under a resting mouse and after Escape or Tab, the outline by
+  keyboard, Japanese typed by an input method, accents and odd characters through a file and back, a
+  menu of 80 hauls on a phone, dark mode and forced colors.
+- A haul of 1,100 entries opens in 0.7 s, and a card is picked in 0.3 s.
+
+Touch was Chromium's emulation, and not a real phone. Other browsers and a screen reader weren't tried.
