@@ -117,7 +117,7 @@ Each was tried, and may be meant.
   skate as a species in its 40 kg basket. The page warns, and the CSV gives 510 kg and 26 fish.
 - **Should an estimate be marked when it mostly rests on a mean weight beside it?** README.md says that
   it isn't. A 1,000 kg haul has one 60 kg halibut, 14 unweighed ones and a basket of cod. Cod reads
-  100.0 kg with no "about", and "Uses a mean weight" is "no". At 50 kg a halibut, it would be 240 kg.
+  100.0 kg with no "about", and "Uses a mean weight" is "no". Were the 14 each 50 kg, it would be 240 kg.
 - **Should Undo and Redo say when they take away a haul that isn't showing?** Delete a haul, Undo, open
   another and press Redo. The first is deleted again, with no notice and no change to the diagram.
   Undoing a new haul while another is open is as silent. A reload makes either final.
