@@ -20,6 +20,8 @@ It opens with two made-up hauls. **New haul** starts your own.
 - **Pick a card, or a species in the totals,** to light up its paths and see their arithmetic.
 - **Drag a card onto another portion** to rewire it, or pull a wire from a + to a card. The Rewire
   button does the same without a drag.
+- **Pinch to zoom.** Two fingers on the diagram zoom it, wherever they begin or end, and never change a
+  haul. A + takes one finger alone, so a second one anywhere on the screen lets go of its wire.
 - **Fold a portion** by the arrow on its left edge, with the mouse, or with Tab and then Enter or Space.
   Its card says how many entries it hides, however far down, and unfolds when something is added or
   rewired anywhere inside it. Folding changes no figure, and lasts until you open another haul or reload.
@@ -220,6 +222,8 @@ path is too long. The proofs about paths and changes rely on that.
   given a wrong character at each place. The page meets damage as it opens, while it's open or frozen,
   twice over, with a second tab and with storage full. A wrong digit or letter that breaks no rule
   can't be noticed.
+- Pinching, with Chromium's emulated fingers and not on a phone. They land on each pair of a +, a card,
+  a fold arrow, a zoom button and the paper, in both orders.
 - Bringing a card into view, and keeping words of up to 14 letters whole in the totals. Both are
   measured in Chromium at 1440 by 900 and at 390 by 800. Where the figures don't fit, they wrap.
 - All that the page shows, such as the words "over 480 fish". Tests in Chromium read its figures

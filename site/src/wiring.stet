@@ -1,6 +1,7 @@
 // The drag that draws a wire, from the press to the drop.
 import page
 import ./editing
+import ./pinch
 import ./rules/layout { Point }
 import ./rules/wires { Wire, entry_at, point_under }
 import ./state
@@ -23,7 +24,7 @@ pub live targets = @wire?.targets(state.haul) else []
 pub live hovered_id = if @loose_end is some(point) { entry_at(state.layout, point) } else { none }
 
 pub fn begin(wire: Wire, event: PointerEvent) {
-  if event.button != 0 { return }
+  if event.button != 0 or pinch.is_crowded { return }
 
   // The frame round the diagram would otherwise take this for a pan.
   event.stop_propagation()

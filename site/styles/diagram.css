@@ -2,6 +2,7 @@
   flex: 1;
   min-height: 0;
   container-type: size;
+  touch-action: none;
   background: radial-gradient(color-mix(in srgb, var(--ink) 12%, transparent) 1px, transparent 1.2px) 0 0 / 22px 22px var(--paper);
 }
 
