@@ -226,3 +226,38 @@ test "work and Undo go on while storage is full, and are saved once there's room
   tab.reload()
   expect multipliers(tab) == ["×60", "×60", "×40", "×6", "×20"]
 }
+
+fn is_warned(tab: BrowserTab) -> Bool { tab.screen().contains("couldn't be saved") }
+
+fn dismiss_all(tab: BrowserTab) {
+  while tab.count("Dismiss") > 0 { tab.click("Dismiss") }
+}
+
+fn record_ling(tab: BrowserTab) { add(tab, "Basket 3, 54 kg", "Record a species", "Ling", "2") }
+
+fn add_tow(tab: BrowserTab, name: Str, weight: Str) {
+  tab.click("New haul")
+  tab.type("Name", name)
+  tab.type("Weight in kg", weight)
+  tab.click("Add")
+}
+
+const ling = "– | 80.0 kg not counted | 80.0 kg not counted"
+
+test "a new haul that isn't saved has a warning, whatever was dismissed, until there's room" {
+  tab = open_tab("/")
+  tab.set_storage_full(true)
+  record_ling(tab)
+  expect is_warned(tab)
+  dismiss_all(tab)
+  add_tow(tab, "Dawn tow", "700")
+  expect is_warned(tab)
+
+  tab.set_storage_full(false)
+  add(tab, "Dawn tow, 700 kg", "Take a sample", "", "20")
+  expect not is_warned(tab)
+  tab.reload()
+  expect haul_name(tab) == "Dawn tow" and tab.is_visible("Basket 1, 20 kg")
+  open_haul(tab, "North Sea trawl (8,400 kg)")
+  expect total_for(tab, "Ling") == ling
+}
