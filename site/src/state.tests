@@ -261,3 +261,33 @@ test "a new haul that isn't saved has a warning, whatever was dismissed, until t
   open_haul(tab, "North Sea trawl (8,400 kg)")
   expect total_for(tab, "Ling") == ling
 }
+
+// The hauls in the menu, and the cards of the open one.
+fn work_shown(tab: BrowserTab) -> List<Text> {
+  tab.click("Hauls")
+  names = tab.texts(css("[role=menuitemradio]"))
+  tab.press("escape")
+  names + tab.texts(css(".node"))
+}
+
+test "every kind of change leaves a warning until it's saved, and then all that shows is saved" {
+  set_time_limit(120s)
+  write = each(Write.all)
+  tab = open_tab("/")
+  tab.set_storage_full(true)
+  correct_weight(tab, "To the hold, 5,600 kg", "4900")
+  correct_weight(tab, "To the hold, 4,900 kg", "4200")
+  correct_weight(tab, "To the hold, 4,200 kg", "3500")
+  tab.click("Undo")
+  dismiss_all(tab)
+  make(tab, write)
+  wait(1m)
+  expect is_warned(tab)
+
+  tab.set_storage_full(false)
+  tab.click("Undo")
+  expect not is_warned(tab)
+  shown = work_shown(tab)
+  tab.reload()
+  expect work_shown(tab) == shown
+}
