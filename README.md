@@ -30,6 +30,9 @@ It opens with two made-up hauls. **New haul** starts your own.
 - Hauls are kept in the browser, and outlast its being killed. Undo goes back 200 steps, and lasts
   until the page is reloaded or another tab makes a change. You can download the totals and the paths
   as CSV, or a haul as a file to open elsewhere.
+- While any of your work isn't saved, as when the browser's storage is full, a warning shows under the
+  top bar and in the form. It can't be dismissed. The work stays in that tab, and your next change once
+  there's room saves all of it, and ends the warning.
 - If the saved logbook is damaged, every haul that can be read whole still opens. A notice says how
   many couldn't, and offers the saved text, exactly as it was, as a download. The text is kept until
   you dismiss the notice, which deletes it. If there's no room to keep it beside your changes, the

@@ -13,6 +13,7 @@ import ./views/entry_form { EntryForm }
 import ./views/help { Help }
 import ./views/legend { Legend }
 import ./views/panel { Panel }
+import ./views/save_notices { SaveNotices }
 import ./views/top_bar { TopBar }
 import ./views/unread_notices { UnreadNotices }
 
@@ -31,6 +32,7 @@ view Page() {
     on.keydown={if @listener.press(event, commands.all) is some(action) { commands.run(action) }}
   >
     <TopBar/>
+    <SaveNotices/>
     <UnreadNotices/>
     <main>
       <Panes

@@ -28,6 +28,7 @@ live saved = storage.slot(
   from_text: logbook.read,
   to_text: logbook.to_text,
   area: :unsent,
+  shows_notice: false,
   on.outside_change: @history.clear(),
 )
 
@@ -36,6 +37,9 @@ live last_opened = storage.slot("last-opened", 1, shows_notice: false)
 var open_id = @last_opened.value
 
 live sheet = @saved.value.sheet(@open_id)
+
+// Each save is of the whole logbook, so one that works leaves nothing unsaved.
+pub live is_unsaved = @saved.has_failed
 
 pub live sheets = @saved.value.sheets
 pub live sheet_id = @sheet.id
@@ -100,6 +104,7 @@ pub fn dismiss(digest: Str) {
 fn save<R: Owned>(make_change: pure fn(edit Logbook) -> R) -> R {
   @saved.read_again()
   if @saved.is_unreadable { recover() }
+  if @last_opened.has_failed { @last_opened.set(@open_id) }
   @saved.change(make_change)
 }
 

@@ -291,3 +291,11 @@ test "every kind of change leaves a warning until it's saved, and then all that 
   tab.reload()
   expect work_shown(tab) == shown
 }
+
+test "a form that stays open has the warning too" {
+  tab = open_tab("/")
+  tab.set_storage_full(true)
+  fill_in(tab, "Basket 3, 54 kg", "Record a species", "Ling", "2")
+  tab.click("Add and go on")
+  expect tab.texts(css("dialog [role=alert]")) == ["Your changes couldn't be saved on this device."]
+}

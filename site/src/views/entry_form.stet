@@ -7,6 +7,7 @@ import ../rules/entry { Entry }
 import ../rules/raising { Raise }
 import ../state
 import ./form_fields { CountField, FateField, KindField, NameField, SpeciesField, WeightField }
+import ./save_notices { unsaved_warning }
 import ./words { raise_notice, weight_on_deck }
 
 pub view EntryForm(form: Form) {
@@ -66,6 +67,8 @@ pub view EntryForm(form: Form) {
           if @last_raise is some(raise) { " " <strong>{raise_notice(raise)}</strong> }
         </p>
       }
+      // The form may cover the page's own warning.
+      if state.is_unsaved { <p class="alert danger" role="alert">{unsaved_warning}</p> }
       <footer>
         <button type="button" class="ghost" on.click={editing.close()}>
           if @last_added is none { "Cancel" } else { "Close" }

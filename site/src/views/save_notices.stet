@@ -1,0 +1,12 @@
+// The notices about work that couldn't be saved.
+import ../state
+
+pub const unsaved_warning = "Your changes couldn't be saved on this device."
+
+pub view SaveNotices() {
+  if state.is_unsaved {
+    <div class="unsaved alert danger" role="alert">
+      <p><b>{unsaved_warning}</b> " Keep this tab open. Once there's room, your next change saves them."</p>
+    </div>
+  }
+}
