@@ -299,3 +299,46 @@ test "a form that stays open has the warning too" {
   tab.click("Add and go on")
   expect tab.texts(css("dialog [role=alert]")) == ["Your changes couldn't be saved on this device."]
 }
+
+// The first tab has some ling that it couldn't save, and there's room again.
+fn tabs_after_a_failure() -> (BrowserTab, BrowserTab) {
+  (first, second) = (open_tab("/"), open_tab("/"))
+  first.set_storage_full(true)
+  record_ling(first)
+  first.set_storage_full(false)
+  (first, second)
+}
+
+fn losses(tab: BrowserTab) -> List<Text> { tab.texts(css(".lost b")) }
+
+test "a tab whose save failed catches up with another's new haul, and saves its own work too" {
+  (first, second) = tabs_after_a_failure()
+  add_tow(second, "Night tow", "700")
+  add_tow(first, "Dawn tow", "600")
+  hauls: List<Text> = [
+    "North Sea trawl (8,400 kg)",
+    "Bering Sea tow (42,000 kg)",
+    "Night tow (700 kg)",
+    "Dawn tow (600 kg)",
+  ]
+  expect work_shown(first).starts_with(hauls) and not is_warned(first) and losses(first).is_empty()
+  first.reload()
+  expect work_shown(first).starts_with(hauls)
+  open_haul(first, hauls[0])
+  expect total_for(first, "Ling") == ling
+}
+
+test "a haul that another tab has changed meanwhile keeps that work, and the page names it" {
+  (first, second) = tabs_after_a_failure()
+  correct_weight(second, "To the hold, 5,600 kg", "4900")
+  add_tow(first, "Dawn tow", "600")
+  wait(1m)
+  expect losses(first) == ["North Sea trawl lost changes."] and not is_warned(first)
+  first.click("Dismiss")
+  expect losses(first).is_empty()
+
+  first.reload()
+  open_haul(first, "Dawn tow (600 kg)")
+  open_haul(first, "North Sea trawl (8,400 kg)")
+  expect first.is_visible("To the hold, 4,900 kg") and total_for(first, "Ling") is none
+}
