@@ -1,3 +1,4 @@
+import random
 import test_tabs { BrowserTab, css, open_blank_tab, open_tab, wait }
 import ./rules/builders { mixed_tow }
 import ./rules/entry { Entry }
@@ -341,4 +342,69 @@ test "a haul that another tab has changed meanwhile keeps that work, and the pag
   open_haul(first, "Dawn tow (600 kg)")
   open_haul(first, "North Sea trawl (8,400 kg)")
   expect first.is_visible("To the hold, 4,900 kg") and total_for(first, "Ling") is none
+}
+
+test "whatever a frozen tab with unsaved work does next, it catches up and erases nothing" {
+  set_time_limit(120s)
+  write = each(Write.all)
+  tab = open_tab("/")
+  tab.set_storage_full(true)
+  add_tow(tab, "Dawn tow", "600")
+  open_haul(tab, "North Sea trawl (8,400 kg)")
+  correct_weight(tab, "To the hold, 5,600 kg", "4900")
+  correct_weight(tab, "To the hold, 4,900 kg", "4200")
+  tab.click("Undo")
+  tab.set_storage_full(false)
+  miss_work(tab)
+  make(tab, write)
+  expect losses(tab) == ["North Sea trawl lost changes."] and not is_warned(tab)
+
+  tab.press("escape")
+  tab.press("ctrl+z")
+  tab.reload()
+  for haul in ["Haul 1 (1,000 kg)", "Dawn tow (600 kg)", "North Sea trawl (8,400 kg)"] {
+    open_haul(tab, haul)
+  }
+
+  expect tab.is_visible("Bin, 23 kg")
+}
+
+// Something that a tab put in a haul, by a name that nothing else has.
+data Mark { name: Text, haul: Text, tab: BrowserTab, is_saved: Bool }
+
+test "as two tabs work and storage fills and empties, all of it is saved or named as lost" {
+  set_time_limit(120s)
+  var rng = random.new(each(1..=4)), marks = List<Mark>()
+  tabs = [open_tab("/"), open_tab("/")]
+  for tab in tabs { open_haul(tab, "Bering Sea tow (42,000 kg)") }
+  for step in 10..22 {
+    (tab, is_full) = (tabs[rng.below(2)], rng.below(2) == 0)
+    for it in tabs { it.set_storage_full(is_full) }
+    if rng.below(3) == 0 {
+      add_tow(tab, "Mark {step}", "700")
+    } else {
+      if rng.below(2) == 0 { open_haul(tab, "Bering Sea tow (42,000 kg)") }
+      tab.press_in("Take from {haul_name(tab)}", "enter")
+      tab.type("Name", "Mark {step}")
+      tab.type("Weight in kg", "1")
+      tab.press("enter")
+    }
+
+    expect tab.count(css("dialog")) == 0 and is_warned(tab) == is_full
+    marks.push(Mark { name: "Mark {step}", haul: haul_name(tab), tab, is_saved: not is_full })
+  }
+
+  for tab in tabs { tab.set_storage_full(false) }
+  for tab in tabs { add_tow(tab, "Last tow", "5") }
+  book = logbook.read(tabs[0].stored(:unsent, "logbook") else "") else panic("it was saved")
+  for mark in marks {
+    homes = book.sheets.filter(it => it.haul.root.entries().any(entry => entry.name == mark.name))
+    is_told = losses(mark.tab).has("{mark.haul} lost changes.")
+    expect homes.map(it => Text(it.haul.name())) == [mark.haul]
+      or (homes.is_empty() and is_told and not mark.is_saved)
+  }
+
+  for tab in tabs {
+    expect not is_warned(tab) and work_shown(tab).count(it => it == "Last tow (5 kg)") == 2
+  }
 }
