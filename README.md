@@ -39,6 +39,9 @@ It opens with two made-up hauls. **New haul** starts your own.
   page says that they couldn't be saved.
 - A tab that has missed another's work, as a frozen one does, never writes over it. It catches up, and
   asks you to look again. So does a form, if another tab has changed the entry that it was opened on.
+- If another tab saves while this one has unsaved work, **each haul keeps the changes of the tab that
+  made any, and the saved ones if both did.** Deleting a haul counts as a change. This tab then saves
+  what it kept, if there's room, and names each haul that lost changes, until you dismiss that or reload.
 - A card shows up to 19 characters of a name.
 - Press ? for the keys.
 
@@ -198,8 +201,11 @@ if a sum overflowed. The largest haul and the smallest sample are tested for tha
 
 - Changing or deleting one haul keeps every other in the list. It's refused if that haul isn't as the
   tab last saw it, and Undo and Redo are refused if any haul isn't.
-- This doesn't show that the list is saved in the browser, or that a tab learns of another's work. Both
-  are only tested, and both can fail once storage has been full. REVIEWS.md has those cases.
+- When a tab with unsaved work catches up, each haul that the other tab added or changed stays as that
+  tab saved it. Each that this tab added or changed is kept, or else is named as lost. It's always kept
+  if it's new, or if the other tab left it alone. What becomes of a deletion is only tested.
+- This doesn't show that the list is saved in the browser, that a tab learns of another's work, or that
+  you see a warning. Those are only tested.
 
 ## What's checked as it runs
 
@@ -221,6 +227,8 @@ path is too long. The proofs about paths and changes rely on that.
 - Reading what's typed, giving a species one spelling, rounding, saving, Undo, files and the layout.
   Each kind of change is tried from a tab that has missed another's work. A test can't kill the
   browser, so it checks that the hauls are in the storage that outlasts that.
+- Full storage. Each kind of change has to leave the warning, and is tried from a frozen tab that has
+  unsaved work. Two tabs also work at random while storage fills and empties.
 - Reading a damaged logbook, and keeping its text until it's dismissed. A text is cut at random, and
   given a wrong character at each place. The page meets damage as it opens, while it's open or frozen,
   twice over, with a second tab and with storage full. A wrong digit or letter that breaks no rule

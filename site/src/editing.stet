@@ -81,7 +81,12 @@ pub fn submit(job: Job, draft: Draft) -> (Entry, Raise?) fails Problem {
   if job is :new_haul {
     state.add_haul(changed.haul)
   } else {
-    state.change_to(changed.haul) catch _ { fail Problem { field: :weight, message: outdated } }
+    sheet_id = state.sheet_id
+    state.change_to(changed.haul) catch _ {
+      // Catching up may have taken away the haul or its id, and the form then closes.
+      if state.sheet_id != sheet_id { warn_outdated() }
+      fail Problem { field: :weight, message: outdated }
+    }
   }
 
   // A form that stays open mustn't take its own raise for another tab's change.

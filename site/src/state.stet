@@ -41,6 +41,14 @@ live sheet = @saved.value.sheet(@open_id)
 // Each save is of the whole logbook, so one that works leaves nothing unsaved.
 pub live is_unsaved = @saved.has_failed
 
+// What this tab's unsaved changes were made to, and the text that was saved then.
+data Base { book: Logbook, text: Text? }
+
+var base: Base? = none
+
+// The names of the hauls whose unsaved changes gave way to another tab's.
+pub var lost = List<Text>()
+
 pub live sheets = @saved.value.sheets
 pub live sheet_id = @sheet.id
 pub live can_undo = @history.can_undo()
@@ -66,9 +74,32 @@ task recover_at_start { add_spared_hauls() }
 
 fn recover() {
   unread.search_again()
+  catch_up()
   @saved.read_again()
   add_spared_hauls()
 }
+
+fn stored_text() -> Text? { Storage.get(:unsent, "logbook") }
+
+fn is_behind() -> Bool { @saved.has_failed and stored_text() != @base?.text }
+
+// A slot that has unsaved changes takes no other tab's value, and won't save over one.
+fn catch_up() {
+  if not is_behind() { return }
+  (mine, before, text) =
+    (copy @saved.value, copy (@base?.book else panic("a save has failed")), stored_text())
+
+  // A text that's damaged or gone says nothing of what another tab did.
+  theirs = logbook.read(text else "") else before
+  merged = logbook.merge(before, mine, theirs)
+  if merged.new_ids.get(@sheet_id) is some(id) { @open_id = id }
+  @lost += merged.lost.filter(name => not @lost.has(name))
+  @history.clear()
+  @base = Base { book: theirs, text }
+  @saved.set(merged.book)
+}
+
+pub fn dismiss_lost() { @lost.clear() }
 
 // A page that opens on a damaged logbook already has the hauls that were spared. This adds them in
 // a tab that had read an older one, and from a text that an earlier version of the page set aside.
@@ -78,7 +109,7 @@ fn add_spared_hauls() {
     spared = damaged.salvage.book?.sheets.map(it => it.haul) else []
     missing = spared.filter(haul => not @sheets.any(it => it.haul == haul))
     if not missing.is_empty() {
-      @saved.change(book => {
+      write(book => {
         for haul in missing { _ = book.add(haul) }
       })
 
@@ -100,11 +131,17 @@ pub fn dismiss(digest: Str) {
   }
 }
 
-// A frozen tab may not have heard of damage, and mustn't save over the hauls that were spared.
+// A frozen tab may not have heard of another's save, or of damage. It mustn't save over the hauls
+// that were spared.
 fn save<R: Owned>(make_change: pure fn(edit Logbook) -> R) -> R {
   @saved.read_again()
-  if @saved.is_unreadable { recover() }
+  if @saved.is_unreadable or is_behind() { recover() }
   if @last_opened.has_failed { @last_opened.set(@open_id) }
+  write(make_change)
+}
+
+fn write<R: Owned>(make_change: pure fn(edit Logbook) -> R) -> R {
+  if not @saved.has_failed { @base = Base { book: @saved.value, text: stored_text() } }
   @saved.change(make_change)
 }
 

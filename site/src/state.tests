@@ -408,3 +408,46 @@ test "as two tabs work and storage fills and empties, all of it is saved or name
     expect not is_warned(tab) and work_shown(tab).count(it => it == "Last tow (5 kg)") == 2
   }
 }
+
+test "a tab that catches up while storage is still full stays on its new haul, and saves it later" {
+  tab = open_tab("/")
+  tab.set_storage_full(true)
+  add_tow(tab, "Dawn tow", "600")
+  var book = Logbook.of_examples()
+  _ = book.add(Haul("Night tow", 700))
+  tab.store(:unsent, "logbook", logbook.to_text(book))
+  expect is_warned(tab) and haul_name(tab) == "Dawn tow"
+  expect work_shown(tab)[2..4] == ["Night tow (700 kg)", "Dawn tow (600 kg)"]
+
+  tab.set_storage_full(false)
+  add(tab, "Dawn tow, 600 kg", "Take a sample", "", "20")
+  shown = work_shown(tab)
+  tab.reload()
+  expect work_shown(tab) == shown and tab.is_visible("Basket 1, 20 kg")
+}
+
+test "a frozen tab says that an entry wasn't added, even if catching up closes the form" {
+  tab = open_tab("/")
+  tab.set_storage_full(true)
+  add_tow(tab, "Dawn tow", "600")
+  tab.set_storage_full(false)
+  miss_work(tab)
+  add(tab, "Dawn tow, 600 kg", "Take a sample", "", "20")
+  expect tab.screen().contains("Another tab had changed your hauls")
+    and haul_name(tab) == "Dawn tow"
+}
+
+test "unsaved work outlasts a saved text that's damaged or cleared, and a damaged one is kept" {
+  set_time_limit(120s)
+  tab = open_tab("/")
+  add_tow(tab, "Dawn tow", "600")
+  tab.set_storage_full(true)
+  add(tab, "Dawn tow, 600 kg", "Take a sample", "", "20")
+  tab.set_storage_full(false)
+  text: Text? = each(some("["), none)
+  tab.store(:unsent, "logbook", text, is_heard: each(true, false))
+  correct_weight(tab, "Basket 1, 20 kg", "25")
+  expect not is_warned(tab) and tab.stored(:unsent, "logbook.unread") == text
+  tab.reload()
+  expect tab.is_visible("Basket 1, 25 kg")
+}

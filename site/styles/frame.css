@@ -2,8 +2,8 @@
 .app > main { flex: 1; min-height: 0 }
 
 .unread-notices { flex: none; max-height: 35dvh; overflow: auto }
-:is(.unread, .unsaved) { display: flex; flex-wrap: wrap; align-items: center; gap: 6px 8px; margin: 0; padding: 8px 16px; border-radius: 0 }
-:is(.unread, .unsaved) p { flex: 1 1 22rem; margin: 0 }
+:is(.unread, .unsaved, .lost) { display: flex; flex-wrap: wrap; align-items: center; gap: 6px 8px; margin: 0; padding: 8px 16px; border-radius: 0 }
+:is(.unread, .unsaved, .lost) p { flex: 1 1 22rem; margin: 0 }
 
 .top-bar { display: flex; align-items: center; gap: 8px; padding: 8px 16px; background: var(--navy); color: #eef4f7 }
 .top-bar h1 { display: flex; align-items: center; gap: 8px; margin: 0 12px 0 0; font-size: 1.25rem; font-weight: 500; white-space: nowrap }

@@ -92,3 +92,58 @@ spec fn Logbook.keeps_all_but(self, seen: Sheet, earlier: Logbook) -> Bool {
 pub fn Logbook.changed_since(self, earlier: Logbook) -> Int? {
   @sheets.first_where(sheet => not earlier.sheets.has(sheet))?.id
 }
+
+// `lost` names the hauls whose changes weren't kept, and `new_ids` has the ids that a tab's new
+// hauls were given.
+pub data Merged { book: Logbook, lost: List<Text>, new_ids: Map<Int, Int> }
+
+// A tab has changed `base` to `mine` and couldn't save that, and another has since saved `theirs`.
+// Each haul keeps the changes of the tab that made any, and the other tab's if both did.
+pub fn merge(base: Logbook, mine: Logbook, theirs: Logbook) -> Merged {
+  // The other tab's work is never written over.
+  claim every sheet in theirs.sheets { base.sheets.has(sheet) or result.book.sheets.has(sheet) }
+
+  // A haul that this tab has added or changed is kept as it is, or else is named.
+  claim every sheet in mine.sheets {
+    base.sheets.has(sheet)
+      or result.book.sheets.any(it => it.haul == sheet.haul)
+      or result.lost.has(sheet.haul.name())
+  }
+
+  // It's always kept if it's new, or if the other tab has left it alone.
+  claim every sheet in mine.sheets {
+    base.sheets.any(it => it.id == sheet.id) or result.book.sheets.any(it => it.haul == sheet.haul)
+  }
+
+  claim every sheet in mine.sheets {
+    every was in base.sheets {
+      if was.id == sheet.id and theirs.sheets.has(was) { result.book.sheets.has(sheet) }
+    }
+  }
+
+  var kept = theirs.sheets.flat_map(sheet => if base.sheets.has(sheet) {
+    mine.sheets.filter(it => it.id == sheet.id)
+  } else {
+    [sheet]
+  })
+
+  unplaced = mine.sheets.filter(it => not base.sheets.has(it) and not kept.has(it))
+  added = unplaced.filter(it => not base.has_id(it.id))
+
+  // Between them, the tabs may have deleted every haul.
+  if kept.is_empty() and added.is_empty() { kept = theirs.sheets }
+
+  clashing = unplaced.filter(it => base.has_id(it.id))
+  undeleted = kept.filter(it => base.has_id(it.id) and not mine.has_id(it.id))
+  renumbered =
+    List.filled_by(added.size, at => Sheet { id: theirs.next_id + at, haul: added[at].haul })
+  var new_ids = Map<Int, Int>()
+  for at, sheet in added { new_ids[sheet.id] = renumbered[at].id }
+  Merged {
+    book: Logbook { sheets: kept + renumbered, next_id: theirs.next_id + added.size },
+    lost: (clashing + undeleted).map(it => Text(it.haul.name())),
+    new_ids,
+  }
+}
+
+fn Logbook.has_id(self, id: Int) -> Bool { @sheets.any(it => it.id == id) }
