@@ -45,6 +45,22 @@ It opens with two made-up hauls. **New haul** starts your own.
 - A card shows up to 19 characters of a name.
 - Press ? for the keys.
 
+### With no network
+
+After one visit with a network, the page opens without one, by a reload or in a new tab, with your
+hauls and all that it can do. Back in range, a reload brings any newer version, and your hauls stay.
+
+- **The first visit needs a network,** in each browser and at the same address. Leave the page open for
+  a few seconds, while the browser keeps its copy. The same goes for a newer version. Nothing on the page
+  says when that's done, so try a reload with the network off before you sail.
+- The site has to be served by https, or from the device itself. It doesn't run from a file, and a
+  development build keeps no copy.
+- Clearing the site's data removes the copy and your hauls, and so does closing a private window. A
+  browser may also clear a site that's long unused, or when the device is short of room.
+- If the network is there but doesn't answer, the copy opens after a few seconds. If it answers with a
+  page of its own, as a wifi sign-in does, that shows instead. Turn the network off to get the copy.
+- A tab that's open stays on its version until it's reloaded.
+
 ## The rules
 
 1. **A sample never outweighs the portion that it came from.** Nor do all of a portion's parts
@@ -233,6 +249,8 @@ path is too long. The proofs about paths and changes rely on that.
   given a wrong character at each place. The page meets damage as it opens, while it's open or frozen,
   twice over, with a second tab and with storage full. A wrong digit or letter that breaks no rule
   can't be noticed.
+- Opening with no network. test/offline.mjs takes the built site out of range in Chromium, restarts the
+  browser, and then brings it a newer version.
 - Pinching, with Chromium's emulated fingers and not on a phone. They land on each pair of a +, a card,
   a fold arrow, a zoom button and the paper, in both orders.
 - Bringing a card into view, and keeping words of up to 14 letters whole in the totals. Both are

@@ -1,4 +1,5 @@
 // The frame of the page: a bar along the top, the diagram, and a panel of figures beside it.
+import site
 import extra/panes { Pane, Panes }
 import widgets/shortcuts
 import widgets/toasts
@@ -16,6 +17,9 @@ import ./views/panel { Panel }
 import ./views/save_notices { SaveNotices }
 import ./views/top_bar { TopBar }
 import ./views/unread_notices { UnreadNotices }
+
+// A boat is out of range for days, so the browser keeps a copy of the page.
+const config = site.Config { offline: site.Offline { files: ["icon.svg"] } }
 
 const side_by_side = [
   Pane { label: "Diagram", least: 360 },

@@ -16,6 +16,9 @@ test "after one visit, the page opens with no network, and goes on saving and do
   expect total_for(tab, "Cod") == "945.0 kg 420 fish | – | 945.0 kg 420 fish"
   tab.click("Download")
   tab.click("Totals, as CSV")
-  expect tab.downloads()[0].text().lines().any(it => it.starts_with("North Sea trawl,Cod,kept,945,"))
+  expect tab.downloads()[0]
+    .text()
+    .lines()
+    .any(it => it.starts_with("North Sea trawl,Cod,kept,945,"))
   expect total_for(open_tab("/"), "Cod") == "945.0 kg 420 fish | – | 945.0 kg 420 fish"
 }
