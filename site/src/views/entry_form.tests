@@ -65,3 +65,64 @@ test "a refusal is in view in a short window, and so is the field at fault" {
   tab.press("escape")
   expect tab.is_visible("Basket 1, 30 kg")
 }
+
+const long_name = "Second basket from the port side conveyor"
+
+// The basket is nearly full, and can be raised to 31 kg.
+fn wordy_tow() -> Haul {
+  Haul("Tow", 9030)
+    .adding(0, Entry {
+      id: 1,
+      kind: :sorted,
+      name: "Bin beside the forward discard chute",
+      weight: 31,
+    })
+    .adding(1, Entry { id: 2, kind: :sample, name: long_name, weight: 30 })
+    .adding(2, Entry { id: 3, kind: :species, name: "Cod", weight: 30 })
+}
+
+test "whatever is raised or refused can be read at once, with long names and other notices about" {
+  set_time_limit(120s)
+  tab = open_at(each((360, 390), (844, 390), (375, 553), (390, 800), (1280, 800)), wordy_tow())
+  tab.set_storage_full(true)
+  for raised in ["30.1", "30.2", "30.3"] {
+    tab.press_in("Take from {long_name}", "enter")
+    tab.press_in("Species name", "d")
+    tab.press_in("Weight in kg", "backspace")
+    tab.paste("Weight in kg", "0.1")
+    tab.press("enter")
+    wait(500ms)
+    expect is_in_view(tab, css(".toast", showing: "to {raised} kg."))
+  }
+
+  // The three toasts are still there, and the raise stays in the form beside each refusal.
+  tab.press_in("Take from {long_name}", "enter")
+  for (name, weight, count, says) in [
+    ("Ling", "0.5", "", "from 30.3 kg to 30.8 kg."),
+    ("", "", "", "Name the species."),
+    ("Unidentified", "1", "", "There's no need to enter these."),
+    ("Ling", "x", "", "Give the weight in kilograms"),
+    ("Ling", "1", "x", "Give the number of animals"),
+    ("Ling", "0.5", "", "can't be raised to 31.3 kg."),
+    ("Ling", "0.1", "", "from 30.8 kg to 30.9 kg."),
+  ] {
+    for (field, text) in [
+      ("Number of fish", count),
+      ("Weight in kg", weight),
+      ("Species name", name),
+    ] {
+      tab.press_in(field, "ctrl+a")
+      if text.is_empty() { tab.press("backspace") } else { tab.paste(field, text) }
+    }
+
+    tab.press("shift+enter")
+    expect is_in_view(tab, css("dialog .alert", showing: says))
+    expect holds(tab.bounding_box(css("dialog")), tab.bounding_box(css("dialog :focus")))
+  }
+
+  tab.click("Close")
+  tab.press_in("Tow, 9,030 kg", "enter")
+  tab.press("delete")
+  wait(500ms)
+  expect is_in_view(tab, css(".toast", showing: "The haul itself can't be removed"))
+}
