@@ -42,6 +42,9 @@ It opens with two made-up hauls. **New haul** starts your own.
 - If another tab saves while this one has unsaved work, **each haul keeps the changes of the tab that
   made any, and the saved ones if both did.** Deleting a haul counts as a change. This tab then saves
   what it kept, if there's room, and names each haul that lost changes, until you dismiss that or reload.
+- A raise or a refusal is wholly in view in any window of at least 360 by 390. The form keeps its
+  messages at its top while its fields scroll. Only a message that's taller than the window, as with
+  names of hundreds of letters, has to be scrolled.
 - A card shows up to 19 characters of a name.
 - Press ? for the keys.
 
@@ -253,6 +256,8 @@ path is too long. The proofs about paths and changes rely on that.
   browser, and then brings it a newer version.
 - Pinching, with Chromium's emulated fingers and not on a phone. They land on each pair of a +, a card,
   a fold arrow, a zoom button and the paper, in both orders.
+- That a raise or a refusal is in view with nothing over it. That's measured in Chromium, in windows from
+  360 by 390 to 1280 by 800, with long names and other notices about, but with no on-screen keyboard.
 - Bringing a card into view, and keeping words of up to 14 letters whole in the totals. Both are
   measured in Chromium at 1440 by 900 and at 390 by 800. Where the figures don't fit, they wrap.
 - All that the page shows, such as the words "over 480 fish". Tests in Chromium read its figures

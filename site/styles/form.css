@@ -1,5 +1,13 @@
-dialog.entry-form { width: min(31rem, 100vw - 1rem); max-width: none; margin-top: min(10vh, 5rem) }
-.entry-form form { display: grid; gap: 14px; max-width: none }
+/* The room below is for a toast, which would cover the buttons. */
+dialog.entry-form { --above: min(10vh, 5rem); --below: 5rem; --room: calc(100dvh - var(--above) - var(--below)) }
+dialog.entry-form { width: min(31rem, 100vw - 1rem); max-width: none; max-height: var(--room); margin-top: var(--above); padding: 0 }
+dialog.entry-form[open] { display: flex; flex-direction: column; gap: 0 }
+
+/* The form gives up its room to the messages, down to one field and its label. */
+.entry-form .messages { flex: none; display: grid; gap: 6px; margin: 0; max-height: calc(var(--room) - 6rem); overflow: auto; overflow-wrap: anywhere }
+.entry-form .messages:has(p) { padding: 12px 12px 4px }
+.entry-form form { display: grid; gap: 14px; max-width: none; min-height: 0; margin: 0; padding: 24px; overflow: auto; scroll-padding-block: 2rem .5rem }
+.entry-form .messages:has(p) + form { padding-top: 12px }
 .entry-form h2 { margin: 0; overflow-wrap: anywhere }
 .entry-form p { margin: 0 }
 .entry-form .success { flex-wrap: wrap; row-gap: 0 }
@@ -18,3 +26,12 @@ dialog.entry-form { width: min(31rem, 100vw - 1rem); max-width: none; margin-top
 .kinds label:has(:focus-visible) { outline: 2px solid var(--ring); outline-offset: 1px }
 .kinds label:has(:disabled) { opacity: .4; cursor: not-allowed }
 .fate-choice { display: flex; flex-flow: row wrap; gap: 4px 18px }
+
+@media (max-height: 640px) {
+  dialog.entry-form { --above: .5rem }
+  .entry-form .messages p { padding: 6px 10px; font-size: .9rem; line-height: 1.3 }
+}
+
+@media (max-height: 480px) {
+  dialog.entry-form { --below: .5rem }
+}

@@ -35,3 +35,5 @@
 .top-bar .new-haul { flex: none; background: #f2c14e; color: var(--navy); font-weight: 600 }
 .top-bar :is(.haul-menu, .new-haul):hover { filter: brightness(1.1) }
 .top-bar > button:focus-visible { outline-color: #fff }
+
+.toasts { overflow-wrap: anywhere }

@@ -2,7 +2,7 @@
 import widgets/dialog
 import widgets/toasts
 import ../editing { Form, Job }
-import ../rules/draft { Draft, Problem }
+import ../rules/draft { Draft, Field, Problem }
 import ../rules/entry { Entry }
 import ../rules/raising { Raise }
 import ../state
@@ -25,7 +25,7 @@ pub view EntryForm(form: Form) {
 
   fn submit(adds_another: Bool) {
     (entry, raise) = editing.submit(@job, @draft) catch problem {
-      Window.focus("field-{problem.field.name}")
+      return_to(problem.field)
       @problem = problem
       return
     }
@@ -36,7 +36,14 @@ pub view EntryForm(form: Form) {
     }
 
     (@draft, @problem, @last_added, @last_raise) = (Draft { kind: @draft.kind }, none, entry, raise)
-    Window.focus("field-name")
+    return_to(:name)
+  }
+
+  // A new message takes room from the fields, and may push out one that has the focus already.
+  fn return_to(field: Field) {
+    Window.focus("field-{field.name}")
+    Window.scroll_into_view("field-{field.name}")
+    Window.scroll("form-messages", 0, 0)
   }
 
   <dialog.AlertDialog
@@ -45,18 +52,9 @@ pub view EntryForm(form: Form) {
     aria-label={@title}
     on.close={editing.close()}
   >
-    <form
-      on.submit={submit(false)}
-      on.input={@problem = none}
-      on.keydown={
-        if event.key == "Enter" and event.shift and @job is :add(_) {
-          event.prevent_default()
-          submit(true)
-        }
-      }
-    >
-      <h2>{@title}</h2>
-      <Fields job={@job} draft={edit @draft} problem={edit @problem}/>
+    // These stay put while the form scrolls. Lower down, a toast or a phone's keyboard would cover
+    // them.
+    <div id="form-messages" class="messages">
       if @problem is some(problem) {
         <p id="problem" class="alert danger" role="alert">{problem.message}</p>
       }
@@ -69,6 +67,19 @@ pub view EntryForm(form: Form) {
       }
       // The form may cover the page's own warning.
       if state.is_unsaved { <p class="alert danger" role="alert">{unsaved_warning}</p> }
+    </div>
+    <form
+      on.submit={submit(false)}
+      on.input={@problem = none}
+      on.keydown={
+        if event.key == "Enter" and event.shift and @job is :add(_) {
+          event.prevent_default()
+          submit(true)
+        }
+      }
+    >
+      <h2>{@title}</h2>
+      <Fields job={@job} draft={edit @draft} problem={edit @problem}/>
       <footer>
         <button type="button" class="ghost" on.click={editing.close()}>
           if @last_added is none { "Cancel" } else { "Close" }

@@ -120,9 +120,27 @@ test "whatever is raised or refused can be read at once, with long names and oth
     expect holds(tab.bounding_box(css("dialog")), tab.bounding_box(css("dialog :focus")))
   }
 
-  tab.click("Close")
+  tab.press("escape")
   tab.press_in("Tow, 9,030 kg", "enter")
   tab.press("delete")
   wait(500ms)
   expect is_in_view(tab, css(".toast", showing: "The haul itself can't be removed"))
+}
+
+test "the newest toast is in view, however many came before it and however long its words" {
+  tab = open_at((360, 390), basket_tow())
+  tab.press_in("Basket 1, 30 kg", "enter")
+  tab.press("c")
+  tab.paste("Name", "x".repeat(90))
+  tab.press("enter")
+  tab.press_in("Tow, 9,030 kg", "enter")
+  for _ in 0..8 { tab.press("delete") }
+  tab.press_in("Cod, 20 kg", "enter")
+  tab.press("c")
+  tab.type("Weight in kg", "30.1")
+  tab.press("enter")
+  wait(500ms)
+  raise = css(".toast", showing: "Raised")
+  expect tab.count(css(".toast")) > 8
+  expect is_in_view(tab, raise) and not tab.overflows_horizontally(raise)
 }

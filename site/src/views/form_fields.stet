@@ -43,10 +43,13 @@ pub view SpeciesField(edit name: Text, known: List<Text>, problem: Problem?) {
     Window.focus("field-weight")
   }
 
-  // The list takes only a plain Enter. Any other may send the form, so it has to pick first.
+  // The list takes only a plain Enter. Any other may send the form, so it has to pick first,
+  // and then close, or it could cover what the form says.
   fn press(key: KeyEvent) {
     if @list.press(key) { return }
-    if key.key == "Enter" and @list.active is some(at) { @list.pick(at) }
+    if key.key != "Enter" { return }
+    if @list.active is some(at) { @list.pick(at) }
+    @list.close()
   }
 
   <label for="field-name">"Species name"</label>
