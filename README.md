@@ -43,7 +43,7 @@ It opens with two made-up hauls. **New haul** starts your own.
   made any, and the saved ones if both did.** Deleting a haul counts as a change. This tab then saves
   what it kept, if there's room, and names each haul that lost changes, until you dismiss that or reload.
 - A raise or a refusal is wholly in view in any window of at least 360 by 390. The form keeps its
-  messages at its top while its fields scroll. Only a message that's taller than the window, as with
+  messages at its top while its fields scroll. Only a message that's too tall for the window, as with
   names of hundreds of letters, has to be scrolled.
 - A card shows up to 19 characters of a name.
 - Press ? for the keys.
@@ -222,7 +222,8 @@ if a sum overflowed. The largest haul and the smallest sample are tested for tha
   tab last saw it, and Undo and Redo are refused if any haul isn't.
 - When a tab with unsaved work catches up, each haul that the other tab added or changed stays as that
   tab saved it. Each that this tab added or changed is kept, or else is named as lost. It's always kept
-  if it's new, or if the other tab left it alone. What becomes of a deletion is only tested.
+  if the other tab left it alone, or if it's new, unless it took the id of a haul that was just undone.
+  What becomes of a deletion, and remembering which changes were unsaved, are only tested.
 - This doesn't show that the list is saved in the browser, that a tab learns of another's work, or that
   you see a warning. Those are only tested.
 
