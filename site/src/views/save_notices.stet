@@ -6,7 +6,10 @@ pub const unsaved_warning = "Your changes couldn't be saved on this device."
 pub view SaveNotices() {
   if state.is_unsaved {
     <div class="unsaved alert danger" role="alert">
-      <p><b>{unsaved_warning}</b> " Keep this tab open. Once there's room, your next change saves them."</p>
+      <p>
+        <b>{unsaved_warning}</b>
+        " Keep this tab open. Once there's room, your next change saves them."
+      </p>
     </div>
   }
   if not state.lost.is_empty() {
