@@ -153,6 +153,19 @@ A deck scale wanders, so a basket's species may come to a little more than the b
 - A raised sample has to fit in its own source, even if that's a sample too, and within 1,000,000 kg.
   Otherwise the change is refused.
 
+## Known limits
+
+- After a new haul is undone, the tab jumps to the next haul that another tab adds, and drops its form.
+  Catching up can close a form too.
+- Undo and Redo can silently take away a haul that isn't showing. A reload makes that, or a deletion,
+  final.
+- A file with a misspelled field opens without that field. Every refused file gets the same words.
+- A species that's both weighed whole and sampled has no warning.
+- "1,250" is read as 1,250 kg. The two apostrophes, as in "Baird's" and "Baird’s", make two species.
+- Suggestions can cover the weight field, and they leave out a name that's typed in full.
+- A phone cuts the haul's name short, and opens a short haul too small to read. Printing cuts off long
+  totals.
+
 ## What's proved
 
 `stet prove` shows these for every haul. The claims are in site/src/rules, and promises.stet is the
