@@ -1,4 +1,5 @@
 import test_tabs { BrowserTab, css, open_tab, wait }
+import ./steps { open_haul, pull }
 
 with test_tabs
 
@@ -19,9 +20,7 @@ test "a folded portion unfolds when a card is dropped on it, and a folded card m
   tab.click("Fold Basket 2")
   tab.click("Fold Discard chute")
   wait(1s)
-  tab.hover("Basket 2, 34 kg")
-  tab.pointer_down()
-  tab.hover("Discard chute, 2,180 kg")
+  pull(tab, "Basket 2, 34 kg", "Discard chute, 2,180 kg")
   tab.pointer_up()
   expect folds(tab) == ["Basket 2", "Hides 2 entries"] and tab.is_visible("Spurdog, 9 kg")
 
@@ -49,7 +48,6 @@ test "a hidden card has its details, and adding to it unfolds the way there" {
 test "a fold isn't carried to another haul" {
   tab = open_tab("/")
   tab.click("Fold To the hold")
-  tab.click("Hauls")
-  tab.click("Bering Sea tow (42,000 kg)")
+  open_haul(tab, "Bering Sea tow (42,000 kg)")
   expect folds(tab).is_empty() and tab.is_visible("Fold Early basket")
 }

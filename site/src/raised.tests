@@ -5,7 +5,9 @@ import ./rules/entry { Entry }
 import ./rules/haul { Haul }
 import ./rules/logbook { Logbook }
 import ./rules/reports
-import ./steps { add, correct_weight, fill_in, multipliers, open_with, problem, total_for }
+import ./steps {
+  add, correct_weight, download_haul, fill_in, multipliers, open_with, problem, pull, total_for,
+}
 
 with test_tabs
 
@@ -39,9 +41,7 @@ test "a basket is raised to the sum of its species, in the same step of Undo, an
   tab.click("Redo")
   tab.reload()
   expect tab.is_visible("Basket 1, 30.1 kg") and tab.is_visible("Dab, 10.1 kg")
-  tab.click("Download")
-  tab.click("This haul, to open elsewhere")
-  expect reports.read_haul(tab.downloads()[0].body.utf8_lossy())?.find(1)?.entry.weight == 30.1
+  expect reports.read_haul(download_haul(tab))?.find(1)?.entry.weight == 30.1
 }
 
 test "a basket gives by 2% and no more, and nothing is said unless it does" {
@@ -144,9 +144,7 @@ test "a sorted portion isn't raised, and nor is a basket by a drag or a subsampl
     tab.click("Cancel")
   }
 
-  tab.hover("Dab, 10.1 kg")
-  tab.pointer_down()
-  tab.hover("Basket, 30 kg")
+  pull(tab, "Dab, 10.1 kg", "Basket, 30 kg")
   tab.pointer_up()
   expect tab.texts(css(".toast")).any(it => it.contains("That's 0.1 kg too much."))
   expect tab.texts(css(".node")) == before and raises(tab).is_empty()

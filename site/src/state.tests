@@ -2,23 +2,16 @@ import random
 import test_tabs { BrowserTab, css, open_blank_tab, open_tab, wait }
 import ./rules/builders { mixed_tow }
 import ./rules/entry { Entry }
-import ./steps { add, correct_weight, fill_in, multipliers, open_file, rows, total_for }
+import ./steps {
+  add, correct_weight, delete_haul, fill_in, haul_name, hauls, multipliers, new_haul, open_file,
+  open_haul, rows, total_for,
+}
 
 with test_tabs
 
-fn open_haul(tab: BrowserTab, label: Str) {
-  tab.click("Hauls")
-  tab.click(label)
-}
-
-fn haul_name(tab: BrowserTab) -> Text { tab.texts(css(".haul-menu")).join("") }
-
 test "a haul is drawn from nothing, and is still there after a reload" {
   tab = open_tab("/")
-  tab.click("New haul")
-  tab.type("Weight in kg", "1,000")
-  tab.click(css("dialog label", text: "Kept"))
-  tab.click("Add")
+  new_haul(tab, "", "1,000", fate: "Kept")
   expect rows(tab) == ["Unidentified | 1,000.0 kg not counted | – | 1,000.0 kg not counted"]
 
   add(tab, "Haul 1, 1,000 kg", "Count animals in full", "Blue shark", "100", count: "2")
@@ -55,7 +48,7 @@ test "Undo opens the haul that it changes" {
 
 test "a deleted haul comes back with Undo, and the last one can't be deleted" {
   tab = open_tab("/")
-  open_haul(tab, "Delete this haul")
+  delete_haul(tab)
   expect haul_name(tab) == "Bering Sea tow"
   tab.click("Hauls")
   expect tab.is_disabled("Delete this haul")
@@ -78,7 +71,7 @@ test "two tabs share their work, and neither can undo or overfill the other's" {
 test "a form closes if another tab deletes its haul" {
   (first, second) = (open_tab("/"), open_tab("/"))
   first.click("Take from North Sea trawl")
-  open_haul(second, "Delete this haul")
+  delete_haul(second)
   wait(1s)
   expect first.count(css("dialog")) == 0 and haul_name(first) == "Bering Sea tow"
 }
@@ -91,8 +84,7 @@ test "a saved logbook that breaks a rule isn't shown, and the page says so" {
   tab.reload()
   expect tab.has_text(css("[role=alert].warning"), "couldn't be read")
     and haul_name(tab) == "Bering Sea tow"
-  tab.click("Hauls")
-  expect tab.texts(css("[role=menuitemradio]")) == ["Bering Sea tow (42,000 kg)"]
+  expect hauls(tab) == ["Bering Sea tow (42,000 kg)"]
 }
 
 // A tab that's frozen, or in the back/forward cache, doesn't hear what another one saves.
@@ -148,13 +140,9 @@ fn make(tab: BrowserTab, write: Write) {
       tab.click("Spilled at rail, 460 kg")
       tab.click("Remove")
     }
-    :new_haul => {
-      tab.click("New haul")
-      tab.type("Weight in kg", "5")
-      tab.click("Add")
-    }
+    :new_haul => new_haul(tab, "", "5")
     :open_file => open_file(tab, mixed_tow())
-    :delete_haul => open_haul(tab, "Delete this haul")
+    :delete_haul => delete_haul(tab)
     :undo => tab.click("Undo")
     :redo => tab.click("Redo")
   }
@@ -236,13 +224,6 @@ fn dismiss_all(tab: BrowserTab) {
 
 fn record_ling(tab: BrowserTab) { add(tab, "Basket 3, 54 kg", "Record a species", "Ling", "2") }
 
-fn add_tow(tab: BrowserTab, name: Str, weight: Str) {
-  tab.click("New haul")
-  tab.type("Name", name)
-  tab.type("Weight in kg", weight)
-  tab.click("Add")
-}
-
 const ling = "– | 80.0 kg not counted | 80.0 kg not counted"
 
 test "a new haul that isn't saved has a warning, whatever was dismissed, until there's room" {
@@ -251,7 +232,7 @@ test "a new haul that isn't saved has a warning, whatever was dismissed, until t
   record_ling(tab)
   expect is_warned(tab)
   dismiss_all(tab)
-  add_tow(tab, "Dawn tow", "700")
+  new_haul(tab, "Dawn tow", "700")
   expect is_warned(tab)
 
   tab.set_storage_full(false)
@@ -264,12 +245,7 @@ test "a new haul that isn't saved has a warning, whatever was dismissed, until t
 }
 
 // The hauls in the menu, and the cards of the open one.
-fn work_shown(tab: BrowserTab) -> List<Text> {
-  tab.click("Hauls")
-  names = tab.texts(css("[role=menuitemradio]"))
-  tab.press("escape")
-  names + tab.texts(css(".node"))
-}
+fn work_shown(tab: BrowserTab) -> List<Text> { hauls(tab) + tab.texts(css(".node")) }
 
 test "every kind of change leaves a warning until it's saved, and then all that shows is saved" {
   set_time_limit(120s)
@@ -314,25 +290,25 @@ fn losses(tab: BrowserTab) -> List<Text> { tab.texts(css(".lost b")) }
 
 test "a tab whose save failed catches up with another's new haul, and saves its own work too" {
   (first, second) = tabs_after_a_failure()
-  add_tow(second, "Night tow", "700")
-  add_tow(first, "Dawn tow", "600")
-  hauls: List<Text> = [
+  new_haul(second, "Night tow", "700")
+  new_haul(first, "Dawn tow", "600")
+  all: List<Text> = [
     "North Sea trawl (8,400 kg)",
     "Bering Sea tow (42,000 kg)",
     "Night tow (700 kg)",
     "Dawn tow (600 kg)",
   ]
-  expect work_shown(first).starts_with(hauls) and not is_warned(first) and losses(first).is_empty()
+  expect work_shown(first).starts_with(all) and not is_warned(first) and losses(first).is_empty()
   first.reload()
-  expect work_shown(first).starts_with(hauls)
-  open_haul(first, hauls[0])
+  expect work_shown(first).starts_with(all)
+  open_haul(first, all[0])
   expect total_for(first, "Ling") == ling
 }
 
 test "a haul that another tab has changed meanwhile keeps that work, and the page names it" {
   (first, second) = tabs_after_a_failure()
   correct_weight(second, "To the hold, 5,600 kg", "4900")
-  add_tow(first, "Dawn tow", "600")
+  new_haul(first, "Dawn tow", "600")
   wait(1m)
   expect losses(first) == ["North Sea trawl lost changes."] and not is_warned(first)
   first.click("Dismiss")
@@ -349,7 +325,7 @@ test "whatever a frozen tab with unsaved work does next, it catches up and erase
   write = each(Write.all)
   tab = open_tab("/")
   tab.set_storage_full(true)
-  add_tow(tab, "Dawn tow", "600")
+  new_haul(tab, "Dawn tow", "600")
   open_haul(tab, "North Sea trawl (8,400 kg)")
   correct_weight(tab, "To the hold, 5,600 kg", "4900")
   correct_weight(tab, "To the hold, 4,900 kg", "4200")
@@ -381,7 +357,7 @@ test "as two tabs work and storage fills and empties, all of it is saved or name
     (tab, is_full) = (tabs[rng.below(2)], rng.below(2) == 0)
     for it in tabs { it.set_storage_full(is_full) }
     if rng.below(3) == 0 {
-      add_tow(tab, "Mark {step}", "700")
+      new_haul(tab, "Mark {step}", "700")
     } else {
       if rng.below(2) == 0 { open_haul(tab, "Bering Sea tow (42,000 kg)") }
       tab.press_in("Take from {haul_name(tab)}", "enter")
@@ -395,7 +371,7 @@ test "as two tabs work and storage fills and empties, all of it is saved or name
   }
 
   for tab in tabs { tab.set_storage_full(false) }
-  for tab in tabs { add_tow(tab, "Last tow", "5") }
+  for tab in tabs { new_haul(tab, "Last tow", "5") }
   book = logbook.read(tabs[0].stored(:unsent, "logbook") else "") else panic("it was saved")
   for mark in marks {
     homes = book.sheets.filter(it => it.haul.root.entries().any(entry => entry.name == mark.name))
@@ -412,7 +388,7 @@ test "as two tabs work and storage fills and empties, all of it is saved or name
 test "a tab that catches up while storage is still full stays on its new haul, and saves it later" {
   tab = open_tab("/")
   tab.set_storage_full(true)
-  add_tow(tab, "Dawn tow", "600")
+  new_haul(tab, "Dawn tow", "600")
   var book = Logbook.of_examples()
   _ = book.add(Haul("Night tow", 700))
   tab.store(:unsent, "logbook", logbook.to_text(book))
@@ -429,7 +405,7 @@ test "a tab that catches up while storage is still full stays on its new haul, a
 test "a frozen tab says that an entry wasn't added, even if catching up closes the form" {
   tab = open_tab("/")
   tab.set_storage_full(true)
-  add_tow(tab, "Dawn tow", "600")
+  new_haul(tab, "Dawn tow", "600")
   tab.set_storage_full(false)
   miss_work(tab)
   add(tab, "Dawn tow, 600 kg", "Take a sample", "", "20")
@@ -440,7 +416,7 @@ test "a frozen tab says that an entry wasn't added, even if catching up closes t
 test "unsaved work outlasts a saved text that's damaged or cleared, and a damaged one is kept" {
   set_time_limit(120s)
   tab = open_tab("/")
-  add_tow(tab, "Dawn tow", "600")
+  new_haul(tab, "Dawn tow", "600")
   tab.set_storage_full(true)
   add(tab, "Dawn tow, 600 kg", "Take a sample", "", "20")
   tab.set_storage_full(false)

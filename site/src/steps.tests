@@ -10,11 +10,51 @@ pub fn open_with(haul: Haul) -> BrowserTab {
   tab
 }
 
-pub fn open_file(tab: BrowserTab, haul: Haul) {
-  tab.add_file("haul.json", "application/json", reports.write_haul(haul).bytes)
+pub fn open_file(tab: BrowserTab, haul: Haul) { open_text(tab, reports.write_haul(haul)) }
+
+// Opens a file that has this in it, whether or not that's a haul.
+pub fn open_text(tab: BrowserTab, text: Str) {
+  tab.add_file("haul.json", "application/json", text.bytes)
   tab.type(css("input[type=file]"), "haul.json")
   wait(1s)
 }
+
+// Downloads the open haul's file, and returns what's in it.
+pub fn download_haul(tab: BrowserTab) -> Text {
+  before = tab.downloads().size
+  tab.click("Download")
+  tab.click("This haul, to open elsewhere")
+  tab.downloads()[before].text()
+}
+
+// `fate` is the label to choose, if any.
+pub fn new_haul(tab: BrowserTab, name: Str, weight: Str, fate: Str = "") {
+  tab.click("New haul")
+  tab.type("Name", name)
+  tab.type("Weight in kg", weight)
+  if not fate.is_empty() { tab.click(css("dialog label", text: fate)) }
+  tab.click("Add")
+}
+
+pub fn open_haul(tab: BrowserTab, label: Str) {
+  tab.click("Hauls")
+  tab.click(label)
+}
+
+pub fn delete_haul(tab: BrowserTab) {
+  tab.click("Hauls")
+  tab.click("Delete this haul")
+}
+
+// The hauls in the menu.
+pub fn hauls(tab: BrowserTab) -> List<Text> {
+  tab.click("Hauls")
+  names = tab.texts(css("[role=menuitemradio]"))
+  tab.press("escape")
+  names
+}
+
+pub fn haul_name(tab: BrowserTab) -> Text { tab.texts(css(".haul-menu")).join("") }
 
 // The table of totals, with a bar between its cells.
 pub fn rows(tab: BrowserTab) -> List<Text> {
@@ -41,6 +81,13 @@ pub fn correct_weight(tab: BrowserTab, card: Str, weight: Str) {
   tab.click("Correct")
   tab.type("Weight in kg", weight)
   tab.click("Save")
+}
+
+// Presses on one thing, and moves to another without letting go.
+pub fn pull(tab: BrowserTab, from: Str, to: Str) {
+  tab.hover(from)
+  tab.pointer_down()
+  tab.hover(to)
 }
 
 pub fn multipliers(tab: BrowserTab) -> List<Text> { tab.texts(css(".node .multiplier")) }

@@ -1,27 +1,15 @@
 import test_tabs { BrowserTab, css, open_tab, wait }
 import ./rules/haul { Haul }
 import ./rules/logbook { Logbook }
-import ./steps { correct_weight }
+import ./steps { correct_weight, hauls, new_haul, open_haul }
 
 with test_tabs
 
 // Adds hauls of 1,000 and 777 kg to the examples, and returns the tab and the text that it saved.
 fn four_hauls() -> (BrowserTab, Text) {
   tab = open_tab("/")
-  for weight in ["1000", "777"] {
-    tab.click("New haul")
-    tab.type("Weight in kg", weight)
-    tab.click("Add")
-  }
-
+  for weight in ["1000", "777"] { new_haul(tab, "", weight) }
   (tab, tab.stored(:unsent, "logbook") else panic("the hauls were saved"))
-}
-
-fn hauls(tab: BrowserTab) -> List<Text> {
-  tab.click("Hauls")
-  names = tab.texts(css("[role=menuitemradio]"))
-  tab.press("escape")
-  names
 }
 
 fn notices(tab: BrowserTab) -> List<Text> { tab.texts(css(".unread b")) }
@@ -128,18 +116,14 @@ test "however damage is met, the good hauls open, and the text stays until it's 
   }
 
   if meeting is not :open | :frozen { tab.reload() }
-  tab.click("New haul")
-  tab.type("Name", "Next")
-  tab.type("Weight in kg", "5")
-  tab.click("Add")
+  new_haul(tab, "Next", "5")
 
   // A tab that had read the fourth haul before it was damaged still has it.
   fourth: List<Text> = if meeting is :open | :frozen { ["Haul 2 (777 kg)"] } else { [] }
   expect hauls(tab) == three_hauls + fourth + ["Next (5 kg)"] and offered(tab) == [damaged]
 
   tab.click("Undo")
-  tab.click("Hauls")
-  tab.click("Haul 1 (1,000 kg)")
+  open_haul(tab, "Haul 1 (1,000 kg)")
   correct_weight(tab, "Haul 1, 1,000 kg", "900")
   corrected = three_hauls[..2] + ["Haul 1 (900 kg)"] + fourth
   tab.reload()

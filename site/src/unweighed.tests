@@ -1,7 +1,9 @@
 // Animals that were counted in full and not weighed, as the page takes and shows them.
-import test_tabs { BrowserTab, css, open_tab, wait }
+import test_tabs { BrowserTab, css, open_tab }
 import ./rules/builders { halibut_tow, skate_tow }
-import ./steps { correct_weight, fill_in, open_with, problem, rows, total_for }
+import ./steps {
+  correct_weight, download_haul, fill_in, open_text, open_with, problem, pull, rows, total_for,
+}
 
 with test_tabs
 
@@ -84,13 +86,9 @@ test "a change that takes their mean weight away, or makes them too heavy, is re
 }
 
 test "they stay unweighed through a file and a reload, until a weight is typed" {
-  first = open_with(halibut_tow())
-  first.click("Download")
-  first.click("This haul, to open elsewhere")
+  file = download_haul(open_with(halibut_tow()))
   tab = open_tab("/", browser: "phone")
-  tab.add_file("haul.json", "application/json", first.downloads()[0].body)
-  tab.type(css("input[type=file]"), "haul.json")
-  wait(1s)
+  open_text(tab, file)
   tab.reload()
   correct_weight(tab, "Halibut, 64 kg", "90")
   expect totals(tab) == with_90_kg
@@ -116,9 +114,7 @@ test "skates go by the basket that's pooled with theirs, and can't be rewired aw
     "Unidentified | 100.0 kg not counted | – | 100.0 kg not counted",
   ]
 
-  tab.hover("Basket 2, 30 kg")
-  tab.pointer_down()
-  tab.hover("Bin, 100 kg")
+  pull(tab, "Basket 2, 30 kg", "Bin, 100 kg")
   tab.pointer_up()
   expect tab.texts(css(".toast")).any(it => it.contains("leave 2 Skate with no weight and no mean"))
   expect totals(tab) == before

@@ -1,16 +1,9 @@
 import test_tabs { BrowserTab, css, open_blank_tab, open_tab, wait }
-import ./steps { multipliers, total_for }
+import ./steps { multipliers, pull, total_for }
 
 with test_tabs
 
 const untouched: List<Text> = ["×80", "×80", "×40", "×6"]
-
-// Presses on one thing, and moves to another without letting go.
-fn pull(tab: BrowserTab, from: Str, to: Str) {
-  tab.hover(from)
-  tab.pointer_down()
-  tab.hover(to)
-}
 
 fn advice(tab: BrowserTab) -> Text { tab.texts(css(".advice")).join("") }
 

@@ -1,7 +1,7 @@
-import test_tabs { css, open_tab, wait }
+import test_tabs { css, open_tab }
 import ../rules/entry { Entry }
 import ../rules/haul { Haul }
-import ../steps { add, correct_weight, multipliers, rows }
+import ../steps { add, correct_weight, download_haul, multipliers, open_text, rows }
 
 with test_tabs
 
@@ -22,21 +22,16 @@ test "each download has the open haul's figures" {
 test "a haul is taken to another device in a file" {
   tab = open_tab("/")
   correct_weight(tab, "To the hold, 5,600 kg", "4900")
-  tab.click("Download")
-  tab.click("This haul, to open elsewhere")
+  file = download_haul(tab)
 
   phone = open_tab("/", browser: "phone")
-  phone.add_file("haul.json", "application/json", tab.downloads()[0].body)
-  phone.type(css("input[type=file]"), "haul.json")
-  wait(1s)
+  open_text(phone, file)
   expect multipliers(phone) == ["×70", "×70", "×40", "×6"]
 }
 
 test "another kind of file changes nothing" {
   tab = open_tab("/")
-  tab.add_file("list.json", "application/json", "[1, 2]".bytes)
-  tab.type(css("input[type=file]"), "list.json")
-  wait(1s)
+  open_text(tab, "[1, 2]")
   expect tab.has_text(css(".toast"), "isn't a haul") and tab.is_disabled("Undo")
 }
 
@@ -44,17 +39,12 @@ test "a file whose basket has the id 1,000,000,000 opens again once it's been ad
   basket = Entry { id: 1, kind: :sample, name: "Basket", weight: 10 }
   text = reports.write_haul(Haul("Tow", 1000, fate: :kept).adding(0, basket))
   tab = open_tab("/")
-  tab.add_file("haul.json", "application/json", text.replace(`"id":1,`, `"id":1000000000,`).bytes)
-  tab.type(css("input[type=file]"), "haul.json")
-  wait(1s)
+  open_text(tab, text.replace(`"id":1,`, `"id":1000000000,`))
   add(tab, "Basket, 10 kg", "Record a species", "Cod", "2")
-  tab.click("Download")
-  tab.click("This haul, to open elsewhere")
+  file = download_haul(tab)
 
   phone = open_tab("/", browser: "phone")
-  phone.add_file("haul.json", "application/json", tab.downloads()[0].body)
-  phone.type(css("input[type=file]"), "haul.json")
-  wait(1s)
+  open_text(phone, file)
   expect rows(phone) == [
     "Cod | 200.0 kg not counted | – | 200.0 kg not counted",
     "Unidentified | 800.0 kg not counted | – | 800.0 kg not counted",
