@@ -7,7 +7,7 @@ import ./steps { open_with, rows }
 with test_tabs
 
 // Ten baskets of 30 kg, which each hold 2 kg of fifteen species, out of thirty in all.
-fn long_haul() -> Haul {
+fn thirty_species_haul() -> Haul {
   var haul = Haul("Long haul", 90_000, fate: :kept)
   for number in 0..10 {
     id = haul.next_id()
@@ -22,7 +22,7 @@ fn long_haul() -> Haul {
 }
 
 test "a long haul opens at a size that can be read, and the wheel moves along it" {
-  tab = open_with(long_haul())
+  tab = open_with(thirty_species_haul())
   before = tab.bounding_box("Long haul, 90,000 kg")
   expect before.height > 36.0 and 100.0 < before.y < 700.0
   tab.scroll_by("Long haul, 90,000 kg", 0, -200)
@@ -31,7 +31,7 @@ test "a long haul opens at a size that can be read, and the wheel moves along it
 }
 
 test "a haul of 160 entries is drawn and corrected" {
-  tab = open_with(long_haul())
+  tab = open_with(thirty_species_haul())
   expect tab.count(css(".node")) == 161
 
   tab.click("Details")

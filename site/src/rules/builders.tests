@@ -1,7 +1,12 @@
 // Short ways for tests to write a haul down.
-import ./entry { Count, Entry, Fate, Weight, least_weight }
+import ./entry { Count, Entry, Fate, Kind, Weight, least_weight }
 import ./haul { Haul }
 import ./portion { Portion }
+
+// An entry of any kind, for a test that minds only its kind and its weight.
+pub fn entry_of(kind: Kind, weight: Weight, id: Int = 0) -> Entry {
+  Entry { id, kind, name: "Dab", weight, count: 1 }
+}
 
 pub fn heap(weight: Weight, take parts: List<Portion> = [], fate: Fate = :unrecorded) -> Portion {
   Portion(Entry { id: 0, kind: :sorted, name: "Heap", weight, fate }, parts)

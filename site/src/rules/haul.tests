@@ -1,11 +1,7 @@
+import ./builders { entry_of }
 import ./changes { Change, Pick, attempt, haul_after, id_at }
-import ./entry { Kind }
 
-fn entry_of(kind: Kind, weight: Weight, id: Int = 0) -> Entry {
-  Entry { id, kind, name: "Cod", weight, count: 1 }
-}
-
-// The haul (0) has two heaps (1 and 2). The first has a basket (3), which has some cod (4).
+// The haul (0) has two heaps (1 and 2). The first has a basket (3), which has some dab (4).
 fn small_haul() -> Haul {
   Haul("Tow", 1000)
     .adding(0, entry_of(:sorted, 600))

@@ -1,12 +1,4 @@
-import ./entry { Kind, Weight }
-
-fn entry_of(kind: Kind, weight: Weight) -> Entry {
-  Entry { id: 1, kind, name: "Cod", weight, count: 1 }
-}
-
-fn heap(weight: Weight, take parts: List<Portion> = []) -> Portion {
-  Portion(entry_of(:sorted, weight), parts)
-}
+import ./builders { entry_of, heap }
 
 test "samples may use up a portion, but not outweigh it" {
   basket = Portion(entry_of(:sample, 30))

@@ -1,11 +1,7 @@
-import ./builders { basket_tow, on_scale, skate_tow, unweighed }
+import ./builders { basket_tow, entry_of, on_scale, skate_tow, unweighed }
 import ./entry { Kind }
 import ./refusals { explain_recording }
 import ./figures
-
-fn entry_of(kind: Kind, weight: Weight, id: Int = 0) -> Entry {
-  Entry { id, kind, name: "Dab", weight, count: 1 }
-}
 
 // The sample that's raised and its weight afterwards, or else the reason for the refusal.
 fn outcome(haul: Haul, recording: Recording) -> Text {

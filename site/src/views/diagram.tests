@@ -20,7 +20,8 @@ fn tall_haul(baskets: Int, species: Int) -> Haul {
   haul
 }
 
-fn open_at(size: (Int, Int), haul: Haul) -> BrowserTab {
+// The window already has this size when the haul opens.
+fn open_in_window(size: (Int, Int), haul: Haul) -> BrowserTab {
   tab = open_tab("/")
   tab.resize(size.0, size.1)
   open_file(tab, haul)
@@ -28,7 +29,7 @@ fn open_at(size: (Int, Int), haul: Haul) -> BrowserTab {
 }
 
 // Whether all of something is on the canvas, and none of it is under the zoom buttons.
-fn is_in_view(tab: BrowserTab, target: Str) -> Bool {
+fn is_clear_on_canvas(tab: BrowserTab, target: Str) -> Bool {
   (box, canvas) = (tab.bounding_box(target), tab.bounding_box(css(".canvas")))
   canvas.x <= box.x
     and box.x + box.width <= canvas.x + canvas.width
@@ -50,19 +51,19 @@ const desktop = (1440, 900)
 const phone = (390, 800)
 
 test "a haul of six baskets opens on its own card, at a size that can be read" {
-  tab = open_at(each(desktop, phone), tall_haul(6, 6))
-  expect is_in_view(tab, "Tall tow, 42,000 kg") and name_size(tab) >= 11.0
+  tab = open_in_window(each(desktop, phone), tall_haul(6, 6))
+  expect is_clear_on_canvas(tab, "Tall tow, 42,000 kg") and name_size(tab) >= 11.0
 }
 
 test "Tab brings each card of six baskets wholly into view" {
   set_time_limit(120s)
-  tab = open_at(each(desktop, phone), tall_haul(6, 6))
+  tab = open_in_window(each(desktop, phone), tall_haul(6, 6))
   tab.focus("Tall tow, 42,000 kg")
 
   // There are 43 cards, and seven of them have a + and a fold button.
   for _ in 1..57 {
     tab.press("tab")
-    expect is_in_view(tab, css(".node:focus-within"))
+    expect is_clear_on_canvas(tab, css(".node:focus-within"))
   }
 
   expect tab.is_focused("Fish 6.6, 5 kg")
@@ -82,29 +83,29 @@ fn wide_haul() -> Haul {
 
 test "a tall haul of any shape opens on its own card, however it's opened" {
   set_time_limit(120s)
-  tab = open_at(each(desktop, phone, (900, 500)), Haul("Tow", 1))
+  tab = open_in_window(each(desktop, phone, (900, 500)), Haul("Tow", 1))
   for haul in [tall_haul(3, 5), tall_haul(25, 5), wide_haul()] {
     open_file(tab, haul)
-    expect is_in_view(tab, "Tall tow, 42,000 kg") and name_size(tab) >= 11.0
+    expect is_clear_on_canvas(tab, "Tall tow, 42,000 kg") and name_size(tab) >= 11.0
   }
 
   tab.reload()
   wait(1s)
-  expect is_in_view(tab, "Tall tow, 42,000 kg") and name_size(tab) >= 11.0
+  expect is_clear_on_canvas(tab, "Tall tow, 42,000 kg") and name_size(tab) >= 11.0
   tab.resize(phone.0, phone.1)
   wait(1s)
-  expect is_in_view(tab, "Tall tow, 42,000 kg") and name_size(tab) >= 11.0
+  expect is_clear_on_canvas(tab, "Tall tow, 42,000 kg") and name_size(tab) >= 11.0
 }
 
 test "the focus is brought into view going backward too, however far she has zoomed in" {
   set_time_limit(120s)
-  tab = open_at(each(desktop, phone), wide_haul())
+  tab = open_in_window(each(desktop, phone), wide_haul())
   for _ in 0..each(0, 3) { tab.click("Zoom in") }
   wait(1s)
   tab.focus("Unidentified in Part 7")
   for _ in 0..53 {
     tab.press("shift+tab")
-    expect is_in_view(tab, css(".node:focus-within"))
+    expect is_clear_on_canvas(tab, css(".node:focus-within"))
   }
 
   expect tab.is_focused("Take from Tall tow")
@@ -112,7 +113,7 @@ test "the focus is brought into view going backward too, however far she has zoo
 
 test "a card that's added comes into view, whether or not the diagram grows" {
   set_time_limit(120s)
-  tab = open_at(each(desktop, phone), tall_haul(6, 5))
+  tab = open_in_window(each(desktop, phone), tall_haul(6, 5))
 
   // The second takes the place of what was unidentified.
   for (basket, weight) in [("Basket 1", "2"), ("Basket 6", "5")] {
@@ -121,18 +122,18 @@ test "a card that's added comes into view, whether or not the diagram grows" {
     tab.type("Weight in kg", weight)
     tab.press("enter")
     wait(1s)
-    expect is_in_view(tab, "Ling, {weight} kg") and name_size(tab) >= 11.0
+    expect is_clear_on_canvas(tab, "Ling, {weight} kg") and name_size(tab) >= 11.0
   }
 
   tab.click("Undo")
   tab.press_in("Tall tow, 42,000 kg", "tab")
   tab.click("Redo")
   wait(1s)
-  expect is_in_view(tab, "Ling, 5 kg")
+  expect is_clear_on_canvas(tab, "Ling, 5 kg")
 }
 
 test "a press on a card at the edge doesn't move it from under the pointer" {
-  tab = open_at(phone, tall_haul(1, 5))
+  tab = open_in_window(phone, tall_haul(1, 5))
   tab.click("Zoom in")
   wait(1s)
   before = tab.bounding_boxes(css(".node .face"))
@@ -146,7 +147,7 @@ test "a press on a card at the edge doesn't move it from under the pointer" {
 test "Arrowtooth flounder is whole on any card, and clear of long figures" {
   name = "Arrowtooth flounder"
   fish = Entry { id: 0, kind: :species, name, weight: 10 }
-  tab = open_at(
+  tab = open_in_window(
     desktop,
     Haul("Tow", 1_000_000)
       .adding(0, Entry { id: 1, kind: :sorted, name, weight: 900_000 })
@@ -189,7 +190,7 @@ fn six_baskets() -> Haul {
 
 test "six baskets are folded with no figure changed, and one unfolds when it's added to" {
   set_time_limit(120s)
-  tab = open_at(each(desktop, phone), six_baskets())
+  tab = open_in_window(each(desktop, phone), six_baskets())
   before = (rows(tab), downloads(tab))
   for number in 1..=6 {
     tab.press_in("Fold Basket {number}", if number < 4 { "enter" } else { "space" })
@@ -205,39 +206,39 @@ test "six baskets are folded with no figure changed, and one unfolds when it's a
   tab.type("Weight in kg", "1")
   tab.press("enter")
   wait(1s)
-  expect is_in_view(tab, "Ling, 1 kg") and tab.is_visible("Fold Basket 2")
+  expect is_clear_on_canvas(tab, "Ling, 1 kg") and tab.is_visible("Fold Basket 2")
   expect (tab.count(css(".node")), tab.count(css(".node .hides"))) == (15, 5)
 }
 
 test "a card stays in view as it's folded and unfolded, and keeps the focus" {
   set_time_limit(120s)
-  tab = open_at(each(desktop, phone), tall_haul(4, 6))
+  tab = open_in_window(each(desktop, phone), tall_haul(4, 6))
   tab.press_in("Take from Basket 4", "tab")
   for label in ["Unfold Basket 4, which hides 6 entries", "Fold Basket 4"] {
     tab.press("enter")
     wait(1s)
-    expect tab.is_focused(label) and is_in_view(tab, css(".node:focus-within"))
+    expect tab.is_focused(label) and is_clear_on_canvas(tab, css(".node:focus-within"))
   }
 }
 
 test "a card that's added to a folded basket of a tall haul comes into view" {
-  tab = open_at(phone, six_baskets())
+  tab = open_in_window(phone, six_baskets())
   tab.press_in("Fold Basket 6", "enter")
   tab.press_in("Take from Basket 6", "enter")
   tab.type("Species name", "Ling")
   tab.type("Weight in kg", "1")
   tab.press("enter")
   wait(1s)
-  expect is_in_view(tab, "Ling, 1 kg")
+  expect is_clear_on_canvas(tab, "Ling, 1 kg")
 }
 
 test "a click folds a basket of a tall haul, which still opens on its own card in a narrow window" {
-  tab = open_at(desktop, tall_haul(8, 6))
+  tab = open_in_window(desktop, tall_haul(8, 6))
   tab.click("Fold Basket 4")
   tab.press_in("Fold Basket 1", "enter")
   wait(1s)
   expect tab.count(css(".node .hides")) == 2
   tab.resize(phone.0, phone.1)
   wait(1s)
-  expect is_in_view(tab, "Tall tow, 42,000 kg")
+  expect is_clear_on_canvas(tab, "Tall tow, 42,000 kg")
 }

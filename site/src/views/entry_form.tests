@@ -14,8 +14,8 @@ fn holds(outer: BoundingBox, box: BoundingBox) -> Bool {
     and box.y + box.height <= outer.y + outer.height + 0.5
 }
 
-// The page fills the window.
-fn is_in_view(tab: BrowserTab, target: Str) -> Bool {
+// Whether all of something is in the window, which the page fills, with nothing over it.
+fn can_be_read(tab: BrowserTab, target: Str) -> Bool {
   box = tab.bounding_box(target)
   if not holds(tab.bounding_box(css(".app")), box) { return false }
 
@@ -27,7 +27,7 @@ fn is_in_view(tab: BrowserTab, target: Str) -> Bool {
   true
 }
 
-fn open_at(size: (Int, Int), haul: Haul) -> BrowserTab {
+fn open_and_resize(size: (Int, Int), haul: Haul) -> BrowserTab {
   tab = open_with(haul)
   tab.resize(size.0, size.1)
   wait(1s)
@@ -41,27 +41,27 @@ fn type_species(tab: BrowserTab, name: Str, weight: Str) {
 
 test "a raise is in view in a short window, and the form is ready for the next name" {
   set_time_limit(120s)
-  tab = open_at(each((375, 553), (360, 560), (844, 390)), basket_tow())
+  tab = open_and_resize(each((375, 553), (360, 560), (844, 390)), basket_tow())
   tab.press_in("Take from Basket 1", "enter")
   type_species(tab, "Dab", "10.1")
   if each(true, false) { tab.press("shift+enter") } else { tab.click("Add and go on") }
   expect tab.texts(css("dialog .success"))
     == ["Added Dab, 10.1 kg. Raised Basket 1 from 30 kg to 30.1 kg."]
-  expect is_in_view(tab, css("dialog .success"))
+  expect can_be_read(tab, css("dialog .success"))
   expect tab.is_focused("Species name") and tab.value("Species name") == ""
-  expect is_in_view(tab, "Species name")
+  expect can_be_read(tab, "Species name")
 }
 
 test "a refusal is in view in a short window, and so is the field at fault" {
   set_time_limit(120s)
-  tab = open_at(each((375, 553), (360, 560), (844, 390)), basket_tow())
+  tab = open_and_resize(each((375, 553), (360, 560), (844, 390)), basket_tow())
   tab.press_in("Take from Basket 1", "enter")
   type_species(tab, "Dab", "11")
   tab.press("enter")
   expect problem(tab)
     == ["That's 1 kg too much. Basket 1 weighs 30 kg, and 31 kg would be taken from it."]
-  expect is_in_view(tab, css("#problem"))
-  expect tab.is_focused("Weight in kg") and is_in_view(tab, "Weight in kg")
+  expect can_be_read(tab, css("#problem"))
+  expect tab.is_focused("Weight in kg") and can_be_read(tab, "Weight in kg")
   tab.press("escape")
   expect tab.is_visible("Basket 1, 30 kg")
 }
@@ -83,7 +83,10 @@ fn wordy_tow() -> Haul {
 
 test "whatever is raised or refused can be read at once, with long names and other notices about" {
   set_time_limit(120s)
-  tab = open_at(each((360, 390), (844, 390), (375, 553), (390, 800), (1280, 800)), wordy_tow())
+  tab = open_and_resize(
+    each((360, 390), (844, 390), (375, 553), (390, 800), (1280, 800)),
+    wordy_tow(),
+  )
   tab.set_storage_full(true)
   for raised in ["30.1", "30.2", "30.3"] {
     tab.press_in("Take from {long_name}", "enter")
@@ -92,7 +95,7 @@ test "whatever is raised or refused can be read at once, with long names and oth
     tab.paste("Weight in kg", "0.1")
     tab.press("enter")
     wait(500ms)
-    expect is_in_view(tab, css(".toast", showing: "to {raised} kg."))
+    expect can_be_read(tab, css(".toast", showing: "to {raised} kg."))
   }
 
   // The three toasts are still there, and the raise stays in the form beside each refusal.
@@ -116,7 +119,7 @@ test "whatever is raised or refused can be read at once, with long names and oth
     }
 
     tab.press("shift+enter")
-    expect is_in_view(tab, css("dialog .alert", showing: says))
+    expect can_be_read(tab, css("dialog .alert", showing: says))
     expect holds(tab.bounding_box(css("dialog")), tab.bounding_box(css("dialog :focus")))
   }
 
@@ -124,11 +127,11 @@ test "whatever is raised or refused can be read at once, with long names and oth
   tab.press_in("Tow, 9,030 kg", "enter")
   tab.press("delete")
   wait(500ms)
-  expect is_in_view(tab, css(".toast", showing: "The haul itself can't be removed"))
+  expect can_be_read(tab, css(".toast", showing: "The haul itself can't be removed"))
 }
 
 test "the newest toast is in view, however many came before it and however long its words" {
-  tab = open_at((360, 390), basket_tow())
+  tab = open_and_resize((360, 390), basket_tow())
   tab.press_in("Basket 1, 30 kg", "enter")
   tab.press("c")
   tab.paste("Name", "x".repeat(90))
@@ -142,5 +145,5 @@ test "the newest toast is in view, however many came before it and however long 
   wait(500ms)
   raise = css(".toast", showing: "Raised")
   expect tab.count(css(".toast")) > 8
-  expect is_in_view(tab, raise) and not tab.overflows_horizontally(raise)
+  expect can_be_read(tab, raise) and not tab.overflows_horizontally(raise)
 }
