@@ -88,3 +88,15 @@ test "unsaved work outlasts a saved text that's damaged or cleared, and a damage
   tab.reload()
   expect tab.is_visible("Basket 1, 25 kg")
 }
+
+test "the warning goes when Redo brings back what's saved, though storage is still full" {
+  tab = open_tab("/")
+  record_ling(tab)
+  tab.set_storage_full(true)
+  tab.click("Undo")
+  expect is_warned(tab)
+  tab.click("Redo")
+  expect not is_warned(tab)
+  tab.reload()
+  expect total_for(tab, "Ling") == ling
+}
