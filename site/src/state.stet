@@ -2,6 +2,7 @@
 import storage
 import extra/undo
 import ./folding
+import ./places
 import ./rules/estimate { estimate }
 import ./rules/haul { Haul }
 import ./rules/layout { lay_out }
@@ -12,22 +13,22 @@ import ./unread
 
 var history = undo.History<Logbook>.new(max_steps: 200)
 
-// The page used to keep its logbook here. That one stands in until the first change is saved.
+// This stands in until the first change is saved.
 live earlier = storage.slot(
-  "logbook",
-  unread.spared_in(:local) else Logbook.of_examples(),
+  places.logbook_key,
+  unread.spared_in(places.earlier) else Logbook.of_examples(),
   from_text: logbook.read,
   to_text: logbook.to_text,
+  area: places.earlier.area,
 )
 
-// The :unsent area outlasts a browser that's killed.
 // An Undo from before another tab's change would erase that change.
 live saved = storage.slot(
-  "logbook",
-  unread.spared_in(:unsent) else @earlier.value,
+  places.logbook_key,
+  unread.spared_in(places.current) else @earlier.value,
   from_text: logbook.read,
   to_text: logbook.to_text,
-  area: :unsent,
+  area: places.current.area,
   shows_notice: false,
   on.outside_change: @history.clear(),
 )
@@ -68,7 +69,7 @@ pub live species_totals = by_species(@findings)
 pub live grand_total = total_of(none, @findings)
 pub live balance = balance_of(@findings)
 
-live other_tabs = storage.watch("logbook", on.outside_change: recover())
+live other_tabs = storage.watch(places.logbook_key, on.outside_change: recover())
 
 task recover_at_start { add_spared_hauls() }
 
@@ -79,15 +80,13 @@ fn recover() {
   add_spared_hauls()
 }
 
-fn stored_text() -> Text? { Storage.get(:unsent, "logbook") }
-
-fn is_behind() -> Bool { @saved.has_failed and stored_text() != @base?.text }
+fn is_behind() -> Bool { @saved.has_failed and places.current.text() != @base?.text }
 
 // A slot that has unsaved changes takes no other tab's value, and won't save over one.
 fn catch_up() {
   if not is_behind() { return }
   (mine, before, text) =
-    (copy @saved.value, copy (@base?.book else panic("a save has failed")), stored_text())
+    (copy @saved.value, copy (@base?.book else panic("a save has failed")), places.current.text())
 
   // A text that's damaged or gone says nothing of what another tab did.
   theirs = logbook.read(text else "") else before
@@ -141,7 +140,10 @@ fn save<R: Owned>(make_change: pure fn(edit Logbook) -> R) -> R {
 }
 
 fn write<R: Owned>(make_change: pure fn(edit Logbook) -> R) -> R {
-  if not @saved.has_failed { @base = Base { book: @saved.value, text: stored_text() } }
+  if not @saved.has_failed {
+    @base = Base { book: @saved.value, text: places.current.text() }
+  }
+
   @saved.change(make_change)
 }
 
