@@ -1,5 +1,6 @@
 // The form that's open, and what happens when it's sent.
 import widgets/toasts
+import ./history
 import ./rules/draft { Draft, Problem }
 import ./rules/entry { Entry, Kind }
 import ./rules/haul { Haul, haul_id }
@@ -133,11 +134,11 @@ pub fn delete_haul() {
 }
 
 pub fn undo() {
-  state.step_back() catch _ { warn_outdated() }
+  history.step_back() catch _ { warn_outdated() }
 }
 
 pub fn redo() {
-  state.step_forward() catch _ { warn_outdated() }
+  history.step_forward() catch _ { warn_outdated() }
 }
 
 fn warn_outdated() { toasts.show(outdated, kind: :warning) }

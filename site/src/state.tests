@@ -1,6 +1,7 @@
 // Ordinary use of one tab, and what it finds saved when it opens.
 import test_tabs { BrowserTab, css, open_blank_tab, open_tab }
 import ./rules/builders { mixed_tow }
+import ./rules/logbook { Logbook }
 import ./steps {
   add, correct_weight, delete_haul, haul_name, hauls, multipliers, new_haul, open_haul, rows,
   total_for,

@@ -5,6 +5,7 @@ import ../editing { Form, Job }
 import ../rules/draft { Draft, Field, Problem }
 import ../rules/entry { Entry }
 import ../rules/raising { Raise }
+import ../saving
 import ../state
 import ./form_fields { CountField, FateField, KindField, NameField, SpeciesField, WeightField }
 import ./save_notices { unsaved_warning }
@@ -66,7 +67,7 @@ pub view EntryForm(form: Form) {
         </p>
       }
       // The form may cover the page's own warning.
-      if state.is_unsaved { <p class="alert danger" role="alert">{unsaved_warning}</p> }
+      if saving.is_unsaved { <p class="alert danger" role="alert">{unsaved_warning}</p> }
     </div>
     <form
       on.submit={submit(false)}

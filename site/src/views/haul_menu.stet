@@ -2,6 +2,7 @@
 import icons { Icon }
 import widgets/menus
 import ../editing
+import ../saving
 import ../state
 import ./words { kg }
 
@@ -12,7 +13,7 @@ pub view HaulMenu() {
       <Icon name={icons.chevron_down}/>
     }
     for sheet in state.sheets {
-      <menus.RadioItem checked={sheet.id == state.sheet_id} on.click={state.open(sheet.id)}>
+      <menus.RadioItem checked={sheet.id == state.sheet_id} on.click={saving.open(sheet.id)}>
         "{sheet.haul.name()} ({kg(sheet.haul.root.entry.weight)})"
       </menus.RadioItem>
     }

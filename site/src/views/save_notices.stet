@@ -1,10 +1,10 @@
 // The notices about work that couldn't be saved.
-import ../state
+import ../saving
 
 pub const unsaved_warning = "Your changes couldn't be saved on this device."
 
 pub view SaveNotices() {
-  if state.is_unsaved {
+  if saving.is_unsaved {
     <div class="unsaved alert danger" role="alert">
       <p>
         <b>{unsaved_warning}</b>
@@ -12,13 +12,13 @@ pub view SaveNotices() {
       </p>
     </div>
   }
-  if not state.lost.is_empty() {
+  if not saving.lost_names.is_empty() {
     <div class="lost alert warning" role="alert">
       <p>
-        <b>"{state.lost.join(" and ")} lost changes."</b>
+        <b>"{saving.lost_names.join(" and ")} lost changes."</b>
         " This tab couldn't save them, and another tab's work has taken their place."
       </p>
-      <button on.click={state.dismiss_lost()}>"Dismiss"</button>
+      <button on.click={saving.forget_lost_names()}>"Dismiss"</button>
     </div>
   }
 }

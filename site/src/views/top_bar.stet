@@ -2,7 +2,7 @@
 import icons { Icon }
 import ../commands
 import ../editing
-import ../state
+import ../history
 import ./file_menu { FileButtons }
 import ./haul_menu { HaulMenu }
 
@@ -18,7 +18,7 @@ pub view TopBar() {
         class="ghost icon"
         aria-label="Undo"
         data-tip="Undo"
-        disabled={not state.can_undo}
+        disabled={not history.can_undo}
         on.click={editing.undo()}
       >
         <Icon name={icons.undo_2}/>
@@ -27,7 +27,7 @@ pub view TopBar() {
         class="ghost icon"
         aria-label="Redo"
         data-tip="Redo"
-        disabled={not state.can_redo}
+        disabled={not history.can_redo}
         on.click={editing.redo()}
       >
         <Icon name={icons.redo_2}/>

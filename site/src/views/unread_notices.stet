@@ -1,7 +1,6 @@
 // The notices about saved work that couldn't be read.
 import browser
 import ../rules/salvage { Salvage }
-import ../state
 import ../unread
 
 pub view UnreadNotices() {
@@ -20,7 +19,7 @@ pub view UnreadNotices() {
         <button on.click={Files.download(File([it.text], "Unread logbook.txt"))}>
           "Download the saved text"
         </button>
-        <button on.click={state.dismiss(it.digest)}>"Dismiss"</button>
+        <button on.click={unread.dismiss_text(it.digest)}>"Dismiss"</button>
       </div>
     }
   </div>
