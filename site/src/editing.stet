@@ -15,7 +15,7 @@ import ./state
 pub type Job = new_haul | add(source: Entry) | correct(was: Entry)
 pub data Form { job: Job, first_draft: Draft }
 
-const outdated = "Another tab had changed your hauls, so that wasn't done. Look again, and repeat it if it's still right."
+const outdated_message = "Another tab had changed your hauls, so that wasn't done. Look again, and repeat it if it's still right."
 
 pub var form: Form? = none
 
@@ -63,39 +63,33 @@ fn entry_id(job: Job) -> Int {
   }
 }
 
-// Makes the change, and returns the entry as it was recorded, with any raise of its sample.
-pub fn submit(job: Job, draft: Draft) -> (Entry, Raise?) fails Problem {
-  // A worked-out weight may have moved with another entry, and the form doesn't hold that.
-  if job is :add(seen) | :correct(seen)
-      and state.haul.find(seen.id)?.entry.as_typed() != seen.as_typed() {
-    fail Problem {
-      field: :weight,
-      message: "Another tab has changed or removed {seen.name}. Close this form, and look again.",
-    }
+// The entry as it was recorded, with any raise of its sample.
+pub data Submitted { entry: Entry, raise: Raise? }
+
+// Why a form's change wasn't made.
+pub type Setback =
+  | mistyped(Problem)
+  | refused(Refused, id: Int)
+  | stale(seen: Entry)  // Another tab has changed the entry that the form was opened on.
+  | outdated            // This tab had missed another's work, and has now caught up.
+
+pub fn submit(job: Job, draft: Draft) -> Submitted fails Setback {
+  if job is :add(seen) | :correct(seen) and is_stale(seen) { fail Setback.stale(seen) }
+  entry = draft.read(entry_id(job), usual_name(job, draft), known_species(job)) catch problem {
+    fail Setback.mistyped(problem)
   }
 
-  entry = draft.read(entry_id(job), usual_name(job, draft), known_species(job))
-  changed = changed_by(job, entry) catch refused {
-    fail Problem { field: :weight, message: refusals.explain_recording(refused, entry.id) }
+  changed = changed_by(job, entry) catch refused { fail Setback.refused(refused, entry.id) }
+  save(job, changed.haul)
+  Submitted {
+    entry: changed.haul.find(entry.id)?.entry else panic("it was just recorded"),
+    raise: changed.raise,
   }
+}
 
-  if job is :new_haul {
-    state.add_haul(changed.haul)
-  } else {
-    sheet_id = state.sheet_id
-    state.change_to(changed.haul) catch _ {
-      // Catching up may have taken away the haul or its id, and the form then closes.
-      if state.sheet_id != sheet_id { warn_outdated() }
-      fail Problem { field: :weight, message: outdated }
-    }
-  }
-
-  // A form that stays open mustn't take its own raise for another tab's change.
-  if changed.raise is some(raise) and job is :add(_) and edit @form is some(open) {
-    open.job = :add(raise.raised())
-  }
-
-  (changed.haul.find(entry.id)?.entry else panic("it was just recorded"), changed.raise)
+// A worked-out weight may have moved with another entry, and the form doesn't hold that.
+fn is_stale(seen: Entry) -> Bool {
+  state.haul.find(seen.id)?.entry.as_typed() != seen.as_typed()
 }
 
 fn changed_by(job: Job, entry: Entry) -> Recorded fails Refused {
@@ -104,6 +98,36 @@ fn changed_by(job: Job, entry: Entry) -> Recorded fails Refused {
     :add(source) => record(state.haul, :add(source.id, entry))
     :correct(_) => record(state.haul, :correct(entry))
   }
+}
+
+fn save(job: Job, haul: Haul) fails Setback {
+  if job is :new_haul { return state.add_haul(haul) }
+  sheet_id = state.sheet_id
+  state.change_to(haul) catch _ {
+    // If catching up took away the haul or its id, the form is about to close, and can't tell her.
+    if state.sheet_id != sheet_id { warn_outdated() }
+    fail Setback.outdated
+  }
+}
+
+// What the form says, and the field that it marks and goes back to. A refusal is nearly always
+// about the weight. No field is at fault in trouble with another tab, but the focus has to go
+// somewhere, and in the weight Enter sends the form again with no suggestion to pick instead.
+pub fn Setback.as_problem(self) -> Problem {
+  message = match self {
+    :mistyped(problem) => return copy problem
+    :refused(refused, id) => refusals.explain_recording(refused, id)
+    :stale(seen) =>
+      "Another tab has changed or removed {seen.name}. Close this form, and look again."
+    :outdated => outdated_message
+  }
+
+  Problem { field: :weight, message }
+}
+
+// Keeps the form open to add another entry. It mustn't take its own raise for another tab's change.
+pub fn go_on_after(submitted: Submitted) {
+  if submitted.raise is some(raise) and edit @form is some(open) { open.job = :add(raise.raised()) }
 }
 
 pub fn move(id: Int, source_id: Int) {
@@ -141,4 +165,4 @@ pub fn redo() {
   history.step_forward() catch _ { warn_outdated() }
 }
 
-fn warn_outdated() { toasts.show(outdated, kind: :warning) }
+fn warn_outdated() { toasts.show(outdated_message, kind: :warning) }

@@ -174,6 +174,7 @@ test "a form is sent just when the entry that it was opened on is still as it wa
   } else {
     expect second.texts(css(".node")) == before
     expect problem(first).size == 1 and first.value("Name") == "Typed"
+    expect first.is_focused("Weight in kg")
   }
 }
 

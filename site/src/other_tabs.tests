@@ -29,6 +29,7 @@ test "a tab that missed another's basket doesn't erase it with a correction" {
   miss_work(tab)
   correct_weight(tab, "To the hold, 5,600 kg", "4900")
   expect tab.has_text(css("#problem"), "Another tab had changed your hauls")
+  expect tab.is_focused("Weight in kg") and tab.attribute("Weight in kg", "aria-invalid") == "true"
 
   tab.click("Save")
   tab.reload()

@@ -1,10 +1,8 @@
 // The dialog in which an entry is added or corrected.
 import widgets/dialog
 import widgets/toasts
-import ../editing { Form, Job }
+import ../editing { Form, Job, Submitted }
 import ../rules/draft { Draft, Field, Problem }
-import ../rules/entry { Entry }
-import ../rules/raising { Raise }
 import ../saving
 import ../state
 import ./form_fields { CountField, FateField, KindField, NameField, SpeciesField, WeightField }
@@ -14,8 +12,7 @@ import ./words { raise_notice, weight_on_deck }
 pub view EntryForm(form: Form) {
   var draft = form.first_draft
   var problem: Problem? = none
-  var last_added: Entry? = none
-  var last_raise: Raise? = none
+  var last_added: Submitted? = none
 
   live job = form.job
   live title = match @job {
@@ -25,18 +22,20 @@ pub view EntryForm(form: Form) {
   }
 
   fn submit(adds_another: Bool) {
-    (entry, raise) = editing.submit(@job, @draft) catch problem {
-      return_to(problem.field)
-      @problem = problem
+    submitted = editing.submit(@job, @draft) catch setback {
+      fault = setback.as_problem()
+      return_to(fault.field)
+      @problem = fault
       return
     }
 
     if not adds_another {
-      if raise is some(made) { toasts.show(raise_notice(made), duration: 10s) }
+      if submitted.raise is some(raise) { toasts.show(raise_notice(raise), duration: 10s) }
       return editing.close()
     }
 
-    (@draft, @problem, @last_added, @last_raise) = (Draft { kind: @draft.kind }, none, entry, raise)
+    editing.go_on_after(submitted)
+    (@draft, @problem, @last_added) = (Draft { kind: @draft.kind }, none, submitted)
     return_to(:name)
   }
 
@@ -60,10 +59,10 @@ pub view EntryForm(form: Form) {
         <p id="problem" class="alert danger" role="alert">{problem.message}</p>
       }
       // A raise stays in sight even if a second press sends the empty form.
-      if (@problem is none or @last_raise is not none) and @last_added is some(entry) {
+      if @last_added is some(added) and (@problem is none or added.raise is not none) {
         <p class="alert success" role="status">
-          "Added {entry.name}, {weight_on_deck(entry)}."
-          if @last_raise is some(raise) { " " <strong>{raise_notice(raise)}</strong> }
+          "Added {added.entry.name}, {weight_on_deck(added.entry)}."
+          if added.raise is some(raise) { " " <strong>{raise_notice(raise)}</strong> }
         </p>
       }
       // The form may cover the page's own warning.
