@@ -110,40 +110,59 @@ pub fn merge(base: Logbook, mine: Logbook, theirs: Logbook) -> Merged {
       or result.lost.has(sheet.haul.name())
   }
 
-  // It's always kept if it's new, or if the other tab has left it alone.
+  // A new haul is always kept, unless it took the id of a haul that was just undone. It then counts
+  // as a change to that haul.
   claim every sheet in mine.sheets {
     base.sheets.any(it => it.id == sheet.id) or result.book.sheets.any(it => it.haul == sheet.haul)
   }
 
+  // A haul that the other tab has left alone is always kept.
   claim every sheet in mine.sheets {
     every was in base.sheets {
       if was.id == sheet.id and theirs.sheets.has(was) { result.book.sheets.has(sheet) }
     }
   }
 
-  var kept = theirs.sheets.flat_map(sheet => if base.sheets.has(sheet) {
-    mine.sheets.filter(it => it.id == sheet.id)
+  kept = theirs.sheets.flat_map(saved => what_becomes_of(saved, base, mine))
+  new = mine.sheets.filter(it => not base.has_id(it.id) and not theirs.sheets.has(it))
+  if kept.is_empty() and new.is_empty() {
+    // Between them, the tabs have deleted every haul. There has to be one, so the saved ones stay.
+    Merged { book: theirs, lost: lost_from(theirs.sheets, base, mine), new_ids: Map() }
   } else {
-    [sheet]
-  })
-
-  unplaced = mine.sheets.filter(it => not base.sheets.has(it) and not kept.has(it))
-  added = unplaced.filter(it => not base.has_id(it.id))
-
-  // Between them, the tabs may have deleted every haul.
-  if kept.is_empty() and added.is_empty() { kept = theirs.sheets }
-
-  clashing = unplaced.filter(it => base.has_id(it.id))
-  undeleted = kept.filter(it => base.has_id(it.id) and not mine.has_id(it.id))
-  renumbered =
-    List.filled_by(added.size, at => Sheet { id: theirs.next_id + at, haul: added[at].haul })
-  var new_ids = Map<Int, Int>()
-  for at, sheet in added { new_ids[sheet.id] = renumbered[at].id }
-  Merged {
-    book: Logbook { sheets: kept + renumbered, next_id: theirs.next_id + added.size },
-    lost: (clashing + undeleted).map(it => Text(it.haul.name())),
-    new_ids,
+    (book, new_ids) = joined(kept, new, theirs.next_id)
+    Merged { book, lost: lost_from(kept, base, mine), new_ids }
   }
+}
+
+// A haul that the other tab added or changed stays as it was saved. One that it left alone is as
+// this tab has it, and so is gone if this tab deleted it.
+fn what_becomes_of(saved: Sheet, base: Logbook, mine: Logbook) -> List<Sheet> {
+  if base.sheets.has(saved) { mine.sheets.filter(it => it.id == saved.id) } else { [saved] }
+}
+
+// The names of the hauls that this tab changed or deleted to no effect.
+fn lost_from(kept: [Sheet], base: Logbook, mine: Logbook) -> List<Text> {
+  claim every sheet in mine.sheets {
+    if base.has_id(sheet.id) and not base.sheets.has(sheet) {
+      kept.has(sheet) or result.has(sheet.haul.name())
+    }
+  }
+
+  changed = mine.sheets.filter(it => base.has_id(it.id) and not base.sheets.has(it))
+  undeleted = kept.filter(it => base.has_id(it.id) and not mine.has_id(it.id))
+  (changed.filter(it => not kept.has(it)) + undeleted).map(it => Text(it.haul.name()))
+}
+
+// The new hauls go last and are numbered afresh, since the other tab may have used their ids.
+fn joined(kept: [Sheet], new: [Sheet], next_id: Int) -> (Logbook, Map<Int, Int>) {
+  require not kept.is_empty() or not new.is_empty()
+  claim every sheet in kept { result.0.sheets.has(sheet) }
+  claim every sheet in new { result.0.sheets.any(it => it.haul == sheet.haul) }
+
+  renumbered = List.filled_by(new.size, at => Sheet { id: next_id + at, haul: new[at].haul })
+  var new_ids = Map<Int, Int>()
+  for at, sheet in new { new_ids[sheet.id] = renumbered[at].id }
+  (Logbook { sheets: kept + renumbered, next_id: next_id + new.size }, new_ids)
 }
 
 fn Logbook.has_id(self, id: Int) -> Bool { @sheets.any(it => it.id == id) }
