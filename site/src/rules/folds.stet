@@ -6,8 +6,8 @@ import ./portion { Portion }
 pub fn still_folded(folded: Set<Int>, before: Portion, after: Portion) -> Set<Int> {
   var kept = Set<Int>()
   for id in folded {
-    was = before.path_to(id).last() else continue
-    now = after.path_to(id).last() else continue
+    was = before.find(id) else continue
+    now = after.find(id) else continue
     known = Set.of(wires_in(was))
     if not now.parts.is_empty() and wires_in(now).all(wire => known.has(wire)) { kept.add(id) }
   }

@@ -54,13 +54,9 @@ pub fn Haul.new(name: Str, weight: Weight, fate: Fate = :unrecorded) -> Haul {
 
 pub fn Haul.name(self) -> Str { @root.entry.name }
 
-pub fn Haul.find(self, id: Int) -> Portion? { @root.path_to(id).last() }
+pub fn Haul.find(self, id: Int) -> Portion? { @root.find(id) }
 
-// The portion that this one was taken from.
-pub fn Haul.source_of(self, id: Int) -> Portion? {
-  path = @root.path_to(id)
-  path.get(path.size - 2)
-}
+pub fn Haul.source_of(self, id: Int) -> Portion? { @root.source_of(id) }
 
 // The fate that was recorded for an entry, or else for the nearest portion that it came through.
 pub fn Haul.fate_of(self, id: Int) -> Fate {

@@ -22,8 +22,11 @@ pub fn Setting.enter(self, entry: Entry, parts: [Portion]) -> Setting {
   }
 }
 
+// The setting that an entry is in, given the path to it from the haul.
+pub fn Setting.at_end_of(path: [Portion]) -> Setting { Setting {}.after(path[..path.size - 1]) }
+
 // The setting inside the last portion of a path that starts in this one.
-pub fn Setting.after(self, path: [Portion]) -> Setting {
+fn Setting.after(self, path: [Portion]) -> Setting {
   first = path.first() else return self
   @enter(first.entry, first.parts).after(path[1..])
 }

@@ -27,14 +27,6 @@ pub fn Notes.new(name: Str, weight: Weight, fate: Fate) -> Notes {
   Notes { root: Portion(entry) catch _ { panic("a portion with no parts always fits") } }
 }
 
-pub fn Notes.find(self, id: Int) -> Portion? { @root.path_to(id).last() }
-
-// The portion that this one was taken from.
-pub fn Notes.source_of(self, id: Int) -> Portion? {
-  path = @root.path_to(id)
-  path.get(path.size - 2)
-}
-
 // The id that the next entry to be added will get.
 pub fn Notes.next_id(self) -> Int {
   claim times_in(@root, result) == 0
@@ -101,7 +93,7 @@ pub fn Notes.correcting(self, entry: Entry) -> Notes fails Refusal {
   claim if succeeds { result.is_corrected_inside(self, entry) }
 
   if entry.id == haul_id and entry.kind != :sorted { fail Refusal.is_the_haul }
-  portion = @find(entry.id) else fail Refusal.missing
+  portion = @root.find(entry.id) else fail Refusal.missing
   proof room.stop_is_within(@root, entry.id, max_steps)
   @replacing(fit(entry, portion.parts))
 }
@@ -112,19 +104,19 @@ pub fn Notes.removing(self, id: Int) -> Notes fails Refusal {
 
   // The lines of that portion go, and every other is as it was.
   claim if succeeds {
-    @find(id) is some(removed) and every line: Line {
+    @root.find(id) is some(removed) and every line: Line {
       result.copies_of(line) == @copies_of(line) - copies(removed, @line_of(id).source_id, line)
     }
   }
 
-  claim if succeeds and @source_of(id) is some(from) {
+  claim if succeeds and @root.source_of(id) is some(from) {
     result.is_changed_around(self, from.entry.id, from.entry.id)
   }
 
   claim if succeeds { keeps_room(@root, result.root, id) }
 
   if id == haul_id { fail Refusal.is_the_haul }
-  source = @source_of(id) else fail Refusal.missing
+  source = @root.source_of(id) else fail Refusal.missing
   proof source_is_above(self, id)
   changed = fit(source.entry, source.parts.filter(part => part.entry.id != id))
   proof source_can_lose(self, id, changed)
@@ -138,7 +130,7 @@ pub fn Notes.moving(self, id: Int, source_id: Int) -> Notes fails Refusal {
   // It can stay where it is, or go to any portion outside itself that has room for it.
   claim succeeds
     == (id != haul_id
-      and @find(id) is some(portion)
+      and @root.find(id) is some(portion)
       and (@line_of(id).source_id == source_id
         or (times_in(portion, source_id) == 0 and @has_room_for(source_id, portion))))
 
@@ -148,7 +140,7 @@ pub fn Notes.moving(self, id: Int, source_id: Int) -> Notes fails Refusal {
     result.is_rewritten(self, was, Line { ..was, source_id })
   }
 
-  claim if succeeds and @source_of(id) is some(from) {
+  claim if succeeds and @root.source_of(id) is some(from) {
     result.is_changed_around(self, from.entry.id, source_id)
   }
 
@@ -157,11 +149,11 @@ pub fn Notes.moving(self, id: Int, source_id: Int) -> Notes fails Refusal {
     neighbors.is_same_as_itself(@root, outer_id)
   }
 
-  if @source_of(id)?.entry.id == source_id { return self }
-  moved = @find(id) else fail Refusal.missing
+  if @root.source_of(id)?.entry.id == source_id { return self }
+  moved = @root.find(id) else fail Refusal.missing
   if not moved.path_to(source_id).is_empty() { fail Refusal.into_itself }
   rewired = rest.attaching(source_id, moved)
-  proof if @source_of(id) is some(from) {
+  proof if @root.source_of(id) is some(from) {
     changes_join(self, rest, rewired, from.entry.id, source_id)
   }
 
@@ -178,7 +170,7 @@ fn Notes.attaching(self, source_id: Int, part: Portion) -> Notes fails Refusal {
   claim succeeds == @has_room_for(source_id, part)
   claim if succeeds { result.is_changed_around(self, source_id, source_id) }
 
-  source = @find(source_id) else fail Refusal.missing
+  source = @root.find(source_id) else fail Refusal.missing
   proof room.stop_is_within(@root, source_id, max_steps)
   @replacing(fit(source.entry, source.parts + [part]))
 }

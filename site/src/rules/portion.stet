@@ -87,3 +87,12 @@ pub fn Portion.path_to(self, id: Int) -> List<Portion> {
 
   []
 }
+
+// The portion with this id, which may be this one or any below it.
+pub fn Portion.find(self, id: Int) -> Portion? { @path_to(id).last() }
+
+// The portion that the one with this id was taken from.
+pub fn Portion.source_of(self, id: Int) -> Portion? {
+  path = @path_to(id)
+  path.get(path.size - 2)
+}

@@ -110,7 +110,7 @@ fn Recording.replaces(self, other: Entry) -> Bool {
 // The portion that the entry is taken straight from, as it was typed.
 fn Recording.source_in(self, haul: Haul) -> Portion? {
   match self {
-    :add(source_id, _) => haul.notes.find(source_id)
-    :correct(entry) => haul.notes.source_of(entry.id)
+    :add(source_id, _) => haul.notes.root.find(source_id)
+    :correct(entry) => haul.notes.root.source_of(entry.id)
   }
 }

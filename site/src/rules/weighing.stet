@@ -71,7 +71,7 @@ pub fn restated(refusal: Refusal, typed: Portion) -> Refusal {
   :misfit(:outweighed(source, parts)) = refusal else return copy refusal
   if parts.all(part => part.entry.is_weighed) { return copy refusal }
   path = typed.path_to(source.id)
-  outside = Setting {}.after(path[..path.size - 1])
+  outside = Setting.at_end_of(path)
 
   // Its pool has neither its old self, nor a sample that was being rewired into it.
   gone = [source.id] + parts.map(part => part.entry.id)

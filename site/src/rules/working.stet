@@ -105,7 +105,7 @@ pub fn steps_to(haul: Portion, id: Int) -> List<Step> {
 pub fn givers_to(haul: Portion, id: Int) -> List<Entry> {
   path = haul.path_to(id)
   end = path.last() else return []
-  Setting {}.after(path[..path.size - 1]).givers(end.entry)
+  Setting.at_end_of(path).givers(end.entry)
 }
 
 // The portions that a path goes through, such as "Haul 1 → Discards → Basket 2".
