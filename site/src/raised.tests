@@ -3,8 +3,8 @@ import test_tabs { BrowserTab, css, open_tab }
 import ./rules/builders { basket_tow }
 import ./rules/entry { Entry }
 import ./rules/haul { Haul }
+import ./rules/haul_file
 import ./rules/logbook { Logbook }
-import ./rules/reports
 import ./steps {
   add, correct_weight, download_haul, fill_in, multipliers, open_with, problem, pull, total_for,
 }
@@ -41,7 +41,7 @@ test "a basket is raised to the sum of its species, in the same step of Undo, an
   tab.click("Redo")
   tab.reload()
   expect tab.is_visible("Basket 1, 30.1 kg") and tab.is_visible("Dab, 10.1 kg")
-  expect reports.read_haul(download_haul(tab))?.find(1)?.entry.weight == 30.1
+  expect haul_file.read(download_haul(tab))?.find(1)?.entry.weight == 30.1
 }
 
 test "a basket gives by 2% and no more, and nothing is said unless it does" {
@@ -151,9 +151,9 @@ test "a sorted portion isn't raised, and nor is a basket by a drag or a subsampl
 }
 
 test "a file whose basket is only a little overfilled isn't opened" {
-  text = reports.write_haul(basket_tow())
-  expect reports.read_haul(text.replace("20.000000", "30")) is not none
-  expect reports.read_haul(text.replace("20.000000", "30.1")) is none
+  text = haul_file.write(basket_tow())
+  expect haul_file.read(text.replace("20.000000", "30")) is not none
+  expect haul_file.read(text.replace("20.000000", "30.1")) is none
 }
 
 test "a tab that has missed another's work neither makes a raise nor tells of one" {

@@ -1,7 +1,7 @@
 // What the page tests do and read, in an observer's terms.
 import test_tabs { BrowserTab, css, open_tab, wait }
 import ./rules/haul { Haul }
-import ./rules/reports
+import ./rules/haul_file
 
 // Opens the page on a haul, by way of its file.
 pub fn open_with(haul: Haul) -> BrowserTab {
@@ -10,7 +10,7 @@ pub fn open_with(haul: Haul) -> BrowserTab {
   tab
 }
 
-pub fn open_file(tab: BrowserTab, haul: Haul) { open_text(tab, reports.write_haul(haul)) }
+pub fn open_file(tab: BrowserTab, haul: Haul) { open_text(tab, haul_file.write(haul)) }
 
 // Opens a file that has this in it, whether or not that's a haul.
 pub fn open_text(tab: BrowserTab, text: Str) {

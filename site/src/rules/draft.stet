@@ -1,7 +1,7 @@
 // An entry as it's typed into a form, and how that's read.
-import unicode
 import ./entry { Count, Entry, Fate, Kg, Kind, Weight, least_weight, max_count, max_weight }
 import ./figures
+import ./names
 
 pub data Draft {
   kind: Kind,
@@ -24,16 +24,15 @@ pub fn Draft.of(entry: Entry) -> Draft {
   }
 }
 
-// A portion that isn't named gets `usual_name`. A species that's among `known_species` takes the
-// spelling that it has there, so that "cod" and "Cod" make one total.
+// A portion that isn't named gets `usual_name`, and a species that's among `known_species` takes
+// the spelling that it has there.
 pub fn Draft.read(self, id: Int, usual_name: Str, known_species: [Text]) -> Entry fails Problem {
-  typed = tidied(@name)
   name = if @kind.is_tally() {
-    read_species(typed, known_species)
-  } else if key_of(typed).is_empty() {
+    read_species(@name, known_species)
+  } else if names.looks_blank(@name) {
     usual_name
   } else {
-    typed
+    names.tidied(@name)
   }
 
   is_weighed = @kind != :counted or not @weight.is_blank()
@@ -52,41 +51,15 @@ pub fn Draft.read(self, id: Int, usual_name: Str, known_species: [Text]) -> Entr
   }
 }
 
-// These species as the form would record them in one haul, where each keeps its first spelling.
-pub fn respelled(species: [Text]) -> List<Text> fails Problem {
-  var spellings = Map<Text, Text>(), names = List<Text>()
-  for name in species {
-    names.push(spellings.get_or_insert(key_of(name), read_species(tidied(name), [])))
-  }
-
-  names
-}
-
-fn tidied(name: Str) -> Text {
-  unicode.split_where(name, char => char.is_space()).filter(word => not word.is_empty()).join(" ")
-}
-
-// Two names have one key if they differ only in case, in spacing or in what can't be seen.
-fn key_of(name: Str) -> Text {
-  var visible = ""
-  for char in name.chars {
-    if not unicode.is_default_ignorable(char) { visible.push_char(char) }
-  }
-
-  unicode.name_key(tidied(visible))
-}
-
 fn read_species(typed: Str, known_species: [Text]) -> Text {
-  key = key_of(typed)
-  if key.is_empty() { fail Problem { field: :name, message: "Name the species." } }
-  if key == key_of("Unidentified") {
-    fail Problem {
-      field: :name,
-      message: "There's no need to enter these. Whatever has no species stays unidentified.",
+  names.spelling_of(typed, known_species) catch reason {
+    message = match reason {
+      :blank => "Name the species."
+      :unidentified => "There's no need to enter these. Whatever has no species stays unidentified."
     }
-  }
 
-  known_species.first_where(known => key_of(known) == key) else typed
+    fail Problem { field: :name, message }
+  }
 }
 
 fn read_weight(typed: Str) -> Weight {

@@ -80,19 +80,11 @@ test "whatever species the form records, a haul's file may have" (typed: List<Te
     known.push(entry.name)
   }
 
-  expect respelled(known) == known
-}
-
-// Each character that shows as a space, or doesn't show at all.
-pub fn unseen_chars() -> List<Char> {
-  List
-    .filled_by(0x10000, code => code)
-    .filter_map(code => Char.of(code))
-    .filter(char => char.is_space() or unicode.is_default_ignorable(char))
+  expect names.respelled(known) == known
 }
 
 test "names that look alike are read alike, whatever unseen characters they have" {
-  for char in unseen_chars() {
+  for char in names.unseen_chars() {
     inner = if char.is_space() { "Poor{char}cod" } else { "Po{char}or {char} cod" }
     for name in [inner, "{char}Poor cod{char}"] {
       draft = Draft { kind: :species, name, weight: "5" }

@@ -1,5 +1,6 @@
-// The names that the form suggests.
+// The names that the form suggests, and the one spelling that a species has in a haul.
 import text_search
+import unicode
 import ./entry { Fate, Kind }
 import ./haul { Haul }
 
@@ -85,4 +86,42 @@ pub fn numbered(stem: Str, taken: [Text]) -> Text {
   var number = 1
   while taken.has("{stem} {number}") { number += 1 }
   "{stem} {number}"
+}
+
+// Why a name can't be that of a species.
+pub type NotASpecies = blank | unidentified
+
+// A species that's already known keeps its spelling, so that "cod" and "Cod" make one total.
+pub fn spelling_of(species: Str, known: [Text]) -> Text fails NotASpecies {
+  key = key_of(species)
+  if key.is_empty() { fail NotASpecies.blank }
+  if key == key_of("Unidentified") { fail NotASpecies.unidentified }
+  known.first_where(name => key_of(name) == key) else tidied(species)
+}
+
+// These species as they'd be recorded in one haul, where each keeps its first spelling.
+pub fn respelled(species: [Text]) -> List<Text> fails NotASpecies {
+  var spellings = Map<Text, Text>(), names = List<Text>()
+  for name in species {
+    names.push(spellings.get_or_insert(key_of(name), spelling_of(name, [])))
+  }
+
+  names
+}
+
+// The name with one plain space between its words, and none around them.
+pub fn tidied(name: Str) -> Text {
+  unicode.split_where(name, char => char.is_space()).filter(word => not word.is_empty()).join(" ")
+}
+
+pub fn looks_blank(name: Str) -> Bool { key_of(name).is_empty() }
+
+// Two names have one key if they differ only in case, in spacing or in what can't be seen.
+fn key_of(name: Str) -> Text {
+  var visible = ""
+  for char in name.chars {
+    if not unicode.is_default_ignorable(char) { visible.push_char(char) }
+  }
+
+  unicode.name_key(tidied(visible))
 }

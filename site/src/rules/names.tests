@@ -1,5 +1,13 @@
 import ./examples { sorted_trawl }
 
+// Each character that shows as a space, or doesn't show at all.
+pub fn unseen_chars() -> List<Char> {
+  List
+    .filled_by(0x10000, code => code)
+    .filter_map(code => Char.of(code))
+    .filter(char => char.is_space() or unicode.is_default_ignorable(char))
+}
+
 test "a usual name says what the portion is, and is new to the haul" {
   (haul, hold, basket) = (sorted_trawl(), 3, 4)
   expect usual_name(haul, hold, :sample, :unrecorded) == "Basket 4"

@@ -1,5 +1,5 @@
 import ./builders { cod_tow, halibut_tow, mixed_tow, pollock_tow, ten_baskets }
-import ./changes { Change, attempt, haul_after }
+import ./changes { Change, haul_after }
 import ./examples
 import ./ledger { plain_number }
 
@@ -24,37 +24,6 @@ test "each path has its multiplier" {
     == "North Sea trawl → Discard chute,Flapper skate,discarded,counted,20,1,1.000000,20,1,"
   expect rows[9]
     == "North Sea trawl → Discard chute → Basket 3 → Small fish,Whiting,discarded,sampled,4.5,31,240.000000,1080,7440,"
-}
-
-test "a haul's file reads back, unless it's been changed to break a rule" {
-  text = write_haul(examples.sorted_trawl())
-  expect read_haul(text) == examples.sorted_trawl()
-  expect read_haul(text.replace("22.500000", "22.510000")) is none
-  expect read_haul(text.replace("22.500000", "22.499000")) is none
-  expect read_haul(text.replace(`"id":5,`, `"id":9223372036854775807,`)) is none
-}
-
-test "a file can't give a species two rows, or pass one off as the unidentified catch" {
-  text = write_haul(examples.sorted_trawl())
-  for (written, spelling) in [
-    ("cod", "Cod"), ("Cod ", "Cod"), ("Flapper  skate", "Flapper skate"),
-  ] {
-    expected = json.decode<Haul>(text.replace(`"Saithe"`, json.encode(spelling)))
-    expect read_haul(text.replace(`"Saithe"`, json.encode(written))) == expected
-  }
-
-  for name in ["Unidentified", "unidentified", "\u{200b}"] {
-    expect read_haul(text.replace(`"Saithe"`, json.encode(name))) is none
-  }
-}
-
-test "a file whose names look alike opens with one row for them" {
-  text = write_haul(examples.sorted_trawl())
-  for char in draft.unseen_chars() {
-    name = if char.is_space() { "Flapper{char}skate" } else { "Flap{char}per skate" }
-    haul = read_haul(text.replace(`"Saithe"`, json.encode(name))) else panic("{name} was refused")
-    expect by_species(estimate(haul.root)).size == 9
-  }
 }
 
 test "each fate's row has its own weight, number and uncounted weight" {
@@ -129,39 +98,5 @@ test "any total's number is the nearest fish to its numbers on deck times their 
     }
 
     expect (worked_out - (number.to_float() else 0.0)).abs() <= leeway
-  }
-}
-
-test "whatever ids a file opens with, it opens again after any work, with the same figures" (
-  changes: List<Change>,
-) {
-  id = each(2, 999_999_999, 1_000_000_000, 1_000_000_001, Int(2).pow(53), Int.max_value() - 1)
-  start = haul_after([], none)
-  text = write_haul(start).replace(`"id":2,`, "\"id\":{id},")
-  var haul = read_haul(text) else panic("a file with the id {id} was refused")
-  expect paths_csv(haul) == paths_csv(start)
-
-  for change in changes {
-    haul = attempt(haul, change) else continue
-    reopened = read_haul(write_haul(haul)) else panic("the page's own file was refused")
-    expect paths_csv(reopened) == paths_csv(haul)
-  }
-}
-
-test "a file has no worked-out weight, and isn't opened unless one can be worked out and fits" {
-  text = write_haul(halibut_tow())
-  expect read_haul(text) == halibut_tow() and not text.contains("213")
-  expect read_haul(text.replace("64.000000", "90"))?.find(4)?.entry.weight == 300
-  expect read_haul(text.replace(`"Halibut","count"`, `"halibut ","count"`)) == halibut_tow()
-
-  for (from, to) in [
-    ("64.000000", "2400"),
-    (`"weight":64.000000,`, ""),
-    (`"Halibut","count"`, `"Skate","count"`),
-    (`"weight":50.000000,"count"`, `"count"`),
-    (`"count":10,`, ""),
-  ] {
-    expect text.contains(from) and read_haul(text.replace(from, to)) is none
-    expect json.try_decode<Haul>(text.replace(from, to)) is none
   }
 }

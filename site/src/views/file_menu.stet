@@ -4,19 +4,17 @@ import icons { Icon }
 import uploads
 import widgets/menus
 import widgets/toasts
+import ../rules/haul_file
 import ../rules/reports
 import ../state
-
-// A haul of a thousand entries takes a tenth of this.
-const most_bytes = 1_000_000
 
 fn download(text: Str, ending: Str) { Files.download(File([text], "{state.haul.name()}{ending}")) }
 
 action open_file(file: File) {
   queue if running
 
-  text = if Files.size(file) <= most_bytes { await Files.read_text(file) } else { none }
-  if reports.read_haul(text else "") is some(haul) {
+  text = if Files.size(file) <= haul_file.most_bytes { await Files.read_text(file) } else { none }
+  if haul_file.read(text else "") is some(haul) {
     state.add_haul(haul)
     toasts.show("Added {haul.name()} to your hauls.", kind: :success)
   } else {
@@ -42,7 +40,7 @@ pub view FileButtons() {
     <menus.MenuItem on.click={download(reports.paths_csv(state.haul), " paths.csv")}>
       "Each path's arithmetic, as CSV"
     </menus.MenuItem>
-    <menus.MenuItem on.click={download(reports.write_haul(state.haul), ".json")}>
+    <menus.MenuItem on.click={download(haul_file.write(state.haul), ".json")}>
       "This haul, to open elsewhere"
     </menus.MenuItem>
   </menus.Menu>

@@ -1,7 +1,7 @@
 import test_tabs { css, open_tab }
 import ../rules/entry { Entry }
 import ../rules/haul { Haul }
-import ../steps { add, correct_weight, download_haul, multipliers, open_text, rows }
+import ../steps { add, correct_weight, download_haul, haul_name, multipliers, open_text, rows }
 
 with test_tabs
 
@@ -35,9 +35,17 @@ test "another kind of file changes nothing" {
   expect tab.has_text(css(".toast"), "isn't a haul") and tab.is_disabled("Undo")
 }
 
+test "a file of 1 MB opens, and one that's a byte larger doesn't" {
+  (tab, text) = (open_tab("/"), haul_file.write(Haul("Tow", 1000)))
+  open_text(tab, text.pad_end(1_000_001))
+  expect tab.has_text(css(".toast"), "isn't a haul") and tab.is_disabled("Undo")
+  open_text(tab, text.pad_end(1_000_000))
+  expect haul_name(tab) == "Tow"
+}
+
 test "a file whose basket has the id 1,000,000,000 opens again once it's been added to" {
   basket = Entry { id: 1, kind: :sample, name: "Basket", weight: 10 }
-  text = reports.write_haul(Haul("Tow", 1000, fate: :kept).adding(0, basket))
+  text = haul_file.write(Haul("Tow", 1000, fate: :kept).adding(0, basket))
   tab = open_tab("/")
   open_text(tab, text.replace(`"id":1,`, `"id":1000000000,`))
   add(tab, "Basket, 10 kg", "Record a species", "Cod", "2")
