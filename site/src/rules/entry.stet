@@ -3,10 +3,12 @@ import json { Json }
 
 // Weights are held to the milligram, so that rounding never reaches a figure that the page shows.
 pub type Kg = Decimal(6)
+pub const milligrams_in_a_hundredth = 10_000
 
 // An estimated number of fish. It keeps its fractions until it's shown, since the roundings of
 // pooled baskets would all lean the same way.
 pub type Fish = Decimal(4)
+pub const units_in_a_fish = 10_000
 
 // The largest trawls land a few hundred tonnes at a time.
 pub const max_weight: Kg = 1_000_000
@@ -21,7 +23,7 @@ pub type Count = Int where 1 <= it <= max_count
 pub type Kind =
   | sorted   // It was set apart and weighed whole, so it speaks only for itself.
   | sample   // It stands for whatever else is left in the portion.
-  | species  // It's all the fish of one species that were in the portion.
+  | species  // It's fish of one species in the portion, which may have other lots of the same.
   | counted  // It's animals that were pulled out and counted in full.
 
 pub type Fate = kept | discarded | unrecorded

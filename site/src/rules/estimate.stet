@@ -1,6 +1,6 @@
 // Scales what was weighed on deck up to the whole haul.
 import ./division { can_stand_for, has_sample, rest_of, sampled_weight, share_of, share_out }
-import ./entry { Count, Entry, Fate, Fish, Kg, max_weight }
+import ./entry { Count, Entry, Fate, Fish, Kg, max_weight, units_in_a_fish }
 import ./means { Mean, Setting }
 import ./portion { Portion }
 import ./proofs/givers { givers_in, is_mean_due, setting_of }
@@ -30,13 +30,16 @@ pub type Finding {
       and (@number == as_fish(@record.count) or @is_number_worked_out()))
   // Nobody is told of less than the observer saw for herself.
   claim 0 < @record.weight <= @weight <= max_weight
-  // A count is scaled as its weight is, so finely that adding many of them up loses no fish.
+  // A count is scaled as its weight is, so finely that adding many of them up loses no fish. One
+  // fish is 10,000 units, which the claims spell out so that they don't lean on the code's
+  // constant.
   claim (@number is none) == (@record.count is none and @mean is none)
   claim if @number is some(number) and @record.count is some(count) {
     2 * (number.units * @record.weight.units - 10_000 * count * @weight.units).abs()
       <= @record.weight.units
   }
-  // A tie is rounded up, so the weights leave no choice of number.
+  // A tie is rounded up, so the weights leave no choice of number. (2a + b) / 2b is a ÷ b to the
+  // nearest unit.
   claim if @number is some(number) and @record.count is some(count) {
     number.units
       == (20_000 * count * @weight.units + @record.weight.units) / (2 * @record.weight.units)
@@ -56,7 +59,7 @@ pub fn Finding.is_weight_worked_out(self) -> Bool {
 // The number of fish on deck, whether they were counted or worked out.
 pub fn Finding.number_on_deck(self) -> Fish? {
   if @record.count is some(count) {
-    Fish.units(10_000 * count)
+    Fish.units(units_in_a_fish * count)
   } else {
     @mean?.fish_in(@record.weight)
   }

@@ -1,7 +1,6 @@
 // How weights, numbers and multipliers are written and read.
-import ./entry { Fish, Kg }
+import ./entry { Fish, Kg, milligrams_in_a_hundredth, units_in_a_fish }
 
-const milligrams_in_a_hundredth = 10_000
 const milligrams_in_a_tenth = 100_000
 
 // A weight from the scale, with no needless zeros, such as "1,250" or "3.05".
@@ -21,10 +20,10 @@ pub fn estimated(weight: Kg) -> Text {
 pub fn fine(weight: Kg) -> Text { trimmed(weight.units, 6) }
 
 // A total's number, to the nearest fish.
-pub fn whole_fish(number: Fish) -> Text { rounded(number.units, 10_000).with_commas() }
+pub fn whole_fish(number: Fish) -> Text { rounded(number.units, units_in_a_fish).with_commas() }
 
 // One path's number, to at most two decimals, so that a reader can add the paths up.
-pub fn part_fish(number: Fish) -> Text { trimmed(rounded(number.units, 100), 2) }
+pub fn part_fish(number: Fish) -> Text { trimmed(rounded(number.units, units_in_a_fish / 100), 2) }
 
 // A multiplier, to at most three decimals.
 pub fn factor(value: F64) -> Text {

@@ -1,5 +1,5 @@
 // The mean weight of alike fish, which stands in for a figure that wasn't typed.
-import ./entry { Count, Entry, Fate, Fish, Kg }
+import ./entry { Count, Entry, Fate, Fish, Kg, milligrams_in_a_hundredth, units_in_a_fish }
 import ./portion { Portion }
 import ./proofs/givers { alike_in, givers_in, is_mean_due }
 
@@ -71,19 +71,27 @@ pub fn Setting.mean_for(self, entry: Entry) -> Mean? {
 }
 
 // The weight of one fish to the milligram, which is only for showing.
-pub fn Mean.rounded(self) -> Kg { Kg.units((2 * @weight.units + @count) / (2 * @count)) }
+pub fn Mean.rounded(self) -> Kg { Kg.units(nearest(@weight.units, @count)) }
 
-// The number of fish in a weight.
+// The number of fish in a weight, to four decimals, with halves up.
 pub fn Mean.fish_in(self, weight: Kg) -> Fish {
-  Fish.units(Int((20_000 * i128(@count) * weight.units + @weight.units) / (2 * @weight.units)))
+  Fish.units(nearest(units_in_a_fish * i128(@count) * weight.units, @weight.units))
 }
 
 // The weight of some fish, to the nearest 0.01 kg, with halves up.
 pub fn Mean.weight_of(self, count: Count) -> Kg {
+  // 0.01 kg is 10,000 mg. The claims spell that out, so that they don't lean on the code's
+  // constant.
   spec excess = result.units * @count - count * @weight.units
   claim result.units % 10_000 == 0 and -5000 * @count < excess <= 5000 * @count
   claim result.units == 10_000 * ((2 * count * @weight.units + 10_000 * @count) / (20_000 * @count))
 
-  step = 10_000 * @count
-  Kg.units(10_000 * Int((2 * i128(count) * @weight.units + step) / (2 * step)))
+  hundredths = nearest(i128(count) * @weight.units, milligrams_in_a_hundredth * @count)
+  Kg.units(milligrams_in_a_hundredth * hundredths)
 }
+
+// The whole number that's nearest to a fraction, with halves up. Division rounds down, so a half is
+// added first, and doubling the top and the bottom keeps that half exact.
+fn nearest(top: i128, bottom: Int) -> Int { Int((2 * top + bottom) / (2 * bottom)) }
+
+expect [nearest(4, 3), nearest(5, 3), nearest(3, 2), nearest(6, 3)] == [1, 2, 2, 2]
