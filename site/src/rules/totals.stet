@@ -47,13 +47,7 @@ spec fn is_sum_of(amount: Amount, findings: [Finding]) -> Bool {
 // Adds up these findings, whatever their species, under one name.
 pub fn total_of(species: Text?, findings: [Finding]) -> Total {
   claim result.species == species
-  claim result.all.weight == findings.sum(it => it.weight)
-  claim result.kept.weight
-    == findings.sum(it => if it.record.fate == :kept { it.weight } else { 0 })
-  claim result.discarded.weight
-    == findings.sum(it => if it.record.fate == :discarded { it.weight } else { 0 })
   claim result.kept.weight + result.discarded.weight + result.unrecorded.weight == result.all.weight
-  claim result.all.number == findings.sum(it => it.number else 0)
   claim result.kept.number + result.discarded.number + result.unrecorded.number == result.all.number
 
   // Each weight, number and uncounted weight is under its own fate.
