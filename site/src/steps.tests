@@ -66,6 +66,10 @@ pub fn rows(tab: BrowserTab) -> List<Text> {
 pub fn fill_in(tab: BrowserTab, source: Str, button: Str, name: Str, weight: Str, count: Str = "") {
   tab.click(source)
   tab.click(button)
+  type_entry(tab, name, weight, count: count)
+}
+
+pub fn type_entry(tab: BrowserTab, name: Str, weight: Str, count: Str = "") {
   tab.type(css("#field-name"), name)
   tab.type("Weight in kg", weight)
   if not count.is_empty() { tab.type("Number of fish", count) }
